@@ -1,0 +1,27 @@
+# Notes
+
+## Open questions
+SPEC.md is a brief, so these were decided here. The owner may want them otherwise.
+
+- **How short is too short?** A function such as a lone `ret` matches all over any image. So one
+  with fewer than 12 unpatched bytes is only checked where a call leads to it, and isn't evidence
+  by itself. `--min-bytes` changes the number.
+- **May a program hold two releases of one library?** Yes, and both are listed if each has evidence
+  that the other lacks. But where one release explains everything that another does, and more, the
+  other is ruled out, although a second copy that's stripped to its shared functions can't be
+  disproved.
+- **Are calls between libraries checked?** No. The library that's called may not be among the
+  candidates, so such an address is only ignored.
+- **What if the bytes match and the calls don't?** The image may hold a modified release, or one
+  that isn't a candidate. That's reported as doubtful, and not as a fit or as nothing.
+
+## Rules that must always hold
+1. Only bytes that are marked for patching are ignored. One other byte that differs is no match.
+2. A function that's in the image is found, wherever the linker put it and whatever it filled in.
+3. A function is evidence only if each of its calls leads to the function that it names, and the
+   same is true of that one.
+4. A function that several releases share never counts as evidence for just one of them.
+5. Releases that the surviving functions can't tell apart are all listed.
+6. No library drops out of the list: a release is only ruled out in favor of a listed release of
+   the same library that explains all of its evidence.
+7. A damaged candidate file stops the run. It never gives a shorter list.
