@@ -1,0 +1,75 @@
+import ./lobj
+import ./objects { Encoding }
+
+// a calls b, which calls c. Each call is one byte, which holds the distance to the callee.
+const chain = """
+  lobj 1
+  library chain
+  release 1
+  function a
+    bytes aa 00
+    call 1 rel8 b
+  function b
+    bytes bb 00
+    call 1 rel8 c
+  function c
+    bytes cc
+  end
+  """
+
+fn at(function: Size, start: Size) -> Placement { Placement { function, start } }
+
+fn checked(source: Str, bytes: [u8], matches: [Placement]) -> Checked {
+  check(lobj.parse(source), Image { bytes, base: 0 }, matches)
+}
+
+test "calls may lead forward and backward" {
+  matches = [at(0, 1), at(1, 3), at(2, 0)]
+  expect checked(chain, [0xcc, 0xaa, 1, 0xbb, 0xfc], matches)
+    == Checked { confirmed: matches, helpers: [], broken: [] }
+}
+
+test "a callee that wasn't searched for is checked where the call leads" {
+  expect checked(chain, [0xcc, 0xaa, 1, 0xbb, 0xfc, 0xcc], [at(0, 1)])
+    == Checked { confirmed: [at(0, 1)], helpers: [at(1, 3), at(2, 0)], broken: [] }
+}
+
+test "a stray call breaks its function and that one's callers, but not its callee" {
+  result = checked(chain, [0xcc, 0xaa, 1, 0xbb, 0xfd], [at(0, 1), at(1, 3), at(2, 0)])
+  expect result.confirmed == [at(2, 0)]
+  expect result.broken.map(broken => (broken.placement, broken.fault))
+    == [(at(0, 1), Fault.broken_callee(3)), (at(1, 3), Fault.other_bytes(1))]
+}
+
+test "a call may not lead off either end of the image" {
+  result = checked(chain, [0xbb, each(2, 0xfe), 0xcc], [at(1, 0)])
+  expect result.broken.map(broken => broken.fault) == [Fault.outside_image]
+}
+
+test "functions that call each other stand or fall together" {
+  cycle = chain.replace("rel8 c", "rel8 a")
+  matches = [at(0, 0), at(1, 2)]
+  expect checked(cycle, [0xaa, 1, 0xbb, 0xfd], matches).confirmed == matches
+  expect checked(cycle, [0xaa, 1, 0xbb, 0xfe], matches).confirmed == []
+}
+
+test "each encoding leads back to the address that a linker stored" (
+  caller: u8,
+  callee: u8,
+  addend: i8,
+  base: u64,
+) {
+  for encoding in Encoding.all {
+    field = Int(caller) + 1
+    origin = if encoding.is_relative { -i128(field) } else { i128(base) }
+    value = origin + callee + addend
+    range = i128(1) << (8 * encoding.width)
+    lowest = if encoding.is_relative { -range / 2 } else { 0 }
+    if value < lowest or value >= lowest + range { continue }  // A linker would refuse it.
+
+    var bytes = List.filled(300, u8(0xee))
+    for i in 0..encoding.width { bytes[field + i] = u8.wrap(value >> (8 * i)) }
+    call = Call { offset: 1, encoding, callee: 7, addend }
+    expect destination(Image { bytes, base }, caller, call) == at(7, callee)
+  }
+}
