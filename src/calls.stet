@@ -21,9 +21,68 @@ pub data BrokenMatch { placement: Placement, call: Call, fault: Fault }
 // ones lead to, which were too short to search for.
 pub data Checked { confirmed: List<Placement>, helpers: List<Placement>, broken: List<BrokenMatch> }
 
+// The image offset that a call's field names, by the rule on Encoding.
+spec fn named_offset(image: Image, caller_start: Int, call: Call) -> Int {
+  field = caller_start + call.offset
+  end = field + call.encoding.width
+  if field < 0 or end > image.bytes.size { return -1 }
+  if call.encoding.is_relative {
+    signed_value(image.bytes[field..end]) + field - call.addend
+  } else {
+    unsigned_value(image.bytes[field..end]) - image.base - call.addend
+  }
+}
+
+spec fn unsigned_value(bytes: [u8]) -> Int {
+  if bytes.size == 0 { 0 } else { bytes[0] + 256 * unsigned_value(bytes[1..]) }
+}
+
+spec fn signed_value(bytes: [u8]) -> Int {
+  if bytes.size == 0 { return 0 }
+  if bytes.size == 1 {
+    return if bytes[0] >= 128 { bytes[0] - 256 } else { bytes[0] }
+  }
+
+  bytes[0] + 256 * signed_value(bytes[1..])
+}
+
+spec fn calls_of(release: Release, placement: Placement) -> [Call] {
+  if placement.function < release.functions.size {
+    release.functions[placement.function].calls
+  } else {
+    []
+  }
+}
+
+spec fn leads_to(image: Image, caller: Placement, call: Call, callee: Placement) -> Bool {
+  callee.function == call.callee
+    and callee.start == named_offset(image, caller.start, call)
+    and callee.start < image.bytes.size
+}
+
+// Every call of the caller leads to the function that it names, at one of these placements.
+spec fn calls_stay_in(
+  release: Release,
+  image: Image,
+  caller: Placement,
+  placements: Set<Placement>,
+) -> Bool {
+  every call in calls_of(release, caller) {
+    any callee in placements { leads_to(image, caller, call, callee) }
+  }
+}
+
+spec fn is_in_image(release: Release, image: Image, placement: Placement) -> Bool {
+  placement.function < release.functions.size
+    and appears(release.functions[placement.function].pattern, image.bytes, placement.start)
+}
+
 pub fn check(release: Release, image: Image, matches: [Placement]) -> Checked {
-  reached = follow_calls(release, image, matches)
-  sound = drop_broken(release, image, reached)
+  claim every placement in result.confirmed {
+    matches.has(placement) and sound_placements(release, image, matches).has(placement)
+  }
+
+  sound = sound_placements(release, image, matches)
   var confirmed = List<Placement>(), broken = List<BrokenMatch>()
   for placement in matches {
     if sound.has(placement) {
@@ -39,8 +98,24 @@ pub fn check(release: Release, image: Image, matches: [Placement]) -> Checked {
   Checked { confirmed, helpers, broken }
 }
 
+// Of the matches and the functions that they lead to, returns those whose calls all hold.
+fn sound_placements(release: Release, image: Image, matches: [Placement]) -> Set<Placement> {
+  claim every placement in result {
+    matches.has(placement) or is_in_image(release, image, placement)
+  }
+
+  claim every placement in result { calls_stay_in(release, image, placement, result) }
+
+  drop_broken(release, image, follow_calls(release, image, matches))
+}
+
 // Undoes the linker's arithmetic. Returns none if the call leads outside the image.
 fn destination(image: Image, caller_start: Size, call: Call) -> Placement? {
+  claim (result is not none) == (0 <= named_offset(image, caller_start, call) < image.bytes.size)
+  claim if result is some(callee) {
+    callee.function == call.callee and callee.start == named_offset(image, caller_start, call)
+  }
+
   field = caller_start + call.offset
   stored = read_field(image.bytes[field..field + call.encoding.width], call.encoding.is_relative)
   origin = if call.encoding.is_relative { i128(field) } else { -i128(image.base) }
@@ -51,9 +126,17 @@ fn destination(image: Image, caller_start: Size, call: Call) -> Placement? {
 
 fn read_field(bytes: [u8], is_signed: Bool) -> i128 {
   require 1 <= bytes.size <= 8
+  claim result == if is_signed { signed_value(bytes) } else { unsigned_value(bytes) }
 
-  var value: i128 = if is_signed and bytes[bytes.size - 1] >= 0x80 { -1 } else { 0 }
-  for byte in reverse bytes { value = value * 256 + byte }
+  highest = bytes[bytes.size - 1]
+  var value = if is_signed { i128(i8.wrap(highest)) } else { i128(highest) }
+  for at in reverse 0..bytes.size - 1 {
+    invariant value
+      == if is_signed { signed_value(bytes[at..]) } else { unsigned_value(bytes[at..]) }
+
+    value = value * 256 + bytes[at]
+  }
+
   value
 }
 
@@ -63,6 +146,10 @@ fn is_present(release: Release, image: Image, placement: Placement) -> Bool {
 
 // Returns the matches, and each function whose bytes are where a chain of their calls leads.
 fn follow_calls(release: Release, image: Image, matches: [Placement]) -> Set<Placement> {
+  claim every placement in result {
+    matches.has(placement) or is_in_image(release, image, placement)
+  }
+
   var reached = Set.of(matches), pending = copy matches
   while pending.pop() is some(caller) {
     for call in release.functions[caller.function].calls {
@@ -80,9 +167,17 @@ fn follow_calls(release: Release, image: Image, matches: [Placement]) -> Set<Pla
 // Drops the placements that have a stray call, then their callers, and so on. Working by
 // elimination lets functions that call each other in a cycle stand together.
 fn drop_broken(release: Release, image: Image, take sound: Set<Placement>) -> Set<Placement> {
+  claim every placement in result { (old sound).has(placement) }
+  claim every placement in result { calls_stay_in(release, image, placement, result) }
+
   callers = callers_of(release, image, sound)
   var pending = sound.keys()
   while pending.pop() is some(placement) {
+    invariant every kept in sound { (old sound).has(kept) }
+    invariant every kept in sound {
+      pending.has(kept) or calls_stay_in(release, image, kept, sound)
+    }
+
     if sound.has(placement) and first_stray_call(release, image, placement, sound) is not none {
       _ = sound.swap_remove(placement)
       if callers.get(placement) is some(affected) { pending.extend(affected) }
@@ -97,6 +192,16 @@ fn callers_of(
   image: Image,
   placements: Set<Placement>,
 ) -> Map<Placement, List<Placement>> {
+  claim every caller in placements {
+    every call in calls_of(release, caller) {
+      every callee: Placement {
+        if leads_to(image, caller, call, callee) {
+          result.get(callee) is some(listed) and listed.has(caller)
+        }
+      }
+    }
+  }
+
   var callers = Map<Placement, List<Placement>>()
   for caller in placements {
     for call in release.functions[caller.function].calls {
@@ -114,6 +219,8 @@ fn first_stray_call(
   caller: Placement,
   sound: Set<Placement>,
 ) -> Call? {
+  claim (result is none) == calls_stay_in(release, image, caller, sound)
+
   for call in release.functions[caller.function].calls {
     callee = destination(image, caller.start, call) else return call
     if not sound.has(callee) { return call }
