@@ -1,0 +1,177 @@
+// Decides which releases are listed, by comparing what each one explains of the image.
+import ./patterns { Span }
+
+// Names a stretch of the image with one or more confirmed matches that overlap. Releases that
+// match in the same region share it, whatever they call the function.
+pub type Region = Size
+
+// `evidence` has the part of each region that the release's confirmed matches reach over.
+// `conflicts` are its matches whose calls are broken, and which no other match accounts for.
+pub data Footprint { library: Text, evidence: Map<Region, Span>, conflicts: Set<Span> }
+
+pub type Listing =
+  | identified  // It has evidence that no other listed release has.
+  | ambiguous   // Its library has evidence of its own, but this release doesn't.
+  | possible    // Other libraries have all of its evidence too.
+  | doubtful    // It has conflicts.
+
+// A release that's ruled out names a listed one, by its index.
+pub type Verdict = listed(Listing) | ruled_out(Size) | no_evidence
+
+spec fn explains_all(a: Footprint, b: Footprint) -> Bool {
+  (every region, span in b.evidence { a.evidence.get(region) is some(own) and own.contains(span) })
+    and every span in b.conflicts { a.conflicts.has(span) }
+}
+
+spec fn is_foreign(all: [Footprint], library: Text, region: Region) -> Bool {
+  any other in all { other.library != library and other.evidence.has(region) }
+}
+
+// The region that decides can't be another library's too, since that library may have put it there.
+spec fn outranks(all: [Footprint], a: Footprint, b: Footprint) -> Bool {
+  a.library == b.library and explains_all(a, b) and any region, _ in a.evidence {
+    not b.evidence.has(region) and not is_foreign(all, a.library, region)
+  }
+}
+
+spec fn is_blank(footprint: Footprint) -> Bool {
+  footprint.evidence.size == 0 and footprint.conflicts.size == 0
+}
+
+spec fn deserves_listing(all: [Footprint], footprint: Footprint) -> Bool {
+  not is_blank(footprint) and every other in all { not outranks(all, other, footprint) }
+}
+
+pub fn judge(all: [Footprint], index: Size) -> Verdict {
+  require index < all.size
+  claim (result is :listed(_)) == deserves_listing(all, all[index])
+  claim (result is :no_evidence) == is_blank(all[index])
+
+  // A library never drops out: what's ruled out is explained by a listed release of it.
+  claim if result is :ruled_out(by) {
+    by < all.size and outranks(all, all[by], all[index]) and deserves_listing(all, all[by])
+  }
+
+  // Shared functions never single out a release.
+  claim if result is :listed(:identified) {
+    every other in 0..all.size {
+      other == index or any region, _ in all[index].evidence { not all[other].evidence.has(region) }
+    }
+  }
+
+  footprint = all[index]
+  if footprint.evidence.is_empty() and footprint.conflicts.is_empty() { return :no_evidence }
+  best = best_explanation(all, index)
+  if best == index { :listed(listing(all, index)) } else { :ruled_out(best) }
+}
+
+pub proof fn twins_are_listed_together(all: [Footprint], a: Size, b: Size) {
+  require a < all.size, b < all.size, all[a] == all[b]
+  claim (judge(all, a) is :listed(_)) == (judge(all, b) is :listed(_))
+
+  prove every other in all { outranks(all, other, all[a]) == outranks(all, other, all[b]) } by {
+    twins_rank_alike(all, other, all[a], all[b])
+  }
+}
+
+proof fn twins_rank_alike(all: [Footprint], other: Footprint, a: Footprint, b: Footprint) {
+  require a == b
+  claim outranks(all, other, a) == outranks(all, other, b)
+}
+
+// Returns a release that nothing outranks, and that is either this one or outranks it. One pass is
+// enough, since outranking is transitive.
+fn best_explanation(all: [Footprint], index: Size) -> Size {
+  require index < all.size
+  claim result < all.size
+  claim result == index or outranks(all, all[result], all[index])
+  claim every other in all { not outranks(all, other, all[result]) }
+
+  var best = index
+  for at, other in all {
+    invariant best < all.size
+    invariant best == index or outranks(all, all[best], all[index])
+    invariant every earlier in 0..at { not outranks(all, all[earlier], all[best]) }
+
+    if deciding_region(all, other, all[best]) is not none {
+      proof outranking_is_transitive(all, other, all[best], all[index])
+      prove every earlier in 0..at { not outranks(all, all[earlier], other) } by {
+        outranking_is_transitive(all, all[earlier], other, all[best])
+      }
+
+      best = at
+    }
+  }
+
+  best
+}
+
+proof fn outranking_is_transitive(all: [Footprint], a: Footprint, b: Footprint, c: Footprint) {
+  claim if outranks(all, a, b) and outranks(all, b, c) { outranks(all, a, c) }
+}
+
+// If a outranks b, returns the first region that shows it.
+pub fn deciding_region(all: [Footprint], a: Footprint, b: Footprint) -> Region? {
+  claim (result is not none) == outranks(all, a, b)
+
+  if a.library != b.library or not a.conflicts.has_all(b.conflicts) { return none }
+  for region, span in b.evidence {
+    own = try a.evidence.get(region)
+    if not own.contains(span) { return none }
+  }
+
+  for region, _ in a.evidence {
+    if not b.evidence.has(region) and not is_in_other_library(all, a.library, region) {
+      return region
+    }
+  }
+
+  none
+}
+
+fn is_in_other_library(all: [Footprint], library: Text, region: Region) -> Bool {
+  claim result == is_foreign(all, library, region)
+
+  all.any(other => other.evidence.has(region) and other.library != library)
+}
+
+fn listing(all: [Footprint], index: Size) -> Listing {
+  require index < all.size
+  claim if result is :identified {
+    every other in 0..all.size {
+      other == index or any region, _ in all[index].evidence { not all[other].evidence.has(region) }
+    }
+  }
+
+  footprint = all[index]
+  if not footprint.conflicts.is_empty() { return :doubtful }
+
+  rivals = rivals_of(all, index)
+  if footprint.evidence.any(
+    (region, _) => not rivals.any(rival => all[rival].evidence.has(region))
+  ) {
+    :identified
+  } else if footprint.evidence.all(
+    (region, _) => is_in_other_library(all, footprint.library, region)
+  ) {
+    :possible
+  } else {
+    :ambiguous
+  }
+}
+
+// Returns the other releases that this one doesn't outrank.
+fn rivals_of(all: [Footprint], index: Size) -> List<Size> {
+  require index < all.size
+  claim every rival in result { rival < all.size }
+  claim every other in 0..all.size {
+    other == index or result.has(other) or outranks(all, all[index], all[other])
+  }
+
+  var rivals = List<Size>()
+  for at, other in all {
+    if at != index and deciding_region(all, all[index], other) is none { rivals.push(at) }
+  }
+
+  rivals
+}

@@ -1,0 +1,68 @@
+// Each letter is a function in the image. A capital one has broken calls.
+fn footprint(library: Str, functions: Str) -> Footprint {
+  var evidence = Map<Region, Span>(), conflicts = Set<Span>()
+  for letter in functions.bytes {
+    span = Span { start: 100 * Int(letter), end: 100 * Int(letter) + 50 }
+    if letter is 'a'..='z' { evidence[letter] = span } else { _ = conflicts.add(span) }
+  }
+
+  Footprint { library, evidence, conflicts }
+}
+
+fn verdicts_on(all: [Footprint]) -> Text {
+  words = List.filled_by(all.size, index => match judge(all, index) {
+    :listed(listing) => "{listing.name}"
+    :ruled_out(by) => "out for {by}"
+    :no_evidence => "nothing"
+  })
+
+  words.join(", ")
+}
+
+fn verdicts(releases: [(Str, Str)]) -> Text {
+  verdicts_on(releases.map(((library, functions)) => footprint(library, functions)))
+}
+
+test "a function of its own identifies a release, and rules out those that it explains" {
+  expect verdicts([("x", "a"), ("x", "ab"), ("x", "")]) == "out for 1, identified, nothing"
+  expect verdicts([("x", "a"), ("x", "ab"), ("x", "abc")]) == "out for 2, out for 2, identified"
+  expect verdicts([("x", "abc"), ("x", "ab"), ("x", "a")]) == "identified, out for 0, out for 0"
+}
+
+test "releases with the same evidence are both listed" {
+  expect verdicts([("x", "ab"), ("x", "ba"), ("x", "a")]) == "ambiguous, ambiguous, out for 0"
+}
+
+test "the one release that has two shared functions together is identified" {
+  expect verdicts([("x", "a"), ("x", "ab"), ("x", "b")]) == "out for 1, identified, out for 1"
+}
+
+test "two releases of a library are both identified if each has its own evidence" {
+  expect verdicts([("x", "ab"), ("x", "ac")]) == "identified, identified"
+  expect verdicts([("x", "ab"), ("x", "bc"), ("x", "cd")]) == "identified, ambiguous, identified"
+}
+
+test "one library never rules out another" {
+  expect verdicts([("x", "ab"), ("y", "a")]) == "identified, possible"
+  expect verdicts([("x", "a"), ("y", "a")]) == "possible, possible"
+}
+
+test "a function that another library has too doesn't choose between releases" {
+  expect verdicts([("x", "a"), ("x", "am"), ("libc", "mn")]) == "ambiguous, ambiguous, identified"
+}
+
+test "a conflict makes a release doubtful, and rules nothing out" {
+  expect verdicts([("x", "aB"), ("x", "a")]) == "doubtful, ambiguous"
+  expect verdicts([("x", "B")]) == "doubtful"
+}
+
+test "a release with a conflict is only ruled out by one that has the same conflict" {
+  expect verdicts([("x", "aB"), ("x", "ac")]) == "doubtful, identified"
+  expect verdicts([("x", "aB"), ("x", "aBc")]) == "out for 1, doubtful"
+}
+
+test "a release isn't ruled out by one that explains only part of its function" {
+  var partial = footprint("x", "ab")
+  partial.evidence['a'] = Span { start: 9710, end: 9750 }
+  expect verdicts_on([footprint("x", "a"), partial]) == "ambiguous, identified"
+}
