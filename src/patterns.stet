@@ -5,6 +5,10 @@ pub data Span { start: Size, end: Size } where start < end
 
 pub fn Span.contains(self, other: Span) -> Bool { @start <= other.start and other.end <= @end }
 
+pub fn Span.stretched_over(self, other: Span) -> Span {
+  Span { start: min(@start, other.start), end: max(@end, other.end) }
+}
+
 // A byte that's marked for patching is none.
 pub type Pattern = List<u8?>
 

@@ -1,0 +1,91 @@
+// Runs the search and the call check for every candidate, and gathers the matches into evidence.
+import ./calls { Checked, Image, Placement }
+import ./objects { Function, Release }
+import ./patterns { Span }
+import ./search
+import ./verdicts { Footprint, Region }
+
+// How many unpatched bytes a function needs to be evidence by itself.
+pub type MinBytes = Int where it >= 1, "has to be at least 1"
+
+// `checked` and `footprints` have an item for each release.
+pub data Survey { checked: List<Checked>, regions: Regions, footprints: List<Footprint> }
+
+pub fn is_searchable(function: Function, min_bytes: MinBytes) -> Bool {
+  patterns.fixed_size(function.pattern) >= min_bytes
+}
+
+pub fn Survey.new(releases: [Release], image: Image, min_bytes: MinBytes) -> Survey {
+  matches = find_matches(releases, image.bytes, min_bytes)
+  checked = List.filled_by(releases.size, i => calls.check(releases[i], image, matches[i]))
+  var spans = Set<Span>()
+  for i, release in releases {
+    for placement in checked[i].confirmed { _ = spans.add(placement.span(release)) }
+  }
+
+  regions = Regions.new(spans.keys())
+  footprints = List.filled_by(releases.size, i => footprint_of(releases[i], checked[i], regions))
+  Survey { checked, regions, footprints }
+}
+
+// Returns each release's matches.
+fn find_matches(releases: [Release], image: [u8], min_bytes: MinBytes) -> List<List<Placement>> {
+  var wanted = List<[u8?]>(), owners = List<(Size, Size)>()
+  for release_index, release in releases {
+    for function_index, function in release.functions {
+      if is_searchable(function, min_bytes) {
+        wanted.push(function.pattern[..])
+        owners.push((release_index, function_index))
+      }
+    }
+  }
+
+  var matches = List.filled(releases.size, List<Placement>())
+  for i, starts in search.find_all(wanted, image) {
+    (release, function) = owners[i]
+    for start in starts { matches[release].push(Placement { function, start }) }
+  }
+
+  matches
+}
+
+fn footprint_of(release: Release, checked: Checked, regions: Regions) -> Footprint {
+  var evidence = Map<Region, Span>(), conflicts = Set<Span>()
+  for placement in checked.confirmed {
+    span = placement.span(release)
+    region = regions.containing(span) else panic("regions are made from the confirmed matches")
+    edit extent = evidence.get_or_insert(region, span)
+    extent = extent.stretched_over(span)
+  }
+
+  // Inside a region, a broken match is just a look-alike of a function whose calls do hold.
+  for broken in checked.broken {
+    span = broken.placement.span(release)
+    if regions.containing(span) is none { _ = conflicts.add(span) }
+  }
+
+  Footprint { library: release.library, evidence, conflicts }
+}
+
+// The stretches of the image that some spans cover, in order. Spans that overlap are in one
+// stretch, and spans that only touch aren't.
+pub type Regions { pub readonly spans: List<Span> }
+
+fn Regions.new(take spans: List<Span>) -> Regions {
+  spans.sort_by(span => span.start)
+  var merged = List<Span>()
+  for span in spans {
+    if edit merged.last() is some(last) and span.start < last.end {
+      last = last.stretched_over(span)
+    } else {
+      merged.push(span)
+    }
+  }
+
+  Regions { spans: merged }
+}
+
+pub fn Regions.containing(self, span: Span) -> Region? {
+  region = @spans.partition_point(other => other.end <= span.start)
+  if (try @spans.get(region)).contains(span) { region } else { none }
+}

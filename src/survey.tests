@@ -1,0 +1,33 @@
+import ./lobj
+import ./samples
+
+fn span(start: Size, end: Size) -> Span { Span { start, end } }
+
+fn footprints(image: Str, releases: [Str]) -> List<Footprint> {
+  parsed = releases.map(functions => lobj.parse(samples.candidate("x 1", functions)))
+  Survey.new(parsed, Image { bytes: image, base: 0 }, 3).footprints
+}
+
+fn evidence(image: Str, releases: [Str]) -> List<List<(Region, Span)>> {
+  footprints(image, releases).map(footprint => footprint.evidence.map((region, at) => (region, at)))
+}
+
+test "functions that touch are separate evidence, and a shared one is the same evidence" {
+  expect evidence("abcdef", ["f=abc g=def", "other=d?f h=def"])
+    == [[(0, span(0, 3)), (1, span(3, 6))], [(1, span(3, 6))]]
+}
+
+test "a function that's found inside another shares its region" {
+  expect evidence("abcdef", ["f=abcdef", "f=bcd"]) == [[(0, span(0, 6))], [(0, span(1, 4))]]
+}
+
+test "a function needs enough unpatched bytes to be evidence" {
+  expect evidence("abcdef", ["f=ab", "f=a????f", "f=a?c??f"]) == [[], [], [(0, span(0, 6))]]
+}
+
+test "a broken match is a conflict unless a confirmed one accounts for it" {
+  image = "abc\u{1}new"
+  expect footprints(image, ["f=abc>g g=old"])[0].conflicts == Set.of([span(0, 4)])
+  expect footprints(image, ["f=abc>g g=old", "f=abc>g g=new"])[0].conflicts.is_empty()
+  expect footprints(image, ["f=abc>g g=old", "f=abc"])[0].conflicts == Set.of([span(0, 4)])
+}
