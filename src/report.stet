@@ -1,0 +1,210 @@
+// Words the verdicts, with the byte ranges that they rest on.
+import unicode
+import ./calls { BrokenMatch, Image, Placement }
+import ./objects { Release }
+import ./patterns { Span }
+import ./survey { MinBytes, Survey }
+import ./verdicts { Listing, Region, Verdict }
+
+pub data Report { text: Text, has_fit: Bool }
+
+// All that a report is written from. Releases are named by their indexes.
+type Case {
+  releases: [Release],
+  survey: Survey,
+  verdicts: List<Verdict>,
+  // For each region, the releases whose bytes match there, whether or not their calls hold.
+  holders: List<List<Size>>,
+}
+
+// Releases of one library that have exactly the same evidence.
+data Finding { listing: Listing, members: List<Size> }
+
+pub fn identify(releases: [Release], image: Image, min_bytes: MinBytes) -> Report {
+  case = Case.new(releases, Survey.new(releases, image, min_bytes))
+  findings = case.findings()
+  has_fit = findings.any(finding => finding.listing is not :doubtful)
+  var sections = findings.map(finding => case.describe(finding))
+  if not has_fit { sections.insert(0, "No release fits.\n") }
+
+  var ruled_out = List<Text>(), not_found = List<Text>(), not_searched = List<Text>()
+  for index, release in releases {
+    match case.verdicts[index] {
+      :listed(_) => {}
+      :ruled_out(by) => ruled_out.push("{release.title()}: {case.why_outranked(index, by)}")
+      :no_evidence => if case.survey.checked[index].broken.first() is some(broken) {
+        ruled_out.push("{release.title()}: {why_broken(release, broken)}")
+      } else if release.functions.any(function => survey.is_searchable(function, min_bytes)) {
+        not_found.push(release.title())
+      } else {
+        not_searched.push(release.title())
+      }
+    }
+  }
+
+  add_section(edit sections, "Ruled out", ruled_out)
+  add_section(edit sections, "Not found", not_found)
+  add_section(
+    edit sections,
+    "Not searched for, since no function has {min_bytes} or more unpatched bytes",
+    not_searched,
+  )
+  Report { text: sections.join("\n"), has_fit }
+}
+
+fn Case.new(releases: [Release], take survey: Survey) -> Case {
+  var holders = List.filled(survey.regions.spans.size, List<Size>())
+  for index, checked in survey.checked {
+    for placement in checked.confirmed + checked.broken.map(broken => broken.placement) {
+      region = survey.regions.containing(placement.span(releases[index])) else continue
+      if holders[region].last() != index { holders[region].push(index) }
+    }
+  }
+
+  judged = List.filled_by(releases.size, index => verdicts.judge(survey.footprints, index))
+  Case { releases, survey, verdicts: judged, holders }
+}
+
+// The surest come first.
+fn Case.findings(self) -> List<Finding> {
+  footprints = @survey.footprints[..]
+  var findings = List<Finding>()
+  for index, verdict in @verdicts {
+    :listed(listing) = verdict else continue
+    match findings.find_where(finding => footprints[finding.members[0]] == footprints[index]) {
+      some(twin) => findings[twin].members.push(index)
+      none => findings.push(Finding { listing, members: [index] })
+    }
+  }
+
+  findings.sorted_by(finding => Int(finding.listing))
+}
+
+table meaning(listing: Listing) -> Str {
+  :identified => "identified"
+  :ambiguous  => "ambiguous (the surviving functions don't single out one release)"
+  :possible   => "possible (other libraries have all of these functions too)"
+  :doubtful   => "doubtful (some calls don't fit, so this may be a modified or unknown release)"
+}
+
+data Row { start: Size, end: Size, function: Text, note: Text }
+
+Row is Ordered
+
+fn Case.describe(self, finding: Finding) -> Text {
+  var rows = Set<Row>(), sharing = Map<Region, Text>()
+  for index in finding.members {
+    release = @releases[index]
+    checked = @survey.checked[index]
+    for placement in checked.confirmed {
+      region = @survey.regions.containing(placement.span(release))
+        else panic("regions are made from the confirmed matches")
+      note = sharing.get_or_insert_by(region, () => @sharing_note(region, finding))
+      _ = rows.add(row(release, placement, note))
+    }
+
+    for placement in checked.helpers {
+      _ = rows.add(row(release, placement, "called, but too short to count"))
+    }
+
+    for broken in checked.broken {
+      if @survey.footprints[index].conflicts.has(broken.placement.span(release)) {
+        _ = rows.add(row(release, broken.placement, "CONFLICT: {stray_call(release, broken)}"))
+      }
+    }
+  }
+
+  cells = rows.keys().sorted().map(row => {
+    line: List<Text> = [range(Span { start: row.start, end: row.end }), row.function, row.note]
+    line
+  })
+
+  heading = "{@titles(finding.members, " or ")}: {meaning(finding.listing)}"
+  section(heading, unicode.format_table(cells, []).lines())
+}
+
+fn row(release: Release, placement: Placement, note: Str) -> Row {
+  span = placement.span(release)
+  Row {
+    start: span.start,
+    end: span.end,
+    function: release.functions[placement.function].name,
+    note,
+  }
+}
+
+fn Case.sharing_note(self, region: Region, finding: Finding) -> Text {
+  others = @holders[region].filter(holder => not finding.members.has(holder))
+  if not others.is_empty() { return "also in {@titles(others, ", ")}" }
+  if finding.members.size == 1 { "only in this release" } else { "only in these releases" }
+}
+
+// Names a library once for a run of its releases, as in "zpack 1.0, 1.1; zlog 2".
+fn Case.titles(self, indexes: [Size], separator: Str) -> Text {
+  var titles = "", library = ""
+  for index in indexes {
+    release = @releases[index]
+    if release.library == library {
+      titles.add("{separator}{release.version}")
+    } else {
+      if not titles.is_empty() { titles.add("; ") }
+      titles.add(release.title())
+      library = release.library
+    }
+  }
+
+  titles
+}
+
+// Where the loser has the deciding bytes too, it's a call that decides, so that's the reason given.
+fn Case.why_outranked(self, loser: Size, winner: Size) -> Text {
+  footprints = @survey.footprints[..]
+  region = verdicts.deciding_region(footprints, footprints[winner], footprints[loser])
+    else panic("a release is only ruled out by one that outranks it")
+  extent = @survey.regions.spans[region]
+  release = @releases[loser]
+  rival = @releases[winner]
+  broken = @survey.checked[loser].broken.first_where(broken => {
+    extent.contains(broken.placement.span(release))
+  })
+
+  if broken is some(look_alike) { return why_broken(release, look_alike) }
+
+  extra = @survey.checked[winner].confirmed.first_where(found => extent.contains(found.span(rival)))
+    else panic("evidence is made from confirmed matches")
+  "{rival.title()} explains the same bytes, and also {located(rival, extra)}"
+}
+
+fn why_broken(release: Release, broken: BrokenMatch) -> Text {
+  "{located(release, broken.placement)} matches, but {stray_call(release, broken)}"
+}
+
+fn stray_call(release: Release, broken: BrokenMatch) -> Text {
+  callee = release.functions[broken.call.callee].name
+  outcome = match broken.fault {
+    :outside_image => "outside the image"
+    :other_bytes(start) => "to other code at {offset(start)}"
+    :broken_callee(start) => "to {offset(start)}, whose own calls don't fit"
+  }
+
+  hint = if broken.call.encoding.is_relative { "" } else { " (is --base right?)" }
+  "its call to {callee} leads {outcome}{hint}"
+}
+
+fn located(release: Release, placement: Placement) -> Text {
+  "{release.functions[placement.function].name} at {range(placement.span(release))}"
+}
+
+fn range(span: Span) -> Text { "{offset(span.start)}..{offset(span.end)}" }
+
+fn offset(at: Size) -> Text { "0x{at.hex(4)}" }
+
+fn add_section(edit sections: List<Text>, heading: Str, lines: [Text]) {
+  if not lines.is_empty() { sections.push(section(heading, lines.map(line => line[..]))) }
+}
+
+fn section(heading: Str, lines: [Str]) -> Text {
+  var text = "{heading}\n"
+  for line in lines { text.add("  {line}\n") }
+  text
+}
