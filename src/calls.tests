@@ -1,5 +1,5 @@
 import ./lobj
-import ./objects { Encoding }
+import ./objects { Encoding, Function }
 
 // a calls b, which calls c. Each call is one byte, which holds the distance to the callee.
 const chain = """
@@ -72,4 +72,48 @@ test "each encoding leads back to the address that a linker stored" (
     call = Call { offset: 1, encoding, callee: 7, addend }
     expect destination(Image { bytes, base }, caller, call) == at(7, callee)
   }
+}
+
+type Index = Int where 0 <= it < 3
+
+// Every function here is its own index, followed by a one-byte address for each call, and the
+// image's bytes are small. So matches and calls that hold are both common.
+test "exactly the matches that a plain elimination keeps are confirmed" (
+  callees: [List<Index>; 3],
+  cells: List<(Index, Index)>,
+) {
+  targets = callees.map(all => copy all.first_items(2))
+  functions = List.filled_by(3, index => Function {
+    name: "f{index}",
+    pattern: [some(u8(index))] + targets[index].map(_ => none),
+    calls: List.filled_by(targets[index].size, i => {
+      Call { offset: 1 + i, encoding: :rel8, callee: targets[index][i], addend: 3 }
+    }),
+  })
+
+  bytes = cells.flat_map(((function, distance)) => [u8(function), u8(distance)])
+  var matches = List<Placement>()
+  for start, byte in bytes {
+    if start + targets[byte].size < bytes.size { matches.push(at(byte, start)) }
+  }
+
+  var kept = copy matches
+  for _ in matches {
+    before = copy kept
+    kept.retain(caller => {
+      List.filled_by(targets[caller.function].size, i => i).all(i => {
+        field = caller.start + 1 + i
+        before.any(callee => {
+          callee.function == targets[caller.function][i]
+            and callee.start == field + bytes[field] - 3
+        })
+      })
+    })
+  }
+
+  release = Release { library: "x", version: "1", functions }
+  result = check(release, Image { bytes, base: 0 }, matches)
+  expect result.confirmed == kept
+  expect result.broken.map(broken => broken.placement)
+    == matches.filter(found => not kept.has(found))
 }

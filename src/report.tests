@@ -84,3 +84,96 @@ test "a modified release is doubtful, and isn't a fit" {
 
     """
 }
+
+// A toy library of four functions, each of which has two possible bodies and may call one other.
+type Name = a | b | c | d
+
+data Body { is_revised: Bool, callee: Name? }
+
+type Source = [Body; 4]
+
+fn fixed_code(name: Name, body: Body) -> Text {
+  "({name.name}{Int(body.is_revised)}{Int(body.callee is not none)})"
+}
+
+fn object_code(source: Source) -> Text {
+  functions = Name.all.map(name => {
+    body = source[Int(name)]
+    call = if body.callee is some(callee) { ">{callee.name}" } else { "" }
+    "{name.name}={fixed_code(name, body)}?{call}"
+  })
+
+  functions.join(" ")
+}
+
+// The functions that the program uses, and those that they call.
+fn survivors(source: Source, used: [Name]) -> List<Name> {
+  var kept = List<Name>()
+  for root in used {
+    var next: Name? = root
+    while next is some(name) and not kept.has(name) {
+      kept.push(name)
+      next = source[Int(name)].callee
+    }
+  }
+
+  kept
+}
+
+const slot_size = 9
+
+fn link(source: Source, kept: [Name], filler: u8) -> List<u8> {
+  var image = List.filled(slot_size * kept.size, filler)
+  for slot, name in kept {
+    body = source[Int(name)]
+    code = fixed_code(name, body)
+    for i, byte in code.bytes { image[slot * slot_size + i] = byte }
+    callee = body.callee else continue
+    field = slot * slot_size + code.size + 1
+    image[field] = u8.wrap((kept.find(callee) else panic("callees survive")) * slot_size - field)
+  }
+
+  image
+}
+
+test "the releases listed are those whose surviving functions are the linked release's" (
+  linked: Source,
+  changes: [List<(Name, Body)>; 3],
+  used: List<Name>,
+  filler: u8,
+) {
+  var sources: List<Source> = [linked]
+  for edits in changes {
+    var source = linked
+    for (name, body) in edits.first_items(2) { source[Int(name)] = body }
+    sources.push(source)
+  }
+
+  kept = survivors(linked, used)
+  releases = List.filled_by(sources.size, version => {
+    lobj.parse(samples.candidate("x {version}", object_code(sources[version])))
+  })
+
+  report = identify(releases, Image { bytes: link(linked, kept, filler), base: 0 }, 3)
+  expect report.has_fit == (kept.size > 0)
+  if kept.is_empty() { return }
+
+  var alike = List<Text>()
+  for version, source in sources {
+    if kept.all(name => source[Int(name)] == linked[Int(name)]) { alike.push("{version}") }
+  }
+
+  verdict = if alike.size == 1 { "identified" } else { "ambiguous" }
+  headings = report.text.lines().filter(line => line.starts_with("x "))
+  expect headings.size == 1
+  expect headings[0].starts_with("x {alike.join(" or ")}: {verdict}")
+
+  // Each surviving function has a row, which owns up to any other release that has its bytes.
+  for slot, name in kept {
+    code = fixed_code(name, linked[Int(name)])
+    sharers = sources.count(source => fixed_code(name, source[Int(name)]) == code)
+    evidence = report.text.lines()[1 + slot]
+    expect evidence.starts_with("  0x{(slot * slot_size).hex(4)}..")
+    expect evidence.contains("  {name.name}  only in") == (sharers == alike.size)
+  }
+}
