@@ -1,0 +1,90 @@
+#!/usr/bin/env python3
+"""Runs the built program on large inputs. An argument multiplies the size of the first one."""
+import os
+import random
+import struct
+import subprocess
+import sys
+import time
+
+SCALE = int(sys.argv[1]) if len(sys.argv) > 1 else 1
+PROLOGUE = bytes.fromhex("554889e54157415641554154")
+rng = random.Random(1)
+
+
+def write_release(library, version, functions):
+    """Each function is its code and its callees. A call is added after the code for each callee."""
+    lines = ["lobj 1", f"library {library}", f"release {version}"]
+    for index, (code, callees) in enumerate(functions):
+        lines += [f"function f{index}", f"bytes {code.hex()}" + " e800000000" * len(callees)]
+        lines += [f"call {len(code) + 5 * i + 1} rel32 f{to} -4" for i, to in enumerate(callees)]
+    path = f"{library}-{version}.lobj"
+    with open(path, "w") as file:
+        file.write("\n".join(lines + ["end\n"]))
+    return path
+
+
+def link(image, functions, kept):
+    starts, at = {}, len(image)
+    for index in kept:
+        starts[index] = at
+        at += len(functions[index][0]) + 5 * len(functions[index][1])
+    for index in kept:
+        code, callees = functions[index]
+        image += code
+        for callee in callees:
+            image += b"\xe8" + struct.pack("<i", starts[callee] - len(image) - 5)
+
+
+def run(name, image, paths, exit_code):
+    with open("image", "wb") as file:
+        file.write(image)
+    began = time.monotonic()
+    done = subprocess.run([os.environ["PROGRAM"], "image", *paths], capture_output=True, text=True)
+    print(f"{name}: {len(image)} bytes, {len(paths)} releases, {time.monotonic() - began:.1f} s")
+    assert done.returncode == exit_code, done.stderr
+    return done.stdout.splitlines()
+
+
+def many_releases():
+    """Release n changes function 100 n. Only the first 450 survive, so 4 to 9 are alike."""
+    image, paths, expected = bytearray(), [], []
+    for number in range(10 * SCALE):
+        library, linked = f"lib{number:03}", number % 10
+        functions = [
+            (PROLOGUE + rng.randbytes(rng.randrange(8, 200)), rng.sample(range(i), min(i, 3)))
+            for i in range(1000)
+        ]
+        for version in range(10):
+            functions[100 * version] = (PROLOGUE + rng.randbytes(50), [])
+            paths.append(write_release(library, version, functions))
+            if version == linked:
+                link(image, functions, rng.sample(range(450), 450))
+        image += rng.randbytes(500_000) + PROLOGUE * 10_000 + bytes(200_000)
+        verdict = f"{linked}: identified" if linked < 4 else "4 or 5 or 6 or 7 or 8 or 9: ambiguous"
+        expected.append(f"{library} {verdict}")
+    lines = run("many releases", image, paths, 0)
+    assert sorted(line.split(" (")[0] for line in lines if line.startswith("lib")) == expected
+
+
+def long_chain():
+    """One changed byte at the end of a chain of calls breaks every function in it."""
+    count = 100_000
+    functions = [(rng.randbytes(16), [i + 1] if i + 1 < count else []) for i in range(count)]
+    image, paths = bytearray(), [write_release("chain", 1, functions)]
+    link(image, functions, range(count))
+    assert sum("only in this" in line for line in run("a long chain", image, paths, 0)) == count
+    image[-1] ^= 1
+    assert sum("CONFLICT" in line for line in run("a broken chain", image, paths, 1)) == count - 1
+
+
+def blank_function():
+    """A function that looks like erased flash matches at every offset of it."""
+    paths = [write_release("blank", version, [(b"\xff" * 16, [])]) for version in (1, 2)]
+    lines = run("erased flash", b"\xff" * 200_000, paths, 0)
+    assert lines[2].startswith("blank 1 or 2: ambiguous") and len(lines) == 3 + 200_000 - 15
+
+
+many_releases()
+long_chain()
+blank_function()
