@@ -76,7 +76,7 @@ test "a modified release is doubtful, and isn't a fit" {
   expect report.text == """
     No release fits.
 
-    x 1: doubtful (some calls don't fit, so this may be a modified or unknown release)
+    x 1: doubtful (some calls don't fit, as with a modified release or look-alike code)
       0x0000..0x0004  f  CONFLICT: its call to g leads to 0x0004, whose own calls don't fit
       0x0004..0x0008  g  CONFLICT: its call to h leads to other code at 0x0008
       0x000c..0x000f  s  only in this release
