@@ -3,7 +3,12 @@
 // The bytes from `start` up to, but not including, `end`.
 pub data Span { start: Size, end: Size } where start < end
 
-pub fn Span.contains(self, other: Span) -> Bool { @start <= other.start and other.end <= @end }
+pub fn Span.contains(self, other: Span) -> Bool {
+  claim result == every at in other.start..other.end { @start <= at < @end }
+
+  prove other.start <= other.end - 1 < other.end
+  @start <= other.start and other.end <= @end
+}
 
 pub fn Span.stretched_over(self, other: Span) -> Span {
   Span { start: min(@start, other.start), end: max(@end, other.end) }
