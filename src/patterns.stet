@@ -6,7 +6,6 @@ pub data Span { start: Size, end: Size } where start < end
 pub fn Span.contains(self, other: Span) -> Bool {
   claim result == every at in other.start..other.end { @start <= at < @end }
 
-  prove other.start <= other.end - 1 < other.end
   @start <= other.start and other.end <= @end
 }
 

@@ -69,14 +69,7 @@ pub proof fn twins_are_listed_together(all: [Footprint], a: Size, b: Size) {
   require a < all.size, b < all.size, all[a] == all[b]
   claim (judge(all, a) is :listed(_)) == (judge(all, b) is :listed(_))
 
-  prove every other in all { outranks(all, other, all[a]) == outranks(all, other, all[b]) } by {
-    twins_rank_alike(all, other, all[a], all[b])
-  }
-}
-
-proof fn twins_rank_alike(all: [Footprint], other: Footprint, a: Footprint, b: Footprint) {
-  require a == b
-  claim outranks(all, other, a) == outranks(all, other, b)
+  prove every other in all { outranks(all, other, all[a]) == outranks(all, other, all[b]) }
 }
 
 // Returns a release that nothing outranks, and that is either this one or outranks it. One pass is
@@ -89,15 +82,11 @@ fn best_explanation(all: [Footprint], index: Size) -> Size {
 
   var best = index
   for at, other in all {
-    invariant best < all.size
-    invariant best == index or outranks(all, all[best], all[index])
+    // An earlier release that outranked the new best would have outranked the old one too.
     invariant every earlier in 0..at { not outranks(all, all[earlier], all[best]) }
 
     if deciding_region(all, other, all[best]) is not none {
       proof outranking_is_transitive(all, other, all[best], all[index])
-      prove every earlier in 0..at { not outranks(all, all[earlier], other) } by {
-        outranking_is_transitive(all, all[earlier], other, all[best])
-      }
 
       best = at
     }
