@@ -1,4 +1,5 @@
 // These tests run the real main on a simulated machine.
+import codec
 import server/scenarios { CommandResult, run_command, start_command, write_file }
 
 const examples = embed "../examples/"
@@ -104,4 +105,118 @@ test "a report that can't be written isn't a success" with scenarios {
     process.close_output()
     expect process.wait_for_exit(1m) == 3
   })
+}
+
+// Stands for a function's unpatched bytes, as in "<open-open-op>".
+fn code(name: Str, size: Size) -> Text { "<{"{name}-".repeat(size)[..size - 2]}>" }
+
+// Writes a function that has those bytes, and then a one-byte call to each callee.
+fn function(name: Str, bytes: Str, callees: [Str] = []) -> Text {
+  var text = "function {name}\nbytes {codec.hex(bytes)}\n"
+  for i, callee in callees { text.add("bytes 00\ncall {bytes.size + i} rel8 {callee}\n") }
+  text
+}
+
+// Returns the exit code, and the report without its first two lines.
+fn search(image: Str, candidates: [(Str, Text)], options: Str = "") -> (Int, Text) {
+  var result = CommandResult {}
+  scenarios.run(main, autostart: false, () => {
+    write_file("image", image)
+    var arguments = "image {options}"
+    for i, (title, functions) in candidates {
+      header = "lobj 1\nlibrary {title.replace(" ", "\nrelease ")}\n"
+      write_file("{i}.lobj", "{header}{functions}end\n")
+      arguments.add(" {i}.lobj")
+    }
+
+    result = run_command(arguments)
+  })
+
+  (result.exit_code, result.stdout.lines()[2..].join("\n"))
+}
+
+fn fit(report: Text) -> (Int, Text) { (0, report) }
+
+fn no_fit(report: Text) -> (Int, Text) { (1, "No release fits.\n\n{report}") }
+
+const app = code("app", 16)
+const close = code("close", 32)
+const free = code("free", 40)
+const modified_free = "<free-free-free-free!free-free-free-fre>"
+const open = code("open", 48)
+
+test "a look-alike in other code doesn't hide a library that's there" with scenarios {
+  db = function("close", close, ["free"]) + function("free", free)
+  expect search("{close}\u{1}{free}{close}\u{1}{app}", [("db 1", db)]) == fit("""
+    db 1: identified
+      0x0000..0x0021  close  only in this release
+      0x0021..0x0049  free   only in this release
+      0x0049..0x006a  close  look-alike: its call to free leads to other code at 0x006a
+    """)
+}
+
+test "a look-alike doesn't tell releases apart, or list an absent library" with scenarios {
+  db = function("open", open) + function("free", free)
+  candidates = [
+    ("db 1", db),
+    ("db 2", db + function("close", close, ["free"])),
+    ("net 1", function("hangup", close, ["drop"]) + function("drop", code("drop", 40))),
+  ]
+  expect search("{open}{close}\u{1}{app}", candidates) == fit("""
+    db 1 or 2: ambiguous (the surviving functions don't single out one release)
+      0x0000..0x0030  open   only in these releases
+      0x0030..0x0051  close  look-alike: its call to free leads to other code at 0x0051
+
+    Ruled out
+      net 1: hangup at 0x0030..0x0051 matches, but its call to drop leads to other code at 0x0051
+    """)
+}
+
+test "two broken matches that a call joins are both conflicts" with scenarios {
+  stop = code("stop", 32)
+  db = function("stop", stop, ["close"])
+    + function("close", close, ["free"])
+    + function("free", free)
+    + function("open", open)
+  expect search("{stop}\u{1}{close}\u{1}{modified_free}{open}", [("db 1", db)]) == no_fit("""
+    db 1: doubtful (some calls don't fit, as with a modified release or look-alike code)
+      0x0000..0x0021  stop   CONFLICT: its call to close leads to 0x0021, whose own calls don't fit
+      0x0021..0x0042  close  CONFLICT: its call to free leads to other code at 0x0042
+      0x006a..0x009a  open   only in this release
+    """)
+}
+
+test "a broken match that also calls a confirmed one is a conflict" with scenarios {
+  reset = code("reset", 32)
+  db = function("reset", reset, ["open", "free"]) + function("open", open) + function("free", free)
+  expect search("{reset}\u{2}\u{31}{open}{modified_free}", [("db 1", db)]) == no_fit("""
+    db 1: doubtful (some calls don't fit, as with a modified release or look-alike code)
+      0x0000..0x0022  reset  CONFLICT: its call to free leads to other code at 0x0052
+      0x0022..0x0052  open   only in this release
+    """)
+}
+
+test "a look-alike has fewer than 256 unpatched bytes" with scenarios {
+  scan = code("scan", 255)
+  sort = code("sort", 256)
+  candidates = [
+    ("a 1", function("scan", scan, ["free"]) + function("free", free)),
+    ("b 1", function("sort", sort, ["free"]) + function("free", free)),
+  ]
+  expect search("{scan}\u{1}{app}{sort}\u{1}{app}", candidates) == no_fit("""
+    b 1: doubtful (some calls don't fit, as with a modified release or look-alike code)
+      0x0110..0x0211  sort  CONFLICT: its call to free leads to other code at 0x0211
+
+    Ruled out
+      a 1: scan at 0x0000..0x0100 matches, but its call to free leads to other code at 0x0100
+    """)
+}
+
+test "a call that leads outside the image is a conflict" with scenarios {
+  rom = function("close", close) + "bytes 0000\ncall 32 abs16 free\n" + function("free", free)
+  expect search("{close}\u{22}\u{40}{free}", [("rom 1", rom)]) == no_fit("""
+    rom 1: doubtful (some calls don't fit, as with a modified release or look-alike code)
+      0x0000..0x0022  close  CONFLICT: its call to free leads outside the image (is --base right?)
+      0x0022..0x004a  free   only in this release
+    """)
 }
