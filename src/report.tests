@@ -1,4 +1,5 @@
 import ./lobj
+import ./objects { Call, Function }
 import ./samples
 
 fn report_on(image: Str, candidates: [(Str, Str)]) -> Report {
@@ -136,12 +137,8 @@ fn link(source: Source, kept: [Name], filler: u8) -> List<u8> {
   image
 }
 
-test "the releases listed are those whose surviving functions are the linked release's" (
-  linked: Source,
-  changes: [List<(Name, Body)>; 3],
-  used: List<Name>,
-  filler: u8,
-) {
+// The linked release, and then others that each differ from it in up to two functions.
+fn versions(linked: Source, changes: [List<(Name, Body)>]) -> List<Source> {
   var sources: List<Source> = [linked]
   for edits in changes {
     var source = linked
@@ -149,11 +146,24 @@ test "the releases listed are those whose surviving functions are the linked rel
     sources.push(source)
   }
 
-  kept = survivors(linked, used)
-  releases = List.filled_by(sources.size, version => {
+  sources
+}
+
+fn as_releases(sources: [Source]) -> List<Release> {
+  List.filled_by(sources.size, version => {
     lobj.parse(samples.candidate("x {version}", object_code(sources[version])))
   })
+}
 
+test "the releases listed are those whose surviving functions are the linked release's" (
+  linked: Source,
+  changes: [List<(Name, Body)>; 3],
+  used: List<Name>,
+  filler: u8,
+) {
+  sources = versions(linked, changes)
+  releases = as_releases(sources)
+  kept = survivors(linked, used)
   report = identify(releases, Image { bytes: link(linked, kept, filler), base: 0 }, 3)
   expect report.has_fit == (kept.size > 0)
   if kept.is_empty() { return }
@@ -175,5 +185,138 @@ test "the releases listed are those whose surviving functions are the linked rel
     evidence = report.text.lines()[1 + slot]
     expect evidence.starts_with("  0x{(slot * slot_size).hex(4)}..")
     expect evidence.contains("  {name.name}  only in") == (sharers == alike.size)
+  }
+}
+
+// The listed releases and their rows, apart from the look-alikes.
+fn listed_lines(report: Report) -> List<Str> {
+  report.text.lines().filter(line => {
+    line.starts_with("x ") or line.starts_with("  0x") and not line.contains("  look-alike: ")
+  })
+}
+
+test "a program's own small wrappers change neither the list nor the evidence" (
+  linked: Source,
+  changes: [List<(Name, Body)>; 3],
+  used: List<Name>,
+  wrappers: List<(Name, Bool)>,
+) {
+  releases = as_releases(versions(linked, changes))
+  var bytes = link(linked, survivors(linked, used), '.')
+  alone = identify(releases, Image { bytes, base: 0 }, 3)
+
+  // Each has the bytes that a library function might have, and calls the program's own code.
+  for (name, is_revised) in wrappers {
+    bytes.extend("{fixed_code(name, Body { is_revised, callee: name })}.\u{1}app")
+  }
+
+  with_wrappers = identify(releases, Image { bytes, base: 0 }, 3)
+  expect with_wrappers.has_fit == alone.has_fit
+  expect listed_lines(with_wrappers) == listed_lines(alone)
+}
+
+// A tangle is an image of one release's functions, any number of times each, whose calls may lead
+// anywhere.
+table Length | unpatched: Size {
+  too_short  | 2
+  shortest   | 3
+  small      | 255
+  large      | 256
+}
+
+type Index = Int where 0 <= it < 3
+type Target = first | second | third | fourth | other_code | outside
+
+data Shape { length: Length, callees: (Index?, Index?) }
+data Slot { function: Index, targets: [Target; 2] }
+type Slots = List<Slot> where it.size <= 4
+data Tangle { shapes: [Shape; 3], slots: Slots }
+
+const tangle_slot_size = 0x200
+
+fn Shape.calls(self) -> List<Index> { [@callees.0, @callees.1].filter_map(callee => callee) }
+
+fn Tangle.code(self, function: Index) -> List<u8> {
+  [u8('a' + function)] + List.filled(@shapes[function].length.unpatched - 1, u8('-'))
+}
+
+fn Tangle.release(self) -> Release {
+  functions = List.filled_by(3, index => {
+    code = @code(index)
+    callees = @shapes[index].calls()
+    Function {
+      name: "f{index}",
+      pattern: code.map(byte => some(byte)) + List.filled(2 * callees.size, none),
+      calls: List.filled_by(callees.size, i => {
+        Call { offset: code.size + 2 * i, encoding: :abs16, callee: callees[i], addend: 0 }
+      }),
+    }
+  })
+
+  Release { library: "x", version: "1", functions }
+}
+
+fn Tangle.image(self) -> List<u8> {
+  var image = List<u8>()
+  for at, slot in @slots {
+    image.extend(@code(slot.function))
+    for target in slot.targets { image.put_le16(u16(Int(target) * tangle_slot_size)) }
+    image.grow_to((at + 1) * tangle_slot_size, 0)
+  }
+
+  image.grow_to(Int(Target.outside) * tangle_slot_size, 0)
+  image
+}
+
+// For each of a slot's calls, the slot that it leads to, if that holds the function that it names.
+fn Tangle.reached(self, at: Size) -> List<Size?> {
+  callees = @shapes[@slots[at].function].calls()
+  List.filled_by(callees.size, i => {
+    target = Int(@slots[at].targets[i])
+    if @slots.get(target)?.function == callees[i] { some(target) } else { none }
+  })
+}
+
+fn Tangle.holds(self, at: Size, depth: Size) -> Bool {
+  depth == 0 or @reached(at).all(callee => callee is some(next) and @holds(next, depth - 1))
+}
+
+// How the slot's row has to be marked, by README.md's rule. It's none if the slot isn't a match.
+fn Tangle.mark(self, at: Size) -> Str? {
+  matches = List
+    .filled_by(@slots.size, i => i)
+    .filter(i => @shapes[@slots[i].function].length is not :too_short)
+  if not matches.has(at) { return none }
+  if @holds(at, @slots.size) { return "only in this release" }
+
+  shape = @shapes[@slots[at].function]
+  leaves_image = @slots[at].targets[..shape.calls().size].has(:outside)
+  is_joined = matches.any(other => {
+    other != at and (@reached(at).has(other) or @reached(other).has(at))
+  })
+
+  if shape.length is :large or leaves_image or is_joined { "CONFLICT:" } else { "look-alike:" }
+}
+
+test "each match is evidence, a conflict or a look-alike, as a plain model says" (
+  tangles: [Tangle; 8],
+) {
+  for tangle in tangles {
+    report = identify([tangle.release()], Image { bytes: tangle.image(), base: 0 }, 3)
+    marks = List.filled_by(tangle.slots.size, at => tangle.mark(at))
+    has_evidence = marks.has("only in this release")
+    has_conflict = marks.has("CONFLICT:")
+    expect report.has_fit == (has_evidence and not has_conflict)
+    expect report.text.contains("x 1: doubtful") == has_conflict
+    if not has_evidence and not has_conflict {
+      expect report.text.contains("Ruled out\n  x 1: f") == marks.has("look-alike:")
+      continue
+    }
+
+    for at, mark in marks {
+      expected = mark else continue
+      start = "  {offset(at * tangle_slot_size)}.."
+      expect report.text.lines().any(line => line.starts_with(start) and line.contains(expected))
+    }
   }
 }
