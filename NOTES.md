@@ -12,9 +12,6 @@ SPEC.md is a brief, so these were decided here. The owner may want them otherwis
   disproved.
 - **Are calls between libraries checked?** No. The library that's called may not be among the
   candidates, so such an address is only ignored.
-- **What if the bytes match and the calls don't?** The image may hold a modified release, or one
-  that isn't a candidate. That's reported as doubtful, and not as a fit or as nothing. The price is
-  that a small wrapper which looks like unrelated code can make an absent library doubtful.
 
 ## Rules that must always hold
 1. Only bytes that are marked for patching are ignored. One other byte that differs is no match.
@@ -26,6 +23,9 @@ SPEC.md is a brief, so these were decided here. The owner may want them otherwis
 6. No library drops out of the list: a release that has evidence is only ruled out in favor of a
    listed release of the same library that explains all of it.
 7. A damaged candidate file stops the run. It never gives a shorter list.
+8. A look-alike never changes which releases fit, and never counts as evidence.
+9. A match with broken calls that isn't a look-alike is a conflict, unless it lies within matches
+   whose calls hold.
 
 ## Other rules
 - A function is shared if another release's bytes match in the same place, whatever its name there.
@@ -34,7 +34,8 @@ SPEC.md is a brief, so these were decided here. The owner may want them otherwis
 - A function that another library has too doesn't choose between the releases of this one.
 - Where a call leads can tell two releases apart, even if all their functions' bytes are shared.
 - A release is identified by a combination of shared functions if no other has them all.
-- A match with broken calls is no conflict if it lies within matches whose calls hold.
+- A match with broken calls has no row if it lies within matches whose calls hold, whether or not
+  it's a look-alike. Its release is still named after "also in", since it has those bytes.
 - A release with a conflict is only ruled out by one that has the same conflict.
 - A function may be in the image more than once, and a call may lead to any copy.
 - Addresses don't wrap around, and functions needn't be aligned.

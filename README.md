@@ -44,10 +44,27 @@ choose among the candidates, so give it every release that you have.
 | identified | It has evidence that no other listed release has. |
 | ambiguous | The library is there, but other releases of it share this one's evidence. |
 | possible | Other libraries have all of its evidence too, so it may not be there at all. |
-| doubtful | Some of its functions match while their calls don't. Look at the CONFLICT lines: it may be a modified or unknown release, a wrong `--base`, or unrelated code that looks alike. |
-| Ruled out | Another release of the library explains all that it does and more. Or its only matches have broken calls, and other functions explain those bytes. |
+| doubtful | Some of its functions match while their calls don't, and they aren't look-alikes. Look at the CONFLICT lines: it may be a modified or unknown release, a wrong `--base`, or still unrelated code. |
+| Ruled out | Another release of the library explains all that it does and more. Or its only matches have broken calls, and each is a look-alike or lies within other functions whose calls hold. |
 | Not found | None of the functions that were searched for is in the image. |
 | Not searched for | All of its functions are shorter than `--min-bytes`. |
+
+## Chance matches
+A small function can match code that isn't the library's. So a match with broken calls is a
+**look-alike** when all three of these are true:
+
+- It has fewer than 256 unpatched bytes.
+- None of its calls leads outside the image.
+- No call joins it to another match of the same release, in either direction. A call joins two
+  matches when it leads to the start of a match of the function that it names, whether or not that
+  one's own calls hold. A function that's too short to be searched for joins nothing, and neither
+  does a call from a match to itself.
+
+A look-alike is neither evidence nor a conflict. Under a listed release, its row says `look-alike:`
+in place of `CONFLICT:`. A release that has nothing but look-alikes is ruled out.
+
+The bytes can't always tell a stranger from a modified library. So a modified release can pass as a
+fit, or be ruled out, when its only broken calls are in look-alikes.
 
 ## The .lobj format
 A candidate is a UTF-8 text file that describes one release. `#` starts a comment, indentation is

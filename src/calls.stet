@@ -15,7 +15,12 @@ pub fn Placement.span(self, release: Release) -> Span {
 // Where a call leads, if that's not to its callee in good order. The numbers are image offsets.
 pub type Fault = outside_image | other_bytes(Size) | broken_callee(Size)
 
-pub data BrokenMatch { placement: Placement, call: Call, fault: Fault }
+// A look-alike is taken for unrelated code that has the function's bytes by chance. `call` is just
+// the first of the calls that are broken.
+pub data BrokenMatch { placement: Placement, call: Call, fault: Fault, is_look_alike: Bool }
+
+// A function with this many unpatched bytes isn't taken to match by chance.
+const too_long_for_chance = 256
 
 // Each match is either confirmed or broken. The helpers are the other functions that the confirmed
 // ones lead to, which were too short to search for.
@@ -83,6 +88,7 @@ pub fn check(release: Release, image: Image, matches: [Placement]) -> Checked {
   }
 
   sound = sound_placements(release, image, matches)
+  joined = joined_matches(release, image, matches, sound)
   var confirmed = List<Placement>(), broken = List<BrokenMatch>()
   for placement in matches {
     if sound.has(placement) {
@@ -90,12 +96,48 @@ pub fn check(release: Release, image: Image, matches: [Placement]) -> Checked {
     } else {
       call = first_stray_call(release, image, placement, sound)
         else panic("a match is only dropped for one of its calls")
-      broken.push(BrokenMatch { placement, call, fault: fault_of(release, image, placement, call) })
+      broken.push(BrokenMatch {
+        placement,
+        call,
+        fault: fault_of(release, image, placement, call),
+        is_look_alike: not joined.has(placement) and may_be_chance(release, image, placement),
+      })
     }
   }
 
   helpers = follow_calls(release, image, confirmed).difference(Set.of(confirmed)).keys()
   Checked { confirmed, helpers, broken }
+}
+
+// Returns the matches at either end of a call from a broken match to another match. A sound match
+// never calls a broken one, so its calls are skipped.
+fn joined_matches(
+  release: Release,
+  image: Image,
+  matches: [Placement],
+  sound: Set<Placement>,
+) -> Set<Placement> {
+  all = Set.of(matches)
+  var joined = Set<Placement>()
+  for caller in matches {
+    if sound.has(caller) { continue }
+    for call in release.functions[caller.function].calls {
+      callee = destination(image, caller.start, call) else continue
+      if callee != caller and all.has(callee) {
+        _ = joined.add(caller)
+        _ = joined.add(callee)
+      }
+    }
+  }
+
+  joined
+}
+
+// Unrelated code calls into the image too, so a call that leaves it suggests a wrong base instead.
+fn may_be_chance(release: Release, image: Image, placement: Placement) -> Bool {
+  function = release.functions[placement.function]
+  patterns.fixed_size(function.pattern) < too_long_for_chance
+    and function.calls.all(call => destination(image, placement.start, call) is not none)
 }
 
 // Of the matches and the functions that they lead to, returns those whose calls all hold.

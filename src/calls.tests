@@ -53,6 +53,30 @@ test "functions that call each other stand or fall together" {
   expect checked(cycle, [0xaa, 1, 0xbb, 0xfe], matches).confirmed == []
 }
 
+fn look_alikes(source: Str, bytes: [u8], matches: [Placement]) -> List<Bool> {
+  checked(source, bytes, matches).broken.map(broken => broken.is_look_alike)
+}
+
+test "a function that wasn't searched for joins nothing" {
+  bytes: [u8; 5] = [0xaa, 1, 0xbb, 1, 0xee]
+  expect look_alikes(chain, bytes, [at(0, 0), at(1, 2)]) == [false, false]
+  expect look_alikes(chain, bytes, [each(at(0, 0), at(1, 2))]) == [true]
+}
+
+test "a call to itself doesn't join a match, but one to another copy does" {
+  recursive = chain.replace("aa 00", "aa 00 00\ncall 2 rel8 a")
+  matches = [at(0, 0), at(0, 3)]
+  expect look_alikes(recursive, [0xaa, 0, 0xfe, 0xaa, 0, 0xfe], matches) == [true, true]
+  expect look_alikes(recursive, [0xaa, 0, 0xfe, 0xaa, 0, 0xfb], matches) == [false, false]
+}
+
+test "a match isn't a look-alike if a later call leads outside the image" {
+  forked = chain.replace("aa 00", "aa 00 00\ncall 2 rel8 c")
+  expect look_alikes(forked, [0xaa, 0, 0], [at(0, 0)]) == [true]
+  expect look_alikes(forked, [0xaa, 0, 1], [at(0, 0)]) == [false]
+  expect look_alikes(forked, [0xaa, 2, 0], [at(0, 0)]) == [false]
+}
+
 test "each encoding leads back to the address that a linker stored" (
   caller: u8,
   callee: u8,

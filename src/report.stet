@@ -108,8 +108,9 @@ fn Case.describe(self, finding: Finding) -> Text {
     }
 
     for broken in checked.broken {
-      if @survey.footprints[index].conflicts.has(broken.placement.span(release)) {
-        _ = rows.add(row(release, broken.placement, "CONFLICT: {stray_call(release, broken)}"))
+      if @survey.regions.containing(broken.placement.span(release)) is none {
+        mark = if broken.is_look_alike { "look-alike" } else { "CONFLICT" }
+        _ = rows.add(row(release, broken.placement, "{mark}: {stray_call(release, broken)}"))
       }
     }
   }
@@ -168,7 +169,7 @@ fn Case.why_outranked(self, loser: Size, winner: Size) -> Text {
     extent.contains(broken.placement.span(release))
   })
 
-  if broken is some(look_alike) { return why_broken(release, look_alike) }
+  if broken is some(deciding) { return why_broken(release, deciding) }
 
   extra = @survey.checked[winner].confirmed.first_where(found => extent.contains(found.span(rival)))
     else panic("evidence is made from confirmed matches")

@@ -86,6 +86,31 @@ test "a modified release is doubtful, and isn't a fit" {
     """
 }
 
+test "a look-alike and a conflict may have the same bytes" {
+  report = report_on("top\u{1}mid\u{1}EDIT", [("x 1", "f=top>g g=mid>h h=leaf alias=mid>h")])
+  expect report.text == """
+    No release fits.
+
+    x 1: doubtful (some calls don't fit, as with a modified release or look-alike code)
+      0x0000..0x0004  f      CONFLICT: its call to g leads to 0x0004, whose own calls don't fit
+      0x0004..0x0008  alias  look-alike: its call to h leads to other code at 0x0008
+      0x0004..0x0008  g      CONFLICT: its call to h leads to other code at 0x0008
+
+    """
+}
+
+test "a look-alike doesn't save a release from being ruled out" {
+  candidates = [("x 1", "s=sum w=top>h h=leaf"), ("x 2", "s=sum f=new")]
+  expect report_on("sumnewtop\u{1}app", candidates) == fits("""
+    x 2: identified
+      0x0000..0x0003  s  also in x 1
+      0x0003..0x0006  f  only in this release
+
+    Ruled out
+      x 1: x 2 explains the same bytes, and also f at 0x0003..0x0006
+    """)
+}
+
 // A toy library of four functions, each of which has two possible bodies and may call one other.
 type Name = a | b | c | d
 

@@ -58,10 +58,10 @@ fn footprint_of(release: Release, checked: Checked, regions: Regions) -> Footpri
     extent = extent.stretched_over(span)
   }
 
-  // Inside a region, a broken match is just a look-alike of a function whose calls do hold.
+  // Inside a region, a broken match's bytes are explained by functions whose calls do hold.
   for broken in checked.broken {
     span = broken.placement.span(release)
-    if regions.containing(span) is none { _ = conflicts.add(span) }
+    if not broken.is_look_alike and regions.containing(span) is none { _ = conflicts.add(span) }
   }
 
   Footprint { library: release.library, evidence, conflicts }

@@ -26,8 +26,15 @@ test "a function needs enough unpatched bytes to be evidence" {
 }
 
 test "a broken match is a conflict unless a confirmed one accounts for it" {
-  image = "abc\u{1}new"
-  expect footprints(image, ["f=abc>g g=old"])[0].conflicts == Set.of([span(0, 4)])
-  expect footprints(image, ["f=abc>g g=old", "f=abc>g g=new"])[0].conflicts.is_empty()
-  expect footprints(image, ["f=abc>g g=old", "f=abc"])[0].conflicts == Set.of([span(0, 4)])
+  image = "abc\u{2}\u{4}newsum"
+  stale = "f=abc>g>s g=old s=sum"
+  expect footprints(image, [stale])[0].conflicts == Set.of([span(0, 5)])
+  expect footprints(image, [stale, "f=abc>g>s g=new s=sum"])[0].conflicts.is_empty()
+  expect footprints(image, [stale, "f=abc"])[0].conflicts == Set.of([span(0, 5)])
+}
+
+test "a look-alike leaves no footprint, even if it calls another release's match" {
+  others = each("f=abc>g g=new", "f=abc", "g=new", "g=absent")
+  expect footprints("abc\u{1}new", ["f=abc>g g=old", others])[0]
+    == Footprint { library: "x", evidence: Map(), conflicts: Set() }
 }

@@ -7,6 +7,7 @@ pub type Region = Size
 
 // `evidence` has the part of each region that the release's confirmed matches reach over.
 // `conflicts` are its matches whose calls are broken, and which no other match accounts for.
+// Look-alikes are in neither, so they can't sway a verdict.
 pub data Footprint { library: Text, evidence: Map<Region, Span>, conflicts: Set<Span> }
 
 pub type Listing =
