@@ -105,13 +105,18 @@ Proved, for every input:
 - A match ignores exactly the marked bytes, and the search returns exactly the places that match.
 - Each call of a confirmed function leads to the bytes of the function that it names, and that
   one's calls hold too.
+- Each of a release's matches is either confirmed or broken, and a broken one is taken for a
+  look-alike exactly when it meets the three conditions above.
+- Evidence comes only from confirmed matches, and no conflict comes from a look-alike. Any other
+  broken match is a conflict, unless it lies within a stretch that's marked as explained. Working out
+  those stretches from the confirmed matches is only tested.
 - Given each release's evidence, one is only identified if every other candidate lacks some of its
   evidence. Releases of a library with the same evidence and conflicts are listed together or not at
   all. One that has evidence is listed unless a listed release of its library explains all of it and
   more.
 
-Only tested: reading .lobj files, that no function whose calls hold is dropped, gathering the matches
-into evidence, the choice among the four listed verdicts apart from the rule above, and the report's
+Only tested: reading .lobj files, that no function whose calls hold is dropped, the rest of gathering
+the matches into evidence, the choice among the four listed verdicts apart from the rule above, and the report's
 text. The tests include a toy linker, whose generated images have known answers.
 
 Everything is held in memory. An 88 MB image and 1,000 releases of 1,000 functions each took 8

@@ -82,20 +82,60 @@ spec fn is_in_image(release: Release, image: Image, placement: Placement) -> Boo
     and appears(release.functions[placement.function].pattern, image.bytes, placement.start)
 }
 
+spec fn joins(release: Release, image: Image, caller: Placement, callee: Placement) -> Bool {
+  caller != callee
+    and any call in calls_of(release, caller) { leads_to(image, caller, call, callee) }
+}
+
+spec fn is_joined(release: Release, image: Image, matches: [Placement], found: Placement) -> Bool {
+  any other in matches {
+    joins(release, image, found, other) or joins(release, image, other, found)
+  }
+}
+
+// README.md's three conditions, for a match whose calls are broken.
+spec fn looks_alike(
+  release: Release,
+  image: Image,
+  matches: [Placement],
+  found: Placement,
+) -> Bool {
+  found.function < release.functions.size
+    and release.functions[found.function].pattern.count(byte => byte is not none) < 256
+    and (every call in calls_of(release, found) {
+      0 <= named_offset(image, found.start, call) < image.bytes.size
+    })
+    and not is_joined(release, image, matches, found)
+}
+
 pub fn check(release: Release, image: Image, matches: [Placement]) -> Checked {
   claim every placement in result.confirmed {
     matches.has(placement) and sound_placements(release, image, matches).has(placement)
+  }
+
+  // No match is lost, and the only ones that are let off are those that the rule names.
+  claim every placement in matches {
+    result.confirmed.has(placement) != any broken in result.broken { broken.placement == placement }
+  }
+
+  claim every broken in result.broken {
+    broken.is_look_alike == looks_alike(release, image, matches, broken.placement)
   }
 
   sound = sound_placements(release, image, matches)
   joined = joined_matches(release, image, matches, sound)
   var confirmed = List<Placement>(), broken = List<BrokenMatch>()
   for placement in matches {
+    invariant every done in broken {
+      done.is_look_alike == looks_alike(release, image, matches, done.placement)
+    }
+
     if sound.has(placement) {
       confirmed.push(placement)
     } else {
       call = first_stray_call(release, image, placement, sound)
         else panic("a match is only dropped for one of its calls")
+      prove joined.has(placement) == is_joined(release, image, matches, placement)
       broken.push(BrokenMatch {
         placement,
         call,
@@ -117,11 +157,40 @@ fn joined_matches(
   matches: [Placement],
   sound: Set<Placement>,
 ) -> Set<Placement> {
+  claim every placement in result { is_joined(release, image, matches, placement) }
+  claim every caller in matches {
+    every callee in matches {
+      if not sound.has(caller) and joins(release, image, caller, callee) {
+        result.has(caller) and result.has(callee)
+      }
+    }
+  }
+
   all = Set.of(matches)
   var joined = Set<Placement>()
-  for caller in matches {
+  for at, caller in matches {
+    invariant every placement in joined { is_joined(release, image, matches, placement) }
+    invariant every done in matches[..at] {
+      every callee in matches {
+        if not sound.has(done) and joins(release, image, done, callee) {
+          joined.has(done) and joined.has(callee)
+        }
+      }
+    }
+
     if sound.has(caller) { continue }
-    for call in release.functions[caller.function].calls {
+    spec before = joined
+    for i, call in release.functions[caller.function].calls {
+      invariant every placement in before { joined.has(placement) }
+      invariant every placement in joined { is_joined(release, image, matches, placement) }
+      invariant every done in calls_of(release, caller)[..i] {
+        every callee in matches {
+          if callee != caller and leads_to(image, caller, done, callee) {
+            joined.has(caller) and joined.has(callee)
+          }
+        }
+      }
+
       callee = destination(image, caller.start, call) else continue
       if callee != caller and all.has(callee) {
         _ = joined.add(caller)

@@ -49,7 +49,29 @@ fn find_matches(releases: [Release], image: [u8], min_bytes: MinBytes) -> List<L
   matches
 }
 
+spec fn is_accounted_for(span: Span, conflicts: Set<Span>, regions: Regions) -> Bool {
+  conflicts.has(span)
+    or any region in regions.spans { region.start <= span.start and span.end <= region.end }
+}
+
 fn footprint_of(release: Release, checked: Checked, regions: Regions) -> Footprint {
+  // A look-alike is neither evidence nor a conflict.
+  claim every _, extent in result.evidence {
+    any placement in checked.confirmed { extent.contains(placement.span(release)) }
+  }
+
+  claim every span in result.conflicts {
+    any broken in checked.broken {
+      not broken.is_look_alike and broken.placement.span(release) == span
+    }
+  }
+
+  // Any other broken match is a conflict, unless it lies within a region.
+  claim every broken in checked.broken {
+    broken.is_look_alike
+      or is_accounted_for(broken.placement.span(release), result.conflicts, regions)
+  }
+
   var evidence = Map<Region, Span>(), conflicts = Set<Span>()
   for placement in checked.confirmed {
     span = placement.span(release)
@@ -59,7 +81,11 @@ fn footprint_of(release: Release, checked: Checked, regions: Regions) -> Footpri
   }
 
   // Inside a region, a broken match's bytes are explained by functions whose calls do hold.
-  for broken in checked.broken {
+  for at, broken in checked.broken {
+    invariant every done in checked.broken[..at] {
+      done.is_look_alike or is_accounted_for(done.placement.span(release), conflicts, regions)
+    }
+
     span = broken.placement.span(release)
     if not broken.is_look_alike and regions.containing(span) is none { _ = conflicts.add(span) }
   }
@@ -86,6 +112,10 @@ fn Regions.new(take spans: List<Span>) -> Regions {
 }
 
 pub fn Regions.containing(self, span: Span) -> Region? {
+  claim if result is some(found) {
+    found < @spans.size and @spans[found].start <= span.start and span.end <= @spans[found].end
+  }
+
   region = @spans.partition_point(other => other.end <= span.start)
   if (try @spans.get(region)).contains(span) { region } else { none }
 }
