@@ -8,17 +8,17 @@ and checks that the functions' calls lead to one another.
     tmp/libid examples/pump.bin examples/*.lobj
 
 ```text
-Searched 112 bytes, loaded at 0x0, for 5 releases. Ranges are offsets in the image.
+Searched 160 bytes, loaded at 0x0, for 5 releases. Ranges are offsets in the image.
 
 ringlog 2.0: identified
-  0x0050..0x005f  log_put  only in this release
+  0x0060..0x0083  log_put  only in this release
 
 zpack 1.1 or 1.2: ambiguous (the surviving functions don't single out one release)
-  0x0010..0x0028  pack      only in these releases
-  0x0030..0x0045  checksum  also in zpack 1.0
+  0x0010..0x003c  pack      only in these releases
+  0x0040..0x0060  checksum  also in zpack 1.0
 
 Ruled out
-  zpack 1.0: zpack 1.1 explains the same bytes, and also pack at 0x0010..0x0028
+  zpack 1.0: zpack 1.1 explains the same bytes, and also pack at 0x0010..0x003c
 
 Not found
   ringlog 3.0
@@ -76,15 +76,16 @@ library zpack
 release 1.1
 
 function pack
-  bytes 53 48 89 fb ba 09 00 00 00
+  bytes 53 55 41 54 48 89 fb 48 89 f5 41 bc 09 00 00 00
   bytes e8 00000000
-  call 10 rel32 checksum -4
+  call 17 rel32 checksum -4
   bytes 33 05 00000000
-  patch 16 4  # the address of a variable
-  bytes 89 03 5b c3
+  patch 23 4  # the address of a variable
+  bytes 89 04 2b 44 88 64 2b 04 48 8d 45 05 41 5c 5d 5b c3
 
 function checksum
-  bytes 31 c0 48 85 f6 74 0d 0f b6 17 01 d0 48 ff c7 48 ff ce 75 f3 c3
+  bytes b8 01 00 00 00 48 85 f6 74 10 0f b6 17 c1 c0 05
+  bytes 01 d0 48 ff c7 48 ff ce 75 f0 35 5a 5a 5a 5a c3
 
 end
 ```

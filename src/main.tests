@@ -21,17 +21,17 @@ test "the README's example, whatever the order of the candidates" with scenarios
     "zpack-1.2.lobj ringlog-3.0.lobj zpack-1.1.lobj ringlog-2.0.lobj zpack-1.0.lobj",
   )
   expected = """
-    Searched 112 bytes, loaded at 0x0, for 5 releases. Ranges are offsets in the image.
+    Searched 160 bytes, loaded at 0x0, for 5 releases. Ranges are offsets in the image.
 
     ringlog 2.0: identified
-      0x0050..0x005f  log_put  only in this release
+      0x0060..0x0083  log_put  only in this release
 
     zpack 1.1 or 1.2: ambiguous (the surviving functions don't single out one release)
-      0x0010..0x0028  pack      only in these releases
-      0x0030..0x0045  checksum  also in zpack 1.0
+      0x0010..0x003c  pack      only in these releases
+      0x0040..0x0060  checksum  also in zpack 1.0
 
     Ruled out
-      zpack 1.0: zpack 1.1 explains the same bytes, and also pack at 0x0010..0x0028
+      zpack 1.0: zpack 1.1 explains the same bytes, and also pack at 0x0010..0x003c
 
     Not found
       ringlog 3.0
@@ -55,23 +55,23 @@ test "an empty image holds nothing" with scenarios {
 
 test "--min-bytes sets how short a function may be" with scenarios {
   with_examples(() => {
-    expect run_command("pump.bin ringlog-2.0.lobj --min-bytes 15").exit_code == 0
-    too_short = run_command("pump.bin ringlog-2.0.lobj --min-bytes 16")
+    expect run_command("pump.bin ringlog-2.0.lobj --min-bytes 35").exit_code == 0
+    too_short = run_command("pump.bin ringlog-2.0.lobj --min-bytes 36")
     expect too_short.exit_code == 1
-    expect too_short.stdout.ends_with("has 16 or more unpatched bytes\n  ringlog 2.0\n")
+    expect too_short.stdout.ends_with("has 36 or more unpatched bytes\n  ringlog 2.0\n")
   })
 }
 
 test "absolute calls are read against --base" with scenarios {
+  spin = code("spin", 32)
   with_examples(() => {
     write_file(
       "rom.lobj",
-      "lobj 1\nlibrary rom\nrelease 1\nfunction spin\nbytes 0102030405060708090a0b0c 0000\n"
-        + "call 12 abs16 spin\nend\n",
+      "lobj 1\nlibrary rom\nrelease 1\n{function("spin", spin)}bytes 0000\ncall 32 abs16 spin\nend\n",
     )
-    write_file("rom", [0xff, 1, 2, 3, 4, 5, 6, 7, 8, 9, 10, 11, 12, 0x01, 0x80])
+    write_file("rom", concat([[0xff], spin, [0x01, 0x80]]))
     expect run_command("rom rom.lobj --base {each("0x8000", "32768")}").stdout
-      .ends_with("rom 1: identified\n  0x0001..0x000f  spin  only in this release\n")
+      .ends_with("rom 1: identified\n  0x0001..0x0023  spin  only in this release\n")
     without_base = run_command("rom rom.lobj")
     expect without_base.exit_code == 1
     expect without_base.stdout.ends_with("leads outside the image (is --base right?)\n")

@@ -52,7 +52,7 @@ def many_releases():
     for number in range(10 * SCALE):
         library, linked = f"lib{number:03}", number % 10
         functions = [
-            (PROLOGUE + rng.randbytes(rng.randrange(8, 200)), rng.sample(range(i), min(i, 3)))
+            (PROLOGUE + rng.randbytes(rng.randrange(20, 200)), rng.sample(range(i), min(i, 3)))
             for i in range(1000)
         ]
         for version in range(10):
@@ -70,7 +70,7 @@ def many_releases():
 def long_chain():
     """One changed byte at the end of a chain of calls breaks every function in it."""
     count = 100_000
-    functions = [(rng.randbytes(16), [i + 1] if i + 1 < count else []) for i in range(count)]
+    functions = [(rng.randbytes(32), [i + 1] if i + 1 < count else []) for i in range(count)]
     image, paths = bytearray(), [write_release("chain", 1, functions)]
     link(image, functions, range(count))
     assert sum("only in this" in line for line in run("a long chain", image, paths, 0)) == count
@@ -80,9 +80,9 @@ def long_chain():
 
 def blank_function():
     """A function that looks like erased flash matches at every offset of it."""
-    paths = [write_release("blank", version, [(b"\xff" * 16, [])]) for version in (1, 2)]
+    paths = [write_release("blank", version, [(b"\xff" * 32, [])]) for version in (1, 2)]
     lines = run("erased flash", b"\xff" * 200_000, paths, 0)
-    assert lines[2].startswith("blank 1 or 2: ambiguous") and len(lines) == 3 + 200_000 - 15
+    assert lines[2].startswith("blank 1 or 2: ambiguous") and len(lines) == 3 + 200_000 - 31
 
 
 many_releases()
