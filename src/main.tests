@@ -220,3 +220,42 @@ test "a call that leads outside the image is a conflict" with scenarios {
       0x0022..0x004a  free   only in this release
     """)
 }
+
+// Three small libraries. Only sum's function in the image has 32 unpatched bytes.
+fn search_small_functions(options: Str) -> (Int, Text) {
+  get = code("get", 31)
+  crc = code("crc", 32)
+  put = code("put", 31)
+  candidates = [
+    ("err 1", function("get", get) + function("free", free)),
+    ("sum 1", function("crc", crc)),
+    ("tiny 1", function("put", put)),
+  ]
+  search("{get}{crc}{put}", candidates, options)
+}
+
+test "a chance match of a short function doesn't identify a library" with scenarios {
+  expect search_small_functions("") == fit("""
+    sum 1: identified
+      0x001f..0x003f  crc  only in this release
+
+    Not found
+      err 1
+
+    Not searched for, since no function has 32 or more unpatched bytes
+      tiny 1
+    """)
+}
+
+test "a lower --min-bytes lets short functions count" with scenarios {
+  expect search_small_functions("--min-bytes 12") == fit("""
+    err 1: identified
+      0x0000..0x001f  get  only in this release
+
+    sum 1: identified
+      0x001f..0x003f  crc  only in this release
+
+    tiny 1: identified
+      0x003f..0x005e  put  only in this release
+    """)
+}
