@@ -259,3 +259,22 @@ test "a lower --min-bytes lets short functions count" with scenarios {
       0x003f..0x005e  put  only in this release
     """)
 }
+
+type Count = Int where 1 <= it <= 40
+
+test "by default a library is listed only for a function with 32 unpatched bytes" (
+  functions: [(Count, Count); 3],
+) with scenarios {
+  // Neither patched bytes nor several short functions make up for the length.
+  var image = "", library = ""
+  for i, (unpatched, patched) in functions {
+    bytes = "{i}".repeat(unpatched) + "?".repeat(patched)
+    library.add(function("f{i}", bytes) + "patch {unpatched} {patched}\n")
+    image.add(bytes)
+  }
+
+  (exit_code, report) = search(image, [("x 1", library)])
+  is_there = functions.any(((unpatched, _)) => unpatched >= 32)
+  expect exit_code == if is_there { 0 } else { 1 }
+  for i, (unpatched, _) in functions { expect report.contains("  f{i}  ") == (unpatched >= 32) }
+}
