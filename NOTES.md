@@ -3,9 +3,6 @@
 ## Open questions
 SPEC.md is a brief, so these were decided here. The owner may want them otherwise.
 
-- **How short is too short?** A function such as a lone `ret` matches all over any image. So one
-  with fewer than 12 unpatched bytes is only checked where a call leads to it, and isn't evidence
-  by itself. `--min-bytes` changes the number.
 - **May a program hold two releases of one library?** Yes, and both are listed if each has evidence
   that the other lacks. But where one release explains everything that another does, and more, the
   other is ruled out, although a second copy that's stripped to its shared functions can't be
@@ -26,6 +23,7 @@ SPEC.md is a brief, so these were decided here. The owner may want them otherwis
 8. A look-alike never changes which releases fit, and never counts as evidence.
 9. A match with broken calls that isn't a look-alike is a conflict, unless it lies within matches
    whose calls hold.
+10. A function with fewer unpatched bytes than `--min-bytes` is never evidence by itself.
 
 ## Other rules
 - A function is shared if another release's bytes match in the same place, whatever its name there.

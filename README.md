@@ -30,7 +30,7 @@ stops just before its second offset.
 | Option | Meaning |
 |-|-|
 | `--base ADDRESS` | Where the image's first byte is loaded, 0 by default. Only absolute calls need it. The image is read as one flat run of bytes. |
-| `--min-bytes N` | The unpatched bytes that a function needs to be evidence, 12 by default. A shorter one is only checked where a call leads to it. |
+| `--min-bytes N` | The unpatched bytes that a function needs to be evidence, 32 by default. A shorter one is only checked where a call leads to it. |
 
 The exit code is 0 if a release fits, 1 if none does, 2 for a bad argument or file, and 3 if the
 report couldn't be written.
@@ -50,8 +50,15 @@ choose among the candidates, so give it every release that you have.
 | Not searched for | All of its functions are shorter than `--min-bytes`. |
 
 ## Chance matches
-A small function can match code that isn't the library's. So a match with broken calls is a
-**look-alike** when all three of these are true:
+A small function can match code that isn't the library's. Two rules deal with that, and each has a
+limit.
+
+**A function under `--min-bytes` is never evidence by itself.** It isn't searched for, and is only
+checked where a call leads to it. So a library is missed if only such functions of it were linked,
+and finding them can't tell two releases apart. A lower `--min-bytes` finds more, and lets in more
+chance matches.
+
+**A match with broken calls is a look-alike** when all three of these are true:
 
 - It has fewer than 256 unpatched bytes.
 - None of its calls leads outside the image.

@@ -15,7 +15,7 @@ data Options {
   image: cli.File,                       // the finished binary
   candidates: Candidates,                // a .lobj file for each release to look for
   base: Address = Address { value: 0 },  // the address at which the image's first byte is loaded
-  min_bytes: MinBytes = 12,              // the unpatched bytes that a function needs to be evidence
+  min_bytes: MinBytes = 32,              // the unpatched bytes that a function needs to be evidence
 }
 
 Options is cli.Cli {
