@@ -78,6 +78,19 @@ def long_chain():
     assert sum("CONFLICT" in line for line in run("a broken chain", image, paths, 1)) == count - 1
 
 
+def many_look_alikes():
+    """A wrapper's bytes are all over the program's own code, and don't hide its library."""
+    count = 100_000
+    wrapper = rng.randbytes(32)
+    functions = [(rng.randbytes(40), [i + 1]) for i in range(2000)] + [(wrapper, [0])]
+    image, paths = bytearray(), [write_release("db", 1, functions)]
+    link(image, functions, range(len(functions)))
+    image += (wrapper + b"\xe8" + bytes(4) + b"\xc3") * count
+    lines = run("many look-alikes", image, paths, 0)
+    assert lines[2] == "db 1: identified" and len(lines) == 3 + len(functions) + count
+    assert sum("look-alike:" in line for line in lines) == count
+
+
 def blank_function():
     """A function that looks like erased flash matches at every offset of it."""
     paths = [write_release("blank", version, [(b"\xff" * 32, [])]) for version in (1, 2)]
@@ -87,4 +100,5 @@ def blank_function():
 
 many_releases()
 long_chain()
+many_look_alikes()
 blank_function()
