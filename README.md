@@ -113,19 +113,20 @@ Proved, for every input:
 - A match ignores exactly the marked bytes, and the search returns exactly the places that match.
 - Each call of a confirmed function leads to the bytes of the function that it names, and that
   one's calls hold too.
-- Each of a release's matches is either confirmed or broken, and a broken one is taken for a
+- Given a release's matches, each is either confirmed or broken, and a broken one is taken for a
   look-alike exactly when it meets the three conditions above.
-- Evidence comes only from confirmed matches, and no conflict comes from a look-alike. Any other
-  broken match is a conflict, unless it lies within a stretch that's marked as explained. Working out
-  those stretches from the confirmed matches is only tested.
+- Each piece of evidence has a confirmed match in it, and no conflict comes from a look-alike. Any
+  other broken match is a conflict, unless it lies within a stretch that's marked as explained.
 - Given each release's evidence, one is only identified if every other candidate lacks some of its
   evidence. Releases of a library with the same evidence and conflicts are listed together or not at
   all. One that has evidence is listed unless a listed release of its library explains all of it and
   more.
 
-Only tested: reading .lobj files, that no function whose calls hold is dropped, the rest of gathering
-the matches into evidence, the choice among the four listed verdicts apart from the rule above, and the report's
-text. The tests include a toy linker, whose generated images have known answers.
+Only tested: reading .lobj files, leaving out the functions under `--min-bytes`, that no function
+whose calls hold is dropped, marking the stretches that confirmed matches explain, the rest of
+gathering the matches into evidence, the choice among the four listed verdicts apart from the rule
+above, and the report's text. The tests include a toy linker, whose generated images have known
+answers, with and without unrelated code, and a plain model of the rule on look-alikes.
 
 Everything is held in memory. An 88 MB image and 1,000 releases of 1,000 functions each took 8
 seconds and 670 MB.
