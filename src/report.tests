@@ -1,10 +1,20 @@
 import ./lobj
+import ./model
 import ./objects { Call, Function }
 import ./samples
 
+// Every report in this file is also compared with the plain model's.
+fn modeled_report(releases: [Release], image: [u8]) -> Report {
+  report = identify(releases, Image { bytes: image, base: 0 }, 3)
+  expected = model.expected_outline(releases, image, 0, 3)
+  expect model.outline(report.text) == expected
+  expect report.has_fit == not expected.has("No release fits.")
+  report
+}
+
 fn report_on(image: Str, candidates: [(Str, Str)]) -> Report {
   releases = candidates.map(((title, functions)) => lobj.parse(samples.candidate(title, functions)))
-  identify(releases, Image { bytes: image, base: 0 }, 3)
+  modeled_report(releases, image)
 }
 
 fn fits(text: Str) -> Report { Report { text: "{text}\n", has_fit: true } }
@@ -189,7 +199,7 @@ test "the releases listed are those whose surviving functions are the linked rel
   sources = versions(linked, changes)
   releases = as_releases(sources)
   kept = survivors(linked, used)
-  report = identify(releases, Image { bytes: link(linked, kept, filler), base: 0 }, 3)
+  report = modeled_report(releases, link(linked, kept, filler))
   expect report.has_fit == (kept.size > 0)
   if kept.is_empty() { return }
 
@@ -228,14 +238,14 @@ test "a program's own small wrappers change neither the list nor the evidence" (
 ) {
   releases = as_releases(versions(linked, changes))
   var bytes = link(linked, survivors(linked, used), '.')
-  alone = identify(releases, Image { bytes, base: 0 }, 3)
+  alone = modeled_report(releases, bytes)
 
   // Each has the bytes that a library function might have, and calls the program's own code.
   for (name, is_revised) in wrappers {
     bytes.extend("{fixed_code(name, Body { is_revised, callee: name })}.\u{1}app")
   }
 
-  with_wrappers = identify(releases, Image { bytes, base: 0 }, 3)
+  with_wrappers = modeled_report(releases, bytes)
   expect with_wrappers.has_fit == alone.has_fit
   expect listed_lines(with_wrappers) == listed_lines(alone)
 }
@@ -327,7 +337,7 @@ test "each match is evidence, a conflict or a look-alike, as a plain model says"
   tangles: [Tangle; 8],
 ) {
   for tangle in tangles {
-    report = identify([tangle.release()], Image { bytes: tangle.image(), base: 0 }, 3)
+    report = modeled_report([tangle.release()], tangle.image())
     marks = List.filled_by(tangle.slots.size, at => tangle.mark(at))
     has_evidence = marks.has("only in this release")
     has_conflict = marks.has("CONFLICT:")

@@ -1,0 +1,252 @@
+// A slow, plain model of the whole report, written from README.md and NOTES.md. It shares no code
+// with the program: it tries every offset, and compares releases a byte at a time.
+import ./objects { Call, Release }
+
+// A release's function whose bytes are in the image.
+data Found { release: Size, function: Size, start: Size, end: Size }
+
+fn Found.overlaps(self, other: Found) -> Bool { @start < other.end and other.start < @end }
+
+// `present` has the short functions too, and `holding` is those of it whose calls hold.
+type Model {
+  releases: [Release],
+  image: [u8],
+  base: Int,
+  min_bytes: Int,
+  present: List<Found> = [],
+  holding: List<Found> = [],
+  confirmed: List<Found> = [],
+  broken: List<Found> = [],
+}
+
+fn Model.new(releases: [Release], image: [u8], base: Int, min_bytes: Int) -> Model {
+  var model = Model { releases, image, base, min_bytes }
+  for release, candidate in releases {
+    for function, code in candidate.functions {
+      for start in 0..image.size - code.pattern.size + 1 {
+        var is_same = true
+        for i, byte in code.pattern {
+          is_same = byte is none or byte == image[start + i]
+          if not is_same { break }
+        }
+
+        if is_same {
+          model.present.push(Found { release, function, start, end: start + code.pattern.size })
+        }
+      }
+    }
+  }
+
+  var holding = copy model.present
+  loop {
+    kept = holding.filter(caller => model.calls(caller)
+      .all(call => { holding.any(callee => model.leads(caller, call, callee)) }))
+
+    if kept.size == holding.size { break }
+    holding = kept
+  }
+
+  matches = model.present.filter(found => model.unpatched(found) >= min_bytes)
+  model.confirmed = matches.filter(found => holding.has(found))
+  model.broken = matches.filter(found => not holding.has(found))
+  model.holding = holding
+  model
+}
+
+fn Model.calls(self, found: Found) -> [Call] {
+  @releases[found.release].functions[found.function].calls
+}
+
+fn Model.unpatched(self, found: Found) -> Int {
+  @releases[found.release].functions[found.function].pattern.count(byte => byte is not none)
+}
+
+// This has no room for a 64-bit field.
+fn Model.target(self, caller: Found, call: Call) -> Int {
+  field = caller.start + call.offset
+  bits = 8 * call.encoding.width
+  var value = 0
+  for i in 0..call.encoding.width { value += Int(@image[field + i]) << (8 * i) }
+  if not call.encoding.is_relative { return value - @base - call.addend }
+  if value >= 1 << (bits - 1) { value -= 1 << bits }
+  field + value - call.addend
+}
+
+fn Model.leads(self, caller: Found, call: Call, callee: Found) -> Bool {
+  callee.release == caller.release
+    and callee.function == call.callee
+    and callee.start == @target(caller, call)
+}
+
+fn Model.is_caller(self, caller: Found, callee: Found) -> Bool {
+  @calls(caller).any(call => @leads(caller, call, callee))
+}
+
+fn Model.is_look_alike(self, found: Found) -> Bool {
+  @unpatched(found) < 256
+    and @calls(found).all(call => 0 <= @target(found, call) < @image.size)
+    and not (@confirmed + @broken).any(other => {
+      other != found and (@is_caller(found, other) or @is_caller(other, found))
+    })
+}
+
+// The piece of evidence that a byte is in: a confirmed match, with all that overlap it, and so on.
+fn Model.piece_at(self, at: Size) -> Found? {
+  var piece = copy try @confirmed.first_where(found => found.start <= at < found.end)
+  while @confirmed.first_where(found => {
+    found.overlaps(piece) and (found.start < piece.start or piece.end < found.end)
+  }) is some(other) {
+    piece = Found { ..piece, start: min(piece.start, other.start), end: max(piece.end, other.end) }
+  }
+
+  piece
+}
+
+// Where the piece of evidence starts, if the match is wholly in one.
+fn Model.piece_of(self, found: Found) -> Size? {
+  piece = try @piece_at(found.start)
+  if found.end <= piece.end { piece.start } else { none }
+}
+
+// What a release explains of the image.
+data Share { library: Text, pieces: Set<Size>, bytes: Set<Size>, conflicts: Set<(Size, Size)> }
+
+fn Model.share(self, release: Size) -> Share {
+  own = @confirmed.filter(found => found.release == release)
+  conflicts = @broken.filter(found => {
+    found.release == release and not @is_look_alike(found) and @piece_of(found) is none
+  })
+
+  var bytes = Set<Size>()
+  for found in own {
+    for at in found.start..found.end { _ = bytes.add(at) }
+  }
+
+  Share {
+    library: @releases[release].library,
+    pieces: Set.of(own.filter_map(found => @piece_of(found))),
+    bytes,
+    conflicts: Set.of(conflicts.map(found => (found.start, found.end))),
+  }
+}
+
+fn is_foreign(all: [Share], own: Share, piece: Size) -> Bool {
+  all.any(other => other.library != own.library and other.pieces.has(piece))
+}
+
+fn is_listed(all: [Share], own: Share) -> Bool {
+  own.pieces.size + own.conflicts.size > 0 and not all.any(other => {
+    other.library == own.library
+      and other.bytes.has_all(own.bytes)
+      and other.conflicts.has_all(own.conflicts)
+      and other.pieces.any(piece => not own.pieces.has(piece) and not is_foreign(all, own, piece))
+  })
+}
+
+fn verdict(all: [Share], own: Share) -> Str {
+  listed = all.filter(other => is_listed(all, other))
+  if not own.conflicts.is_empty() {
+    "doubtful"
+  } else if own.pieces.any(piece => listed.count(other => other.pieces.has(piece)) == 1) {
+    "identified"
+  } else if own.pieces.all(piece => is_foreign(listed, own, piece)) {
+    "possible"
+  } else {
+    "ambiguous"
+  }
+}
+
+fn Model.titles(self, indexes: [Size], separator: Str) -> Text {
+  runs = indexes.chunks_by(index => copy @releases[index].library).map(run => {
+    "{@releases[run[0]].library} {run.map(index => @releases[index].version).join(separator)}"
+  })
+
+  runs.join("; ")
+}
+
+fn Model.note(self, found: Found, members: [Size]) -> Text {
+  if not @confirmed.has(found) { return "called, but too short to count" }
+  piece = @piece_of(found)
+  holders = (@confirmed + @broken).filter(other => @piece_of(other) == piece)
+  others = Set.of(holders.map(other => other.release)).filter(other => not members.has(other))
+  if not others.is_empty() { return "also in {@titles(others.keys().sorted(), ", ")}" }
+  if members.size == 1 { "only in this release" } else { "only in these releases" }
+}
+
+fn Model.rows(self, members: [Size]) -> List<Text> {
+  var reached = @confirmed.filter(found => members.has(found.release))
+  while @holding.first_where(callee => {
+    not reached.has(callee) and reached.any(caller => @is_caller(caller, callee))
+  }) is some(callee) {
+    reached.push(callee)
+  }
+
+  var noted = reached.map(found => (found, @note(found, members)))
+  for found in @broken {
+    if members.has(found.release) and @piece_of(found) is none {
+      noted.push((found, if @is_look_alike(found) { "look-alike" } else { "CONFLICT" }))
+    }
+  }
+
+  rows = noted.map(((found, note)) => {
+    name = @releases[found.release].functions[found.function].name
+    "0x{found.start.hex(4)}..0x{found.end.hex(4)} {name} {note}"
+  })
+
+  Set.of(rows).keys().sorted()
+}
+
+// The outline that a report has to have. The releases are in order, as main gives them.
+pub fn expected_outline(releases: [Release], image: [u8], base: Int, min_bytes: Int) -> List<Text> {
+  model = Model.new(releases, image, base, min_bytes)
+  indexes: List<Size> = List.filled_by(releases.size, index => index)
+  all = indexes.map(index => model.share(index))
+  var lines = List<Text>()
+  for word in ["identified", "ambiguous", "possible", "doubtful"] {
+    if word == "doubtful" and lines.is_empty() { lines.push("No release fits.") }
+    for index, own in all {
+      members = indexes.filter(other => all[other] == own)
+      if members[0] == index and is_listed(all, own) and verdict(all, own) == word {
+        lines.push("{model.titles(members, " or ")}: {word}")
+        lines.append(model.rows(members))
+      }
+    }
+  }
+
+  unlisted = indexes.filter(index => not is_listed(all, all[index])).map(index => {
+    heading = if (model.confirmed + model.broken).any(found => found.release == index) {
+      "Ruled out"
+    } else if releases[index].functions.any(function => {
+      function.pattern.count(byte => byte is not none) >= min_bytes
+    }) {
+      "Not found"
+    } else {
+      "Not searched for, since no function has {min_bytes} or more unpatched bytes"
+    }
+
+    (heading, model.titles([index], ""))
+  })
+
+  for start in ["Ruled out", "Not found", "Not searched"] {
+    for i, (heading, title) in unlisted.filter(((heading, _)) => heading.starts_with(start)) {
+      if i == 0 { lines.push(heading) }
+      lines.push(title)
+    }
+  }
+
+  lines
+}
+
+// A report without its spacing, and without the reasons that follow a colon or a verdict.
+pub fn outline(report: Str) -> List<Text> {
+  var lines = List<Text>()
+  for line in report.lines().filter(line => not line.is_empty()) {
+    kept = if line.starts_with(" ") { line.cut(':').0 } else { line.cut('(').0 }
+    words = kept.words().list().join(" ")
+
+    // Twins' rows may differ in just their reasons.
+    if lines.last() != words { lines.push(words) }
+  }
+
+  lines
+}
