@@ -1,0 +1,180 @@
+// A toy linker for whole programs. Its two libraries share code, their functions make several
+// calls, and a program may hold any of their releases, even two of one library.
+import ./calls { Image }
+import ./model
+import ./objects { Call, Encoding, Function, Release }
+import ./report { Report }
+
+type Name = Int where 0 <= it < 4
+
+// Both libraries draw on the same code, under any name. `stub` is too short to be searched for.
+type Code = a | b | c | d | e | stub
+
+data Body { code: Code, callees: [Name?; 3] }
+
+fn Body.calls(self) -> List<Name> { @callees.filter_map(callee => callee) }
+
+fn Body.fixed_code(self) -> Text {
+  if @code is :stub { "<{@calls().size}" } else { "({@code.name}{@calls().size})" }
+}
+
+// After the fixed code come a patched byte and a field for each call.
+fn Body.size(self) -> Size { @fixed_code().size + 1 + 2 * @calls().size }
+
+type Source = [Body; 4]
+
+// Each release changes up to one function of the one before it.
+data Library { first: Source, changes: [(Name, Body)?; 2] }
+
+// The first three releases are p's, and the others are q's.
+type ReleaseIndex = Int where 0 <= it < 6
+
+// One copy of a release in the program, with the functions that the program itself calls.
+data Unit { release: ReleaseIndex, used: [Name; 2] }
+
+type Units = List<Unit> where it.size <= 3
+
+data Program { libraries: [Library; 2], units: Units, is_absolute: Bool, base: u8, filler: u8 }
+
+// Where the linker put a function.
+data Placed { release: ReleaseIndex, name: Name, body: Body, start: Size }
+
+fn Program.source(self, release: ReleaseIndex) -> Source {
+  library = @libraries[release / 3]
+  var source = library.first
+  for change in library.changes[..release % 3] {
+    if change is some((name, body)) { source[name] = body }
+  }
+
+  source
+}
+
+fn Program.candidate(self, release: ReleaseIndex) -> Release {
+  encoding = if @is_absolute { Encoding.abs16 } else { Encoding.rel16 }
+  functions = List.filled_by(4, name => {
+    body = @source(release)[name]
+    code = body.fixed_code()
+    callees = body.calls()
+    Function {
+      name: "f{name}",
+      pattern: code.bytes.map(byte => some(byte)) + List.filled(1 + 2 * callees.size, none),
+      calls: List.filled_by(callees.size, i => {
+        Call { offset: code.size + 1 + 2 * i, encoding, callee: callees[i], addend: 2 }
+      }),
+    }
+  })
+
+  Release { library: ["p", "q"][release / 3], version: "{release}", functions }
+}
+
+// Adds the functions that are used, and those that they lead to.
+fn Program.link_unit(self, unit: Unit, edit image: List<u8>) -> List<Placed> {
+  var placed = List<Placed>(), pending = copy unit.used[..], end = image.size
+  while pending.pop() is some(name) {
+    if placed.any(other => other.name == name) { continue }
+    body = @source(unit.release)[name]
+    placed.push(Placed { release: unit.release, name, body, start: end })
+    end += body.size()
+    pending.append(body.calls())
+  }
+
+  for function in placed {
+    image.extend(function.body.fixed_code())
+    image.push(@filler)
+    for name in function.body.calls() {
+      callee = placed.first_where(other => other.name == name) else panic("callees are linked")
+      origin = if @is_absolute { Int(@base) } else { -image.size }
+      image.put_le16(u16.wrap(origin + callee.start + 2))
+    }
+  }
+
+  placed
+}
+
+// Returns the image, and the functions in it that are long enough to be evidence.
+fn Program.link(self) -> (List<u8>, List<Placed>) {
+  var image = List<u8>(), placed = List<Placed>()
+  for unit in @units { placed.append(@link_unit(unit, edit image)) }
+  (image, placed.filter(function => function.body.code is not :stub))
+}
+
+fn Program.report(self, image: [u8], given: [ReleaseIndex]) -> Report {
+  releases = given.map(release => @candidate(release))
+  found = report.identify(releases, Image { bytes: image, base: @base }, 3)
+  expected = model.expected_outline(releases, image, @base, 3)
+  expect model.outline(found.text) == expected
+  expect found.has_fit == not expected.has("No release fits.")
+  found
+}
+
+// The heading and the rows that a release is listed with. Versions are single digits.
+fn section_of(found: Report, release: ReleaseIndex) -> Text {
+  sections = found.text.split_text("\n\n").filter(section => {
+    section[0] is 'p' | 'q' and section.cut(':').0.contains(" {release}")
+  })
+
+  expect sections.size <= 1
+  sections.first() else ""
+}
+
+fn row_of(section: Str, function: Placed) -> Str? {
+  section.lines().first_where(line => line.starts_with("  0x{function.start.hex(4)}.."))
+}
+
+const every_release: [ReleaseIndex; 6] = [0, 1, 2, 3, 4, 5]
+
+test "what was linked is listed, and shared code is never one release's own" (
+  programs: [Program; 4],
+) {
+  for program in programs {
+    (image, placed) = program.link()
+    found = program.report(image, every_release)
+    expect found.has_fit == not placed.is_empty()
+    expect not found.text.contains("doubtful")
+    for function in placed {
+      library = every_release.filter(release => release / 3 == function.release / 3)
+      expect library.any(release => row_of(section_of(found, release), function) is not none)
+
+      // Only another copy of its library in the program can hide a release that was linked.
+      section = section_of(found, function.release)
+      if program.units.count(unit => library.has(unit.release)) == 1 {
+        expect row_of(section, function) is not none
+      }
+
+      sharers = every_release.filter(release => {
+        program.source(release).any(body => body.fixed_code() == function.body.fixed_code())
+      })
+
+      if sharers.size == 1 { expect section.contains(": identified\n") }
+      if row_of(section, function) is some(row) {
+        expect row.contains("only in") == sharers.all(other => section_of(found, other) == section)
+        expect row.contains("only in this release") == (sharers.size == 1)
+      }
+    }
+  }
+}
+
+test "with one copy of each library, a release that wasn't linked is never identified" (
+  programs: [Program; 4],
+) {
+  for drawn in programs {
+    units = drawn.units.sorted_by(unit => unit.release).chunks_by(unit => unit.release / 3)
+    program = Program { ..drawn, units: units.map(copies => copies[0]) }
+    found = program.report(program.link().0, every_release)
+    for release in every_release {
+      if section_of(found, release).contains(": identified\n") {
+        expect program.units.any(unit => unit.release == release)
+      }
+    }
+  }
+}
+
+test "a report agrees with the model when candidates are missing and the image is modified" (
+  programs: [(Program, [Bool; 6], (u8, u8)?); 4],
+) {
+  for (program, is_missing, change) in programs {
+    var image = program.link().0
+    if change is some((at, byte)) and not image.is_empty() { image[at % image.size] = byte }
+    _ = program.report(image, every_release.filter(release => not is_missing[release]))
+  }
+}
