@@ -3,8 +3,9 @@ import unicode
 import ./calls { BrokenMatch, Image, Placement }
 import ./objects { Release }
 import ./patterns { Span }
+import ./stretches { Region }
 import ./survey { MinBytes, Survey }
-import ./verdicts { Listing, Region, Verdict }
+import ./verdicts { Listing, Verdict }
 
 pub data Report { text: Text, has_fit: Bool }
 

@@ -355,3 +355,54 @@ test "each match is evidence, a conflict or a look-alike, as a plain model says"
     }
   }
 }
+
+test "a release isn't ruled out by one that explains only the two ends of its function" {
+  expect report_on("topMIDendnew", [("x 1", "f=topMIDend"), ("x 2", "a=top b=end c=new")])
+    == fits("""
+      x 2: identified
+        0x0000..0x0003  a  also in x 1
+        0x0006..0x0009  b  also in x 1
+        0x0009..0x000c  c  only in this release
+
+      x 1: ambiguous (the surviving functions don't single out one release)
+        0x0000..0x0009  f  also in x 2
+      """)
+}
+
+test "functions that touch can together explain a longer one" {
+  expect report_on("topendnew", [("x 1", "f=topend"), ("x 2", "a=top b=end c=new")]) == fits("""
+    x 2: identified
+      0x0000..0x0003  a  also in x 1
+      0x0003..0x0006  b  also in x 1
+      0x0006..0x0009  c  only in this release
+
+    Ruled out
+      x 1: x 2 explains the same bytes, and also c at 0x0006..0x0009
+    """)
+}
+
+// A function that's cut from an image of distinct bytes, so that matches nest, overlap and touch.
+// With a call, its last byte leads outside the image.
+type Start = Int where 0 <= it < 14
+type Extra = Int where 0 <= it < 7
+type Ending = plain | also_plain | broken_call
+
+data Cut { start: Start, extra: Extra, ending: Ending }
+
+const alphabet = "ABCDEFGHIJKLMNOP"
+
+fn Cut.code(self) -> Text {
+  letters = alphabet[@start..].first_bytes(3 + @extra)
+  if @ending is :broken_call { "{letters}>a" } else { letters }
+}
+
+test "matches that overlap are reported as the model says" (cases: [[[Cut?; 3]; 3]; 16]) {
+  for releases in cases {
+    functions = releases.map(cuts => {
+      codes = cuts.filter_map(cut => cut?.code())
+      List.filled_by(codes.size, i => "{Char(u8('a' + i))}={codes[i]}").join(" ")
+    })
+
+    _ = report_on(alphabet, [("x 1", functions[0]), ("x 2", functions[1]), ("y 1", functions[2])])
+  }
+}

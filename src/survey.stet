@@ -3,7 +3,8 @@ import ./calls { Checked, Image, Placement }
 import ./objects { Function, Release }
 import ./patterns { Span }
 import ./search
-import ./verdicts { Footprint, Region }
+import ./stretches { Coverage, Region, Regions }
+import ./verdicts { Footprint }
 
 // How many unpatched bytes a function needs to be evidence by itself.
 pub type MinBytes = Int where it >= 1, "has to be at least 1"
@@ -56,8 +57,8 @@ spec fn is_accounted_for(span: Span, conflicts: Set<Span>, regions: Regions) -> 
 
 fn footprint_of(release: Release, checked: Checked, regions: Regions) -> Footprint {
   // A look-alike is neither evidence nor a conflict.
-  claim every _, extent in result.evidence {
-    any placement in checked.confirmed { extent.contains(placement.span(release)) }
+  claim every region in result.evidence {
+    any placement in checked.confirmed { regions.containing(placement.span(release)) == region }
   }
 
   claim every span in result.conflicts {
@@ -72,12 +73,11 @@ fn footprint_of(release: Release, checked: Checked, regions: Regions) -> Footpri
       or is_accounted_for(broken.placement.span(release), result.conflicts, regions)
   }
 
-  var evidence = Map<Region, Span>(), conflicts = Set<Span>()
-  for placement in checked.confirmed {
-    span = placement.span(release)
+  spans = checked.confirmed.map(placement => placement.span(release))
+  var evidence = Set<Region>(), conflicts = Set<Span>()
+  for span in spans {
     region = regions.containing(span) else panic("regions are made from the confirmed matches")
-    edit extent = evidence.get_or_insert(region, span)
-    extent = extent.stretched_over(span)
+    _ = evidence.add(region)
   }
 
   // Inside a region, a broken match's bytes are explained by functions whose calls do hold.
@@ -90,32 +90,5 @@ fn footprint_of(release: Release, checked: Checked, regions: Regions) -> Footpri
     if not broken.is_look_alike and regions.containing(span) is none { _ = conflicts.add(span) }
   }
 
-  Footprint { library: release.library, evidence, conflicts }
-}
-
-// The stretches of the image that some spans cover, in order. Spans that overlap are in one
-// stretch, and spans that only touch aren't.
-pub type Regions { pub readonly spans: List<Span> }
-
-fn Regions.new(take spans: List<Span>) -> Regions {
-  spans.sort_by(span => span.start)
-  var merged = List<Span>()
-  for span in spans {
-    if edit merged.last() is some(last) and span.start < last.end {
-      last = last.stretched_over(span)
-    } else {
-      merged.push(span)
-    }
-  }
-
-  Regions { spans: merged }
-}
-
-pub fn Regions.containing(self, span: Span) -> Region? {
-  claim if result is some(found) {
-    found < @spans.size and @spans[found].start <= span.start and span.end <= @spans[found].end
-  }
-
-  region = @spans.partition_point(other => other.end <= span.start)
-  if (try @spans.get(region)).contains(span) { region } else { none }
+  Footprint { library: release.library, evidence, bytes: Coverage.new(spans), conflicts }
 }

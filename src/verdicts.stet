@@ -1,14 +1,11 @@
 // Decides which releases are listed, by comparing what each one explains of the image.
 import ./patterns { Span }
+import ./stretches { Coverage, Region }
 
-// Names a stretch of the image with one or more confirmed matches that overlap. Releases that
-// match in the same region share it, whatever they call the function.
-pub type Region = Size
-
-// `evidence` has the part of each region that the release's confirmed matches reach over.
+// `evidence` has the regions of the release's confirmed matches, and `bytes` is what they cover.
 // `conflicts` are its matches whose calls are broken, and which no other match accounts for.
-// Look-alikes are in neither, so they can't sway a verdict.
-pub data Footprint { library: Text, evidence: Map<Region, Span>, conflicts: Set<Span> }
+// Look-alikes are in none of these, so they can't sway a verdict.
+pub data Footprint { library: Text, evidence: Set<Region>, bytes: Coverage, conflicts: Set<Span> }
 
 pub type Listing =
   | identified  // It has evidence that no other listed release has.
@@ -20,7 +17,8 @@ pub type Listing =
 pub type Verdict = listed(Listing) | ruled_out(Size) | no_evidence
 
 spec fn explains_all(a: Footprint, b: Footprint) -> Bool {
-  (every region, span in b.evidence { a.evidence.get(region) is some(own) and own.contains(span) })
+  (every region in b.evidence { a.evidence.has(region) })
+    and a.bytes.includes(b.bytes)
     and every span in b.conflicts { a.conflicts.has(span) }
 }
 
@@ -30,7 +28,7 @@ spec fn is_foreign(all: [Footprint], library: Text, region: Region) -> Bool {
 
 // The region that decides can't be another library's too, since that library may have put it there.
 spec fn outranks(all: [Footprint], a: Footprint, b: Footprint) -> Bool {
-  a.library == b.library and explains_all(a, b) and any region, _ in a.evidence {
+  a.library == b.library and explains_all(a, b) and any region in a.evidence {
     not b.evidence.has(region) and not is_foreign(all, a.library, region)
   }
 }
@@ -56,7 +54,7 @@ pub fn judge(all: [Footprint], index: Size) -> Verdict {
   // Shared functions never single out a release.
   claim if result is :listed(:identified) {
     every other in 0..all.size {
-      other == index or any region, _ in all[index].evidence { not all[other].evidence.has(region) }
+      other == index or any region in all[index].evidence { not all[other].evidence.has(region) }
     }
   }
 
@@ -105,12 +103,8 @@ pub fn deciding_region(all: [Footprint], a: Footprint, b: Footprint) -> Region? 
   claim (result is not none) == outranks(all, a, b)
 
   if a.library != b.library or not a.conflicts.has_all(b.conflicts) { return none }
-  for region, span in b.evidence {
-    own = try a.evidence.get(region)
-    if not own.contains(span) { return none }
-  }
-
-  for region, _ in a.evidence {
+  if not a.evidence.has_all(b.evidence) or not a.bytes.includes(b.bytes) { return none }
+  for region in a.evidence {
     if not b.evidence.has(region) and not is_in_other_library(all, a.library, region) {
       return region
     }
@@ -129,7 +123,7 @@ fn listing(all: [Footprint], index: Size) -> Listing {
   require index < all.size
   claim if result is :identified {
     every other in 0..all.size {
-      other == index or any region, _ in all[index].evidence { not all[other].evidence.has(region) }
+      other == index or any region in all[index].evidence { not all[other].evidence.has(region) }
     }
   }
 
@@ -137,13 +131,9 @@ fn listing(all: [Footprint], index: Size) -> Listing {
   if not footprint.conflicts.is_empty() { return :doubtful }
 
   rivals = rivals_of(all, index)
-  if footprint.evidence.any(
-    (region, _) => not rivals.any(rival => all[rival].evidence.has(region))
-  ) {
+  if footprint.evidence.any(region => not rivals.any(rival => all[rival].evidence.has(region))) {
     :identified
-  } else if footprint.evidence.all(
-    (region, _) => is_in_other_library(all, footprint.library, region)
-  ) {
+  } else if footprint.evidence.all(region => is_in_other_library(all, footprint.library, region)) {
     :possible
   } else {
     :ambiguous

@@ -1,12 +1,17 @@
 // Each letter is a function in the image. A capital one has broken calls.
 fn footprint(library: Str, functions: Str) -> Footprint {
-  var evidence = Map<Region, Span>(), conflicts = Set<Span>()
+  var evidence = Set<Region>(), spans = List<Span>(), conflicts = Set<Span>()
   for letter in functions.bytes {
     span = Span { start: 100 * Int(letter), end: 100 * Int(letter) + 50 }
-    if letter is 'a'..='z' { evidence[letter] = span } else { _ = conflicts.add(span) }
+    if letter is 'a'..='z' {
+      _ = evidence.add(letter)
+      spans.push(span)
+    } else {
+      _ = conflicts.add(span)
+    }
   }
 
-  Footprint { library, evidence, conflicts }
+  Footprint { library, evidence, bytes: Coverage.new(spans), conflicts }
 }
 
 fn verdicts_on(all: [Footprint]) -> Text {
@@ -63,6 +68,6 @@ test "a release with a conflict is only ruled out by one that has the same confl
 
 test "a release isn't ruled out by one that explains only part of its function" {
   var partial = footprint("x", "ab")
-  partial.evidence['a'] = Span { start: 9710, end: 9750 }
+  partial.bytes = Coverage.new([Span { start: 9710, end: 9750 }, Span { start: 9800, end: 9850 }])
   expect verdicts_on([footprint("x", "a"), partial]) == "ambiguous, identified"
 }
