@@ -1,6 +1,26 @@
 // Merges the spans of matches into stretches of the image.
 import ./patterns { Span }
 
+pub spec fn lies_in(span: Span, outer: Span) -> Bool {
+  outer.start <= span.start and span.end <= outer.end
+}
+
+pub spec fn covers(spans: [Span], at: Int) -> Bool {
+  any span in spans { span.start <= at < span.end }
+}
+
+// One span has both this byte and the one before it.
+pub spec fn bridges(spans: [Span], at: Int) -> Bool {
+  any span in spans { span.start < at < span.end }
+}
+
+// The spans are in order, with at least `gap` bytes between any two.
+spec fn are_apart(spans: [Span], gap: Int) -> Bool {
+  every j in 0..spans.size {
+    every i in 0..j { spans[i].end + gap <= spans[j].start }
+  }
+}
+
 // Names a stretch of the image with one or more confirmed matches that overlap. Releases that
 // match in the same region share it, whatever they call the function.
 pub type Region = Size
@@ -8,14 +28,23 @@ pub type Region = Size
 // The stretches of the image that some spans cover, in order. Spans that overlap are in one
 // stretch, and spans that only touch aren't.
 pub type Regions { pub readonly spans: List<Span> }
+  claim are_apart(@spans, 0)
 
 pub fn Regions.new(take spans: List<Span>) -> Regions {
+  claim every span in old spans {
+    any region in result.spans { lies_in(span, region) }
+  }
+
+  claim every at: Size { covers(result.spans, at) == covers(old spans, at) }
+  claim every at: Size { bridges(result.spans, at) == bridges(old spans, at) }
+
   Regions { spans: merge(spans, joins_touching: false) }
 }
 
 pub fn Regions.containing(self, span: Span) -> Region? {
-  claim if result is some(found) {
-    found < @spans.size and @spans[found].start <= span.start and span.end <= @spans[found].end
+  claim if result is some(found) { found < @spans.size and lies_in(span, @spans[found]) }
+  claim every region in 0..@spans.size {
+    if lies_in(span, @spans[region]) { result == region }
   }
 
   find_containing(@spans, span)
@@ -23,19 +52,80 @@ pub fn Regions.containing(self, span: Span) -> Region? {
 
 // The bytes that some spans cover, however they're divided among the spans.
 pub type Coverage { pub readonly spans: List<Span> }
+  claim are_apart(@spans, 1)
 
 pub fn Coverage.new(take spans: List<Span>) -> Coverage {
+  claim every at: Size { covers(result.spans, at) == covers(old spans, at) }
+
   Coverage { spans: merge(spans, joins_touching: true) }
 }
 
+pub spec fn covers_all(a: Coverage, b: Coverage) -> Bool {
+  every at: Size {
+    if covers(b.spans, at) { covers(a.spans, at) }
+  }
+}
+
 pub fn Coverage.includes(self, other: Coverage) -> Bool {
-  other.spans.all(span => find_containing(@spans, span) is not none)
+  claim result == covers_all(self, other)
+
+  for span in other.spans {
+    if find_containing(@spans, span) is none {
+      spec gap = first_gap(@spans, span)
+      prove covers(other.spans, gap) and not covers(@spans, gap)
+      return false
+    }
+  }
+
+  true
+}
+
+// A byte of the span that isn't covered, if no one stretch holds all of it.
+spec fn first_gap(stretches: [Span], span: Span) -> Size {
+  claim if are_apart(stretches, 1) and every stretch in stretches { not lies_in(span, stretch) } {
+    span.start <= result < span.end and not covers(stretches, result)
+  }
+
+  match stretches.find_where(stretch => stretch.start <= span.start < stretch.end) {
+    some(at) => stretches[at].end
+    none => span.start
+  }
 }
 
 fn merge(take spans: List<Span>, joins_touching: Bool) -> List<Span> {
+  claim are_apart(result, Int(joins_touching))
+  claim every span in old spans {
+    any stretch in result { lies_in(span, stretch) }
+  }
+
+  claim every at: Size {
+    if covers(result, at) { covers(old spans, at) }
+  }
+
+  claim every at: Size {
+    if bridges(result, at) and not joins_touching { bridges(old spans, at) }
+  }
+
   spans.sort_by(span => span.start)
   var merged = List<Span>()
-  for span in spans {
+  for i, span in spans {
+    invariant are_apart(merged, Int(joins_touching))
+    invariant every later in i..spans.size {
+      merged.size == 0 or merged[merged.size - 1].start <= spans[later].start
+    }
+
+    invariant every done in 0..i {
+      any stretch in merged { lies_in(spans[done], stretch) }
+    }
+
+    invariant every at: Size {
+      if covers(merged, at) { covers(spans, at) }
+    }
+
+    invariant every at: Size {
+      if bridges(merged, at) and not joins_touching { bridges(spans, at) }
+    }
+
     if edit merged.last() is some(last)
         and (span.start < last.end or (joins_touching and span.start == last.end)) {
       last = last.stretched_over(span)
@@ -48,6 +138,12 @@ fn merge(take spans: List<Span>, joins_touching: Bool) -> List<Span> {
 }
 
 fn find_containing(stretches: [Span], span: Span) -> Size? {
+  proved require are_apart(stretches, 0)
+  claim if result is some(found) { found < stretches.size and lies_in(span, stretches[found]) }
+  claim every at in 0..stretches.size {
+    if lies_in(span, stretches[at]) { result == at }
+  }
+
   at = stretches.partition_point(other => other.end <= span.start)
   if (try stretches.get(at)).contains(span) { at } else { none }
 }
