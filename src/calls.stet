@@ -77,9 +77,22 @@ spec fn calls_stay_in(
   }
 }
 
-spec fn is_in_image(release: Release, image: Image, placement: Placement) -> Bool {
+pub spec fn is_in_image(release: Release, image: Image, placement: Placement) -> Bool {
   placement.function < release.functions.size
     and appears(release.functions[placement.function].pattern, image.bytes, placement.start)
+}
+
+// These functions are in the image, and each of their calls leads to one of them.
+spec fn is_closed(release: Release, image: Image, group: Set<Placement>) -> Bool {
+  every member in group {
+    is_in_image(release, image, member) and calls_stay_in(release, image, member, group)
+  }
+}
+
+// Each of the function's calls leads to the function that it names, and the same is true of that
+// one. It's stated for a group, since calls can form a cycle.
+pub spec fn calls_hold(release: Release, image: Image, placement: Placement) -> Bool {
+  any group: Set<Placement> { group.has(placement) and is_closed(release, image, group) }
 }
 
 spec fn joins(release: Release, image: Image, caller: Placement, callee: Placement) -> Bool {
@@ -109,8 +122,10 @@ spec fn looks_alike(
 }
 
 pub fn check(release: Release, image: Image, matches: [Placement]) -> Checked {
-  claim every placement in result.confirmed {
-    matches.has(placement) and sound_placements(release, image, matches).has(placement)
+  proved require every placement in matches { is_in_image(release, image, placement) }
+  claim every placement: Placement {
+    result.confirmed.has(placement)
+      == (matches.has(placement) and calls_hold(release, image, placement))
   }
 
   // No match is lost, and the only ones that are let off are those that the rule names.
@@ -118,6 +133,7 @@ pub fn check(release: Release, image: Image, matches: [Placement]) -> Checked {
     result.confirmed.has(placement) != any broken in result.broken { broken.placement == placement }
   }
 
+  claim every broken in result.broken { matches.has(broken.placement) }
   claim every broken in result.broken {
     broken.is_look_alike == looks_alike(release, image, matches, broken.placement)
   }
@@ -211,11 +227,11 @@ fn may_be_chance(release: Release, image: Image, placement: Placement) -> Bool {
 
 // Of the matches and the functions that they lead to, returns those whose calls all hold.
 fn sound_placements(release: Release, image: Image, matches: [Placement]) -> Set<Placement> {
-  claim every placement in result {
-    matches.has(placement) or is_in_image(release, image, placement)
+  proved require every placement in matches { is_in_image(release, image, placement) }
+  claim is_closed(release, image, result)
+  claim every placement in matches {
+    result.has(placement) == calls_hold(release, image, placement)
   }
-
-  claim every placement in result { calls_stay_in(release, image, placement, result) }
 
   drop_broken(release, image, follow_calls(release, image, matches))
 }
@@ -255,15 +271,62 @@ fn is_present(release: Release, image: Image, placement: Placement) -> Bool {
   patterns.matches(release.functions[placement.function].pattern, image.bytes, placement.start)
 }
 
+// Wherever one of the caller's calls leads to the bytes that it names, that's been reached.
+spec fn is_followed(
+  release: Release,
+  image: Image,
+  caller: Placement,
+  reached: Set<Placement>,
+) -> Bool {
+  every call in calls_of(release, caller) {
+    every callee: Placement {
+      if leads_to(image, caller, call, callee) and is_in_image(release, image, callee) {
+        reached.has(callee)
+      }
+    }
+  }
+}
+
 // Returns the matches, and each function whose bytes are where a chain of their calls leads.
 fn follow_calls(release: Release, image: Image, matches: [Placement]) -> Set<Placement> {
   claim every placement in result {
     matches.has(placement) or is_in_image(release, image, placement)
   }
 
+  claim every placement in matches { result.has(placement) }
+  claim every placement in result { is_followed(release, image, placement, result) }
+
   var reached = Set.of(matches), pending = copy matches
   while pending.pop() is some(caller) {
-    for call in release.functions[caller.function].calls {
+    invariant every placement in matches { reached.has(placement) }
+    invariant every placement in reached {
+      matches.has(placement) or is_in_image(release, image, placement)
+    }
+
+    invariant every placement in reached {
+      pending.has(placement) or is_followed(release, image, placement, reached)
+    }
+
+    for i, call in release.functions[caller.function].calls {
+      invariant every placement in matches { reached.has(placement) }
+      invariant every placement in reached {
+        matches.has(placement) or is_in_image(release, image, placement)
+      }
+
+      invariant every placement in reached {
+        placement == caller
+          or pending.has(placement)
+          or is_followed(release, image, placement, reached)
+      }
+
+      invariant every done in calls_of(release, caller)[..i] {
+        every callee: Placement {
+          if leads_to(image, caller, done, callee) and is_in_image(release, image, callee) {
+            reached.has(callee)
+          }
+        }
+      }
+
       callee = destination(image, caller.start, call) else continue
       if not reached.has(callee) and is_present(release, image, callee) {
         _ = reached.add(callee)
@@ -278,8 +341,12 @@ fn follow_calls(release: Release, image: Image, matches: [Placement]) -> Set<Pla
 // Drops the placements that have a stray call, then their callers, and so on. Working by
 // elimination lets functions that call each other in a cycle stand together.
 fn drop_broken(release: Release, image: Image, take sound: Set<Placement>) -> Set<Placement> {
+  proved require every placement in sound { is_followed(release, image, placement, sound) }
   claim every placement in result { (old sound).has(placement) }
   claim every placement in result { calls_stay_in(release, image, placement, result) }
+  claim every placement in old sound {
+    if calls_hold(release, image, placement) { result.has(placement) }
+  }
 
   callers = callers_of(release, image, sound)
   var pending = sound.keys()
@@ -289,13 +356,35 @@ fn drop_broken(release: Release, image: Image, take sound: Set<Placement>) -> Se
       pending.has(kept) or calls_stay_in(release, image, kept, sound)
     }
 
+    invariant every reached in old sound {
+      if calls_hold(release, image, reached) { sound.has(reached) }
+    }
+
     if sound.has(placement) and first_stray_call(release, image, placement, sound) is not none {
+      proof holding_calls_stay(release, image, placement, old sound, sound)
+
       _ = sound.swap_remove(placement)
       if callers.get(placement) is some(affected) { pending.extend(affected) }
     }
   }
 
   sound
+}
+
+// A function whose calls hold is never the first such one to be dropped.
+proof fn holding_calls_stay(
+  release: Release,
+  image: Image,
+  caller: Placement,
+  reached: Set<Placement>,
+  kept: Set<Placement>,
+) {
+  require is_followed(release, image, caller, reached)
+  require every placement in reached {
+    if calls_hold(release, image, placement) { kept.has(placement) }
+  }
+
+  claim if calls_hold(release, image, caller) { calls_stay_in(release, image, caller, kept) }
 }
 
 fn callers_of(
