@@ -8,7 +8,13 @@ pub data Image { bytes: [u8], base: u64 }
 // A release's function, by its index, at an offset in the image.
 pub data Placement { function: Size, start: Size }
 
+pub spec fn end_of(release: Release, placement: Placement) -> Int {
+  placement.start + (release.functions.get(placement.function)?.pattern.size else 0)
+}
+
 pub fn Placement.span(self, release: Release) -> Span {
+  claim result.start == @start and result.end == end_of(release, self)
+
   Span { start: @start, end: @start + release.functions[@function].pattern.size }
 }
 
@@ -100,10 +106,20 @@ spec fn joins(release: Release, image: Image, caller: Placement, callee: Placeme
     and any call in calls_of(release, caller) { leads_to(image, caller, call, callee) }
 }
 
+pub spec fn are_joined(release: Release, image: Image, a: Placement, b: Placement) -> Bool {
+  joins(release, image, a, b) or joins(release, image, b, a)
+}
+
 spec fn is_joined(release: Release, image: Image, matches: [Placement], found: Placement) -> Bool {
-  any other in matches {
-    joins(release, image, found, other) or joins(release, image, other, found)
-  }
+  any other in matches { are_joined(release, image, found, other) }
+}
+
+pub spec fn is_small_and_local(release: Release, image: Image, found: Placement) -> Bool {
+  found.function < release.functions.size
+    and release.functions[found.function].pattern.count(byte => byte is not none) < 256
+    and every call in calls_of(release, found) {
+      0 <= named_offset(image, found.start, call) < image.bytes.size
+    }
 }
 
 // README.md's three conditions, for a match whose calls are broken.
@@ -113,12 +129,7 @@ spec fn looks_alike(
   matches: [Placement],
   found: Placement,
 ) -> Bool {
-  found.function < release.functions.size
-    and release.functions[found.function].pattern.count(byte => byte is not none) < 256
-    and (every call in calls_of(release, found) {
-      0 <= named_offset(image, found.start, call) < image.bytes.size
-    })
-    and not is_joined(release, image, matches, found)
+  is_small_and_local(release, image, found) and not is_joined(release, image, matches, found)
 }
 
 pub fn check(release: Release, image: Image, matches: [Placement]) -> Checked {

@@ -11,7 +11,6 @@ pub data Report { text: Text, has_fit: Bool }
 
 // All that a report is written from. Releases are named by their indexes.
 type Case {
-  releases: [Release],
   survey: Survey,
   verdicts: List<Verdict>,
   // For each region, the releases whose bytes match there, whether or not their calls hold.
@@ -22,7 +21,7 @@ type Case {
 data Finding { listing: Listing, members: List<Size> }
 
 pub fn identify(releases: [Release], image: Image, min_bytes: MinBytes) -> Report {
-  case = Case.new(releases, Survey.new(releases, image, min_bytes))
+  case = Case.new(Survey.new(releases, image, min_bytes))
   findings = case.findings()
   has_fit = findings.any(finding => finding.listing is not :doubtful)
   var sections = findings.map(finding => case.describe(finding))
@@ -53,17 +52,17 @@ pub fn identify(releases: [Release], image: Image, min_bytes: MinBytes) -> Repor
   Report { text: sections.join("\n"), has_fit }
 }
 
-fn Case.new(releases: [Release], take survey: Survey) -> Case {
+fn Case.new(take survey: Survey) -> Case {
   var holders = List.filled(survey.regions.spans.size, List<Size>())
   for index, checked in survey.checked {
     for placement in checked.confirmed + checked.broken.map(broken => broken.placement) {
-      region = survey.regions.containing(placement.span(releases[index])) else continue
+      region = survey.regions.containing(placement.span(survey.releases[index])) else continue
       if holders[region].last() != index { holders[region].push(index) }
     }
   }
 
-  judged = List.filled_by(releases.size, index => verdicts.judge(survey.footprints, index))
-  Case { releases, survey, verdicts: judged, holders }
+  judged = List.filled_by(survey.releases.size, index => verdicts.judge(survey.footprints, index))
+  Case { survey, verdicts: judged, holders }
 }
 
 // The surest come first.
@@ -95,7 +94,7 @@ Row is Ordered
 fn Case.describe(self, finding: Finding) -> Text {
   var rows = Set<Row>(), sharing = Map<Region, Text>()
   for index in finding.members {
-    release = @releases[index]
+    release = @survey.releases[index]
     checked = @survey.checked[index]
     for placement in checked.confirmed {
       region = @survey.regions.containing(placement.span(release))
@@ -145,7 +144,7 @@ fn Case.sharing_note(self, region: Region, finding: Finding) -> Text {
 fn Case.titles(self, indexes: [Size], separator: Str) -> Text {
   var titles = "", library = ""
   for index in indexes {
-    release = @releases[index]
+    release = @survey.releases[index]
     if release.library == library {
       titles.add("{separator}{release.version}")
     } else {
@@ -164,8 +163,8 @@ fn Case.why_outranked(self, loser: Size, winner: Size) -> Text {
   region = verdicts.deciding_region(footprints, footprints[winner], footprints[loser])
     else panic("a release is only ruled out by one that outranks it")
   extent = @survey.regions.spans[region]
-  release = @releases[loser]
-  rival = @releases[winner]
+  release = @survey.releases[loser]
+  rival = @survey.releases[winner]
   broken = @survey.checked[loser].broken.first_where(broken => {
     extent.contains(broken.placement.span(release))
   })

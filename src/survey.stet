@@ -1,16 +1,32 @@
 // Runs the search and the call check for every candidate, and gathers the matches into evidence.
-import ./calls { Checked, Image, Placement, is_in_image }
+import ./calls {
+  BrokenMatch, Checked, Image, Placement, are_joined, calls_hold, end_of, is_in_image,
+  is_small_and_local,
+}
 import ./objects { Function, Release }
 import ./patterns { Span }
 import ./search
-import ./stretches { Coverage, Region, Regions }
+import ./stretches { Coverage, Region, Regions, bridges, covers, lies_in }
 import ./verdicts { Footprint }
 
 // How many unpatched bytes a function needs to be evidence by itself.
 pub type MinBytes = Int where it >= 1, "has to be at least 1"
 
 // `checked` and `footprints` have an item for each release.
-pub data Survey { checked: List<Checked>, regions: Regions, footprints: List<Footprint> }
+pub type Survey {
+  pub readonly releases: [Release],
+  pub readonly image: Image,
+  pub readonly min_bytes: MinBytes,
+  pub readonly checked: List<Checked>,
+  pub readonly regions: Regions,
+  pub readonly footprints: List<Footprint>,
+}
+  claim @checked.size == @releases.size and @footprints.size == @releases.size
+  claim every i, release in @releases { is_check_of(@checked[i], release, @image, @min_bytes) }
+  claim are_regions_of(@regions, @releases, @checked)
+  claim every i, release in @releases {
+    is_footprint_of(@footprints[i], release, @checked[i], @regions)
+  }
 
 spec fn is_long_enough(function: Function, min_bytes: Int) -> Bool {
   function.pattern.count(byte => byte is not none) >= min_bytes
@@ -21,6 +37,86 @@ pub spec fn is_match(release: Release, image: Image, min_bytes: Int, placement: 
     and is_long_enough(release.functions[placement.function], min_bytes)
 }
 
+pub spec fn looks_alike(release: Release, image: Image, min_bytes: Int, found: Placement) -> Bool {
+  is_small_and_local(release, image, found) and every other: Placement {
+    if is_match(release, image, min_bytes, other) { not are_joined(release, image, found, other) }
+  }
+}
+
+// Every match is there, as confirmed if its calls hold and as broken if they don't.
+spec fn is_check_of(checked: Checked, release: Release, image: Image, min_bytes: Int) -> Bool {
+  (every found: Placement {
+    checked.confirmed.has(found)
+      == (is_match(release, image, min_bytes, found) and calls_hold(release, image, found))
+  })
+    and (every found: Placement {
+      (any broken in checked.broken { broken.placement == found })
+        == (is_match(release, image, min_bytes, found) and not calls_hold(release, image, found))
+    })
+    and every broken in checked.broken {
+      broken.is_look_alike == looks_alike(release, image, min_bytes, broken.placement)
+    }
+}
+
+pub spec fn is_inside(release: Release, placement: Placement, outer: Span) -> Bool {
+  outer.start <= placement.start and end_of(release, placement) <= outer.end
+}
+
+pub spec fn is_at(release: Release, placement: Placement, span: Span) -> Bool {
+  span.start == placement.start and span.end == end_of(release, placement)
+}
+
+// One of the release's confirmed matches has all the bytes from `first` to `last`.
+spec fn reaches(release: Release, checked: Checked, first: Int, last: Int) -> Bool {
+  any found in checked.confirmed { found.start <= first and last < end_of(release, found) }
+}
+
+// The regions have just the confirmed matches' bytes, and are divided wherever no match would be.
+spec fn are_regions_of(regions: Regions, releases: [Release], checked: [Checked]) -> Bool {
+  checked.size == releases.size
+    and (every i, release in releases {
+      every found in checked[i].confirmed {
+        any region in regions.spans { is_inside(release, found, region) }
+      }
+    })
+    and (every at: Size {
+      covers(regions.spans, at)
+        == any i, release in releases { reaches(release, checked[i], at, at) }
+    })
+    and every at: Size {
+      bridges(regions.spans, at)
+        == any i, release in releases { reaches(release, checked[i], at - 1, at) }
+    }
+}
+
+// Every confirmed match is evidence, and nothing else is. A broken one is a conflict, unless it's
+// a look-alike or lies within a region.
+spec fn is_footprint_of(
+  footprint: Footprint,
+  release: Release,
+  checked: Checked,
+  regions: Regions,
+) -> Bool {
+  footprint.library == release.library
+    and (every region: Region {
+      footprint.evidence.has(region)
+        == (region < regions.spans.size
+          and any found in checked.confirmed { is_inside(release, found, regions.spans[region]) })
+    })
+    and (every at: Size {
+      covers(footprint.bytes.spans, at) == reaches(release, checked, at, at)
+    })
+    and every span: Span {
+      footprint.conflicts.has(span) == is_conflict(release, checked.broken, regions, span)
+    }
+}
+
+spec fn is_conflict(release: Release, broken: [BrokenMatch], regions: Regions, span: Span) -> Bool {
+  (any found in broken {
+    not found.is_look_alike and is_at(release, found.placement, span)
+  }) and every region in regions.spans { not lies_in(span, region) }
+}
+
 pub fn is_searchable(function: Function, min_bytes: MinBytes) -> Bool {
   claim result == is_long_enough(function, min_bytes)
 
@@ -28,16 +124,41 @@ pub fn is_searchable(function: Function, min_bytes: MinBytes) -> Bool {
 }
 
 pub fn Survey.new(releases: [Release], image: Image, min_bytes: MinBytes) -> Survey {
-  matches = find_matches(releases, image, min_bytes)
-  checked = List.filled_by(releases.size, i => calls.check(releases[i], image, matches[i]))
-  var spans = Set<Span>()
+  claim identical(result.releases, releases)
+    and identical(result.image, image)
+    and result.min_bytes == min_bytes
+
+  checked = check_all(releases, image, min_bytes)
+  regions = regions_of(releases, checked)
+  var footprints = List<Footprint>()
   for i, release in releases {
-    for placement in checked[i].confirmed { _ = spans.add(placement.span(release)) }
+    invariant footprints.size == i
+    invariant every done in 0..i {
+      is_footprint_of(footprints[done], releases[done], checked[done], regions)
+    }
+
+    footprints.push(footprint_of(release, checked[i], regions))
   }
 
-  regions = Regions.new(spans.keys())
-  footprints = List.filled_by(releases.size, i => footprint_of(releases[i], checked[i], regions))
-  Survey { checked, regions, footprints }
+  Survey { releases, image, min_bytes, checked, regions, footprints }
+}
+
+fn check_all(releases: [Release], image: Image, min_bytes: MinBytes) -> List<Checked> {
+  claim result.size == releases.size
+  claim every i, release in releases { is_check_of(result[i], release, image, min_bytes) }
+
+  matches = find_matches(releases, image, min_bytes)
+  var checked = List<Checked>()
+  for i, release in releases {
+    invariant checked.size == i
+    invariant every done in 0..i { is_check_of(checked[done], releases[done], image, min_bytes) }
+
+    own = calls.check(release, image, matches[i])
+    prove is_check_of(own, release, image, min_bytes)
+    checked.push(own)
+  }
+
+  checked
 }
 
 // Returns each release's matches.
@@ -107,40 +228,57 @@ fn searchable_functions(releases: [Release], min_bytes: MinBytes) -> List<(Size,
   owners
 }
 
-spec fn is_accounted_for(span: Span, conflicts: Set<Span>, regions: Regions) -> Bool {
-  conflicts.has(span)
-    or any region in regions.spans { region.start <= span.start and span.end <= region.end }
+fn regions_of(releases: [Release], checked: [Checked]) -> Regions {
+  require checked.size == releases.size
+  claim are_regions_of(result, releases, checked)
+
+  var spans = Set<Span>()
+  for i, release in releases {
+    invariant every span in spans {
+      any r in 0..i {
+        any found in checked[r].confirmed { is_at(releases[r], found, span) }
+      }
+    }
+
+    invariant every r in 0..i {
+      every found in checked[r].confirmed {
+        any span in spans { is_at(releases[r], found, span) }
+      }
+    }
+
+    spans.extend(confirmed_spans(release, checked[i]))
+  }
+
+  Regions.new(spans.keys())
+}
+
+fn confirmed_spans(release: Release, checked: Checked) -> List<Span> {
+  claim result.size == checked.confirmed.size
+  claim every i, found in checked.confirmed { is_at(release, found, result[i]) }
+
+  checked.confirmed.map(placement => placement.span(release))
 }
 
 fn footprint_of(release: Release, checked: Checked, regions: Regions) -> Footprint {
-  // A look-alike is neither evidence nor a conflict.
-  claim every region in result.evidence {
-    any placement in checked.confirmed { regions.containing(placement.span(release)) == region }
-  }
+  claim is_footprint_of(result, release, checked, regions)
 
-  claim every span in result.conflicts {
-    any broken in checked.broken {
-      not broken.is_look_alike and broken.placement.span(release) == span
-    }
-  }
-
-  // Any other broken match is a conflict, unless it lies within a region.
-  claim every broken in checked.broken {
-    broken.is_look_alike
-      or is_accounted_for(broken.placement.span(release), result.conflicts, regions)
-  }
-
-  spans = checked.confirmed.map(placement => placement.span(release))
+  spans = confirmed_spans(release, checked)
   var evidence = Set<Region>(), conflicts = Set<Span>()
-  for span in spans {
+  for i, span in spans {
+    invariant every region: Region {
+      evidence.has(region)
+        == (region < regions.spans.size
+          and any done in 0..i { lies_in(spans[done], regions.spans[region]) })
+    }
+
     region = regions.containing(span) else panic("regions are made from the confirmed matches")
     _ = evidence.add(region)
   }
 
   // Inside a region, a broken match's bytes are explained by functions whose calls do hold.
   for at, broken in checked.broken {
-    invariant every done in checked.broken[..at] {
-      done.is_look_alike or is_accounted_for(done.placement.span(release), conflicts, regions)
+    invariant every span: Span {
+      conflicts.has(span) == is_conflict(release, checked.broken[..at], regions, span)
     }
 
     span = broken.placement.span(release)
