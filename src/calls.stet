@@ -98,6 +98,7 @@ spec fn is_closed(release: Release, image: Image, group: Set<Placement>) -> Bool
 // Each of the function's calls leads to the function that it names, and the same is true of that
 // one. It's stated for a group, since calls can form a cycle.
 pub spec fn calls_hold(release: Release, image: Image, placement: Placement) -> Bool {
+  opaque
   any group: Set<Placement> { group.has(placement) and is_closed(release, image, group) }
 }
 

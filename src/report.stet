@@ -61,7 +61,7 @@ fn Case.new(take survey: Survey) -> Case {
     }
   }
 
-  judged = List.filled_by(survey.releases.size, index => verdicts.judge(survey.footprints, index))
+  judged = List.filled_by(survey.releases.size, index => survey.verdict(index))
   Case { survey, verdicts: judged, holders }
 }
 

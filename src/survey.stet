@@ -7,7 +7,7 @@ import ./objects { Function, Release }
 import ./patterns { Span }
 import ./search
 import ./stretches { Coverage, Region, Regions, bridges, covers, lies_in }
-import ./verdicts { Footprint }
+import ./verdicts { Footprint, Verdict }
 
 // How many unpatched bytes a function needs to be evidence by itself.
 pub type MinBytes = Int where it >= 1, "has to be at least 1"
@@ -141,6 +141,12 @@ pub fn Survey.new(releases: [Release], image: Image, min_bytes: MinBytes) -> Sur
   }
 
   Survey { releases, image, min_bytes, checked, regions, footprints }
+}
+
+pub fn Survey.verdict(self, index: Size) -> Verdict {
+  require index < @releases.size
+
+  verdicts.judge(@footprints, index)
 }
 
 fn check_all(releases: [Release], image: Image, min_bytes: MinBytes) -> List<Checked> {

@@ -16,7 +16,7 @@ pub type Listing =
 // A release that's ruled out names a listed one, by its index.
 pub type Verdict = listed(Listing) | ruled_out(Size) | no_evidence
 
-spec fn explains_all(a: Footprint, b: Footprint) -> Bool {
+pub spec fn explains_all(a: Footprint, b: Footprint) -> Bool {
   (every region in b.evidence { a.evidence.has(region) })
     and covers_all(a.bytes, b.bytes)
     and every span in b.conflicts { a.conflicts.has(span) }

@@ -1,0 +1,159 @@
+// The harm that a verdict must never do, stated in terms of the image and the candidates alone.
+// No rule here mentions a region or a footprint, so a mistake in those ideas can't hide in it.
+part proofs/guarantees
+
+import ./calls { Placement, calls_hold, end_of }
+import ./patterns { Span }
+import ./stretches { covers, covers_all, lies_in }
+import ./survey { Survey, is_at, is_inside, is_match, looks_alike }
+import ./verdicts { explains_all }
+
+// The function is long enough, its bytes are at that place, and its calls hold.
+spec fn survives(survey: Survey, index: Size, found: Placement) -> Bool {
+  survey.releases.get(index) is some(release)
+    and is_match(release, survey.image, survey.min_bytes, found)
+    and calls_hold(release, survey.image, found)
+}
+
+// The function's bytes are at that place, but its calls don't hold, and it's not a look-alike.
+spec fn is_damaged(survey: Survey, index: Size, found: Placement) -> Bool {
+  survey.releases.get(index) is some(release)
+    and is_match(release, survey.image, survey.min_bytes, found)
+    and not calls_hold(release, survey.image, found)
+    and not looks_alike(release, survey.image, survey.min_bytes, found)
+}
+
+spec fn end(survey: Survey, index: Size, found: Placement) -> Int {
+  if survey.releases.get(index) is some(release) { end_of(release, found) } else { 0 }
+}
+
+// The byte is in one of the release's surviving functions.
+spec fn explains(survey: Survey, index: Size, at: Int) -> Bool {
+  any found: Placement {
+    survives(survey, index, found) and found.start <= at < end(survey, index, found)
+  }
+}
+
+// The release has a surviving function of which the other explains no byte.
+spec fn has_own_function(survey: Survey, index: Size, other: Size) -> Bool {
+  any found: Placement {
+    survives(survey, index, found) and every at: Size {
+      if found.start <= at < end(survey, index, found) { not explains(survey, other, at) }
+    }
+  }
+}
+
+// A release is never singled out from another candidate by code that they share.
+pub proof fn shared_code_identifies_nothing(survey: Survey, index: Size, other: Size) {
+  require index < survey.releases.size, other < survey.releases.size, other != index
+  claim if survey.verdict(index) is :listed(:identified) { has_own_function(survey, index, other) }
+
+  prove every region in survey.footprints[index].evidence {
+    if not survey.footprints[other].evidence.has(region) { has_own_function(survey, index, other) }
+  } by {
+    region_has_a_survivor_of_its_own(survey, index, other, region)
+  }
+}
+
+// Wherever a has a surviving function or a damaged one, so does b.
+spec fn has_match_for_each(survey: Survey, a: Size, b: Size) -> Bool {
+  every own: Placement {
+    (if survives(survey, a, own) {
+      any twin: Placement {
+        survives(survey, b, twin)
+          and twin.start == own.start
+          and end(survey, b, twin) == end(survey, a, own)
+      }
+    })
+      and if is_damaged(survey, a, own) {
+        any twin: Placement {
+          is_damaged(survey, b, twin)
+            and twin.start == own.start
+            and end(survey, b, twin) == end(survey, a, own)
+        }
+      }
+  }
+}
+
+// Names, look-alikes, short functions and those that were left out never choose between releases.
+pub proof fn alike_releases_are_listed_alike(survey: Survey, a: Size, b: Size) {
+  require a < survey.releases.size, b < survey.releases.size, a != b
+  require survey.releases[a].library == survey.releases[b].library
+  require has_match_for_each(survey, a, b), has_match_for_each(survey, b, a)
+  claim if survey.verdict(a) is :listed(kind) {
+    kind is not :identified and survey.verdict(b) == :listed(kind)
+  }
+
+  matches_explain_all(survey, a, b)
+  matches_explain_all(survey, b, a)
+  verdicts.twins_are_listed_together(survey.footprints, a, b)
+}
+
+// A release with a surviving function is listed, or else one release of its library is listed that
+// explains every byte that it does.
+pub proof fn no_library_drops_out(survey: Survey, index: Size) {
+  require index < survey.releases.size
+  claim if any found: Placement { survives(survey, index, found) } {
+    survey.verdict(index) is not :no_evidence
+  }
+
+  claim if survey.verdict(index) is :ruled_out(by) {
+    by < survey.releases.size
+      and survey.verdict(by) is :listed(_)
+      and survey.releases[by].library == survey.releases[index].library
+      and every at: Size {
+        if explains(survey, index, at) { explains(survey, by, at) }
+      }
+  }
+
+  prove every found: Placement {
+    if survives(survey, index, found) { survey.footprints[index].evidence.size > 0 }
+  } by {
+    survivor_is_evidence(survey, index, found)
+  }
+
+  if survey.verdict(index) is :ruled_out(by) {
+    read_bytes(survey, index)
+    read_bytes(survey, by)
+  }
+}
+
+// Neither a look-alike nor a short function makes a release fit, or makes it doubtful.
+pub proof fn chance_lists_nothing(survey: Survey, index: Size) {
+  require index < survey.releases.size
+  claim if survey.verdict(index) is :listed(kind) {
+    any found: Placement {
+      if kind is :doubtful {
+        is_damaged(survey, index, found)
+      } else {
+        survives(survey, index, found)
+      }
+    }
+  }
+
+  prove every region in survey.footprints[index].evidence {
+    any found: Placement { survives(survey, index, found) }
+  } by {
+    read_evidence(survey, index, region)
+  }
+
+  prove every span in survey.footprints[index].conflicts {
+    any found: Placement { is_damaged(survey, index, found) }
+  } by {
+    read_conflict(survey, index, span)
+  }
+}
+
+// A release never fits if a byte of a damaged function of it is explained by no candidate.
+pub proof fn damage_is_never_passed_over(survey: Survey, index: Size, found: Placement, at: Size) {
+  require is_damaged(survey, index, found), found.start <= at < end(survey, index, found)
+  require every other in 0..survey.releases.size { not explains(survey, other, at) }
+  claim match survey.verdict(index) {
+    :listed(kind) => kind is :doubtful
+    :ruled_out(by) => by < survey.releases.size and survey.verdict(by) is :listed(:doubtful)
+    :no_evidence => false
+  }
+
+  regions_are_explained(survey, at)
+  unexplained_damage_is_a_conflict(survey, index, found, at)
+}
