@@ -1,10 +1,10 @@
 // Words the verdicts, with the byte ranges that they rest on.
 import unicode
-import ./calls { BrokenMatch, Image, Placement }
+import ./calls { BrokenMatch, Image, Placement, end_of }
 import ./objects { Release }
 import ./patterns { Span }
 import ./stretches { Region }
-import ./survey { MinBytes, Survey }
+import ./survey { MinBytes, Survey, is_inside, is_match }
 import ./verdicts { Listing, Verdict }
 
 pub data Report { text: Text, has_fit: Bool }
@@ -15,6 +15,21 @@ type Case {
   verdicts: List<Verdict>,
   // For each region, the releases whose bytes match there, whether or not their calls hold.
   holders: List<List<Size>>,
+}
+  claim are_holders_of(@holders, @survey)
+
+spec fn has_match_in(survey: Survey, index: Size, extent: Span) -> Bool {
+  survey.releases.get(index) is some(release) and any found: Placement {
+    is_match(release, survey.image, survey.min_bytes, found) and is_inside(release, found, extent)
+  }
+}
+
+spec fn are_holders_of(holders: [List<Size>], survey: Survey) -> Bool {
+  holders.size == survey.regions.spans.size and every region, extent in survey.regions.spans {
+    every index: Size {
+      holders[region].has(index) == has_match_in(survey, index, extent)
+    }
+  }
 }
 
 // Releases of one library that have exactly the same evidence.
@@ -53,16 +68,44 @@ pub fn identify(releases: [Release], image: Image, min_bytes: MinBytes) -> Repor
 }
 
 fn Case.new(take survey: Survey) -> Case {
+  claim identical(result.survey, old survey)
+
+  holders = holders_of(survey)
+  judged = List.filled_by(survey.releases.size, index => survey.verdict(index))
+  Case { survey, verdicts: judged, holders }
+}
+
+fn holders_of(survey: Survey) -> List<List<Size>> {
+  claim are_holders_of(result, survey)
+
   var holders = List.filled(survey.regions.spans.size, List<Size>())
-  for index, checked in survey.checked {
-    for placement in checked.confirmed + checked.broken.map(broken => broken.placement) {
-      region = survey.regions.containing(placement.span(survey.releases[index])) else continue
+  for index, release in survey.releases {
+    invariant holders.size == survey.regions.spans.size
+    invariant every region, extent in survey.regions.spans {
+      every other: Size {
+        holders[region].has(other) == (other < index and has_match_in(survey, other, extent))
+      }
+    }
+
+    spec before = holders
+    matches = survey.matches(index)
+    for i, placement in matches {
+      invariant holders.size == survey.regions.spans.size
+      invariant every region, extent in survey.regions.spans {
+        every other: Size {
+          holders[region].has(other)
+            == (before[region].has(other)
+              or (other == index
+                and any found in matches[..i] { is_inside(release, found, extent) }))
+        }
+      }
+
+      region = survey.regions.containing(placement.span(release)) else continue
       if holders[region].last() != index { holders[region].push(index) }
     }
   }
 
-  judged = List.filled_by(survey.releases.size, index => survey.verdict(index))
-  Case { survey, verdicts: judged, holders }
+  holders
 }
 
 // The surest come first.
@@ -92,36 +135,112 @@ data Row { start: Size, end: Size, function: Text, note: Text }
 Row is Ordered
 
 fn Case.describe(self, finding: Finding) -> Text {
-  var rows = Set<Row>(), sharing = Map<Region, Text>()
-  for index in finding.members {
-    release = @survey.releases[index]
-    checked = @survey.checked[index]
-    for placement in checked.confirmed {
-      region = @survey.regions.containing(placement.span(release))
-        else panic("regions are made from the confirmed matches")
-      note = sharing.get_or_insert_by(region, () => @sharing_note(region, finding))
-      _ = rows.add(row(release, placement, note))
-    }
-
-    for placement in checked.helpers {
-      _ = rows.add(row(release, placement, "called, but too short to count"))
-    }
-
-    for broken in checked.broken {
-      if @survey.regions.containing(broken.placement.span(release)) is none {
-        mark = if broken.is_look_alike { "look-alike" } else { "CONFLICT" }
-        _ = rows.add(row(release, broken.placement, "{mark}: {stray_call(release, broken)}"))
-      }
-    }
-  }
-
-  cells = rows.keys().sorted().map(row => {
+  cells = @rows(finding).keys().sorted().map(row => {
     line: List<Text> = [range(Span { start: row.start, end: row.end }), row.function, row.note]
     line
   })
 
   heading = "{@titles(finding.members, " or ")}: {meaning(finding.listing)}"
   section(heading, unicode.format_table(cells, []).lines())
+}
+
+fn Case.rows(self, finding: Finding) -> Set<Row> {
+  claim every index in finding.members { shows_evidence(result, @survey, index, finding) }
+
+  var rows = Set<Row>(), sharing = Map<Region, Text>()
+  for at, index in finding.members {
+    invariant every region, note in sharing { is_true_note(note, @survey, region, finding) }
+    invariant every done in finding.members[..at] { shows_evidence(rows, @survey, done, finding) }
+
+    rows.extend(@evidence_rows(index, finding, edit sharing))
+    rows.extend(@other_rows(index))
+  }
+
+  rows
+}
+
+// The rows of a release's helpers, look-alikes and conflicts.
+fn Case.other_rows(self, index: Size) -> List<Row> {
+  release = @survey.releases[index]
+  checked = @survey.checked[index]
+  var rows = checked.helpers.map(helper => row(release, helper, "called, but too short to count"))
+  for broken in checked.broken {
+    if @survey.regions.containing(broken.placement.span(release)) is none {
+      mark = if broken.is_look_alike { "look-alike" } else { "CONFLICT" }
+      rows.push(row(release, broken.placement, "{mark}: {stray_call(release, broken)}"))
+    }
+  }
+
+  rows
+}
+
+// `notes` keeps each region's note, since one region can have very many matches.
+fn Case.evidence_rows(
+  self,
+  index: Size,
+  finding: Finding,
+  edit notes: Map<Region, Text>,
+) -> List<Row> {
+  require index < @survey.releases.size
+  proved require every region, note in notes { is_true_note(note, @survey, region, finding) }
+  claim every region, note in notes { is_true_note(note, @survey, region, finding) }
+  claim result.size == @survey.checked[index].confirmed.size
+  claim every i, found in @survey.checked[index].confirmed {
+    is_row_of(result[i], @survey, index, found, finding)
+  }
+
+  release = @survey.releases[index]
+  var rows = List<Row>()
+  for i, placement in @survey.checked[index].confirmed {
+    invariant rows.size == i
+    invariant every region, note in notes { is_true_note(note, @survey, region, finding) }
+    invariant every done in 0..i {
+      is_row_of(rows[done], @survey, index, @survey.checked[index].confirmed[done], finding)
+    }
+
+    region = @survey.regions.containing(placement.span(release))
+      else panic("regions are made from the confirmed matches")
+    note = notes.get_or_insert_by(region, () => @sharing_note(region, finding))
+    rows.push(row(release, placement, note))
+  }
+
+  rows
+}
+
+spec fn shows_evidence(rows: Set<Row>, survey: Survey, index: Size, finding: Finding) -> Bool {
+  survey.checked.get(index) is some(checked) and every found in checked.confirmed {
+    any row in rows { is_row_of(row, survey, index, found, finding) }
+  }
+}
+
+// The row has the match's byte range, and a true note about the region that it's in.
+spec fn is_row_of(
+  row: Row,
+  survey: Survey,
+  index: Size,
+  found: Placement,
+  finding: Finding,
+) -> Bool {
+  survey.releases.get(index) is some(release)
+    and row.start == found.start
+    and row.end == end_of(release, found)
+    and any region, extent in survey.regions.spans {
+      is_inside(release, found, extent) and is_true_note(row.note, survey, region, finding)
+    }
+}
+
+// A note says "only in" exactly when no release outside the finding matches in the region.
+spec fn is_true_note(note: [u8], survey: Survey, region: Region, finding: Finding) -> Bool {
+  extent = survey.regions.spans.get(region) else return false
+  if any other: Size {
+    has_match_in(survey, other, extent) and not finding.members.has(other)
+  } {
+    note.starts_with("also in ")
+  } else if finding.members.size == 1 {
+    note == "only in this release"
+  } else {
+    note == "only in these releases"
+  }
 }
 
 fn row(release: Release, placement: Placement, note: Str) -> Row {
@@ -135,9 +254,23 @@ fn row(release: Release, placement: Placement, note: Str) -> Row {
 }
 
 fn Case.sharing_note(self, region: Region, finding: Finding) -> Text {
-  others = @holders[region].filter(holder => not finding.members.has(holder))
+  claim is_true_note(result, @survey, region, finding)
+
+  others = @sharers(region, finding)
   if not others.is_empty() { return "also in {@titles(others, ", ")}" }
   if finding.members.size == 1 { "only in this release" } else { "only in these releases" }
+}
+
+// The releases that are named after "also in".
+fn Case.sharers(self, region: Region, finding: Finding) -> List<Size> {
+  require region < @survey.regions.spans.size
+  claim every other: Size {
+    result.has(other)
+      == (has_match_in(@survey, other, @survey.regions.spans[region])
+        and not finding.members.has(other))
+  }
+
+  @holders[region].filter(holder => not finding.members.has(holder))
 }
 
 // Names a library once for a run of its releases, as in "zpack 1.0, 1.1; zlog 2".

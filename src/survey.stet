@@ -143,6 +143,16 @@ pub fn Survey.new(releases: [Release], image: Image, min_bytes: MinBytes) -> Sur
   Survey { releases, image, min_bytes, checked, regions, footprints }
 }
 
+// Returns a release's matches, whether or not their calls hold.
+pub fn Survey.matches(self, index: Size) -> List<Placement> {
+  require index < @releases.size
+  claim every found: Placement {
+    result.has(found) == is_match(@releases[index], @image, @min_bytes, found)
+  }
+
+  @checked[index].confirmed + @checked[index].broken.map(broken => broken.placement)
+}
+
 pub fn Survey.verdict(self, index: Size) -> Verdict {
   require index < @releases.size
 
