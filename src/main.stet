@@ -42,6 +42,11 @@ data BadCandidate { message: Text }
 
 // Returns the releases in order, so that the report doesn't depend on the order of the arguments.
 fn read_candidates(files: [cli.File]) -> List<Release> {
+  // A file that can't be read or parsed never just makes the list shorter.
+  claim if succeeds {
+    result.size == files.size and io.read never failed and lobj.parse never failed
+  }
+
   var releases = List<Release>(), sources = Map<Text, Text>()
   for file in files {
     release = lobj.parse(io.read(file.path())) catch lobj.Error(e) {
@@ -62,6 +67,16 @@ fn read_candidates(files: [cli.File]) -> List<Release> {
 }
 
 fn examine(options: Options) -> Report {
+  claim if succeeds {
+    any report.identify(releases, image, min_bytes) returned found {
+      releases.size == options.candidates.size
+        and image.base == options.base.value
+        and min_bytes == options.min_bytes
+        and result.has_fit == found.has_fit
+        and result.text.ends_with(found.text)
+    }
+  }
+
   bytes = io.read(options.image.path())
   releases = read_candidates(options.candidates)
   found = report.identify(releases, Image { bytes, base: options.base.value }, options.min_bytes)
@@ -71,6 +86,22 @@ fn examine(options: Options) -> Report {
 }
 
 fn main() -> u8 {
+  // Nothing is reported after a bad file.
+  claim before io.write_stdout(text) {
+    io.read never failed
+      and lobj.parse never failed
+      and last examine returned found
+      and text == found.text.bytes
+  }
+
+  // Once the arguments are accepted, the exit code is as README.md says.
+  claim after cli.read<Options>(_, _, _, _, _) returned _ { examine called }
+  claim after examine(_) returned _ { io.write_stdout called }
+  claim if examine failed _ { result == 2 }
+  claim if io.write_stdout failed _ { result == 3 }
+  claim (not io.write_stdout returned _)
+    or (last examine returned found and result == if found.has_fit { 0 } else { 1 })
+
   options = cli.read<Options>("libid") catch e { return cli.report(e) }
   found = examine(options) catch e {
     return match e {

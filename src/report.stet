@@ -5,7 +5,7 @@ import ./objects { Release }
 import ./patterns { Span }
 import ./stretches { Region }
 import ./survey { MinBytes, Survey, is_inside, is_match }
-import ./verdicts { Listing, Verdict }
+import ./verdicts { Footprint, Listing, Verdict }
 
 pub data Report { text: Text, has_fit: Bool }
 
@@ -16,6 +16,8 @@ type Case {
   // For each region, the releases whose bytes match there, whether or not their calls hold.
   holders: List<List<Size>>,
 }
+  claim @verdicts.size == @survey.releases.size
+  claim every index, verdict in @verdicts { verdict == @survey.verdict(index) }
   claim are_holders_of(@holders, @survey)
 
 spec fn has_match_in(survey: Survey, index: Size, extent: Span) -> Bool {
@@ -36,6 +38,15 @@ spec fn are_holders_of(holders: [List<Size>], survey: Survey) -> Bool {
 data Finding { listing: Listing, members: List<Size> }
 
 pub fn identify(releases: [Release], image: Image, min_bytes: MinBytes) -> Report {
+  claim any Survey.new(candidates, searched, shortest) returned surveyed {
+    identical(candidates, releases)
+      and identical(searched, image)
+      and shortest == min_bytes
+      and result.has_fit == any index in 0..releases.size {
+        surveyed.verdict(index) is :listed(:identified | :ambiguous | :possible)
+      }
+  }
+
   case = Case.new(Survey.new(releases, image, min_bytes))
   findings = case.findings()
   has_fit = findings.any(finding => finding.listing is not :doubtful)
@@ -108,14 +119,40 @@ fn holders_of(survey: Survey) -> List<List<Size>> {
   holders
 }
 
+// Each member has the finding's verdict, and all have the same footprint.
+spec fn is_true_finding(finding: Finding, judged: [Verdict], footprints: [Footprint]) -> Bool {
+  finding.members.size > 0 and every member in finding.members {
+    judged.get(member) == some(:listed(finding.listing))
+      and footprints.get(member) == footprints.get(finding.members[0])
+  }
+}
+
 // The surest come first.
 fn Case.findings(self) -> List<Finding> {
+  claim every finding in result { is_true_finding(finding, @verdicts, @survey.footprints) }
+  claim every index, verdict in @verdicts {
+    if verdict is :listed(_) {
+      any finding in result { finding.members.has(index) }
+    }
+  }
+
   footprints = @survey.footprints[..]
   var findings = List<Finding>()
   for index, verdict in @verdicts {
+    invariant every finding in findings { is_true_finding(finding, @verdicts, footprints) }
+    invariant every done in 0..index {
+      if @verdicts[done] is :listed(_) {
+        any finding in findings { finding.members.has(done) }
+      }
+    }
+
     :listed(listing) = verdict else continue
     match findings.find_where(finding => footprints[finding.members[0]] == footprints[index]) {
-      some(twin) => findings[twin].members.push(index)
+      some(twin) => {
+        proof verdicts.twins_are_listed_together(footprints, index, findings[twin].members[0])
+
+        findings[twin].members.push(index)
+      }
       none => findings.push(Finding { listing, members: [index] })
     }
   }
