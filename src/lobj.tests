@@ -83,3 +83,44 @@ test "a number reads back from decimal and from hex" (number: u64) {
 }
 
 expect parse_number(each("", "0x", "0xg", "1f", "0x10000000000000000")) is none
+
+// A function is drawn as a list of pieces, so what its lines have to mean is known.
+type Index = Int where 0 <= it < 3
+type Piece = fixed(u8) | patched(objects.Width) | call(Encoding, Index, Int)
+
+fn written(name: Text, pieces: [Piece], has_marks_first: Bool) -> (Text, Function) {
+  var bytes = "bytes 90\n", marks = "", pattern: List<u8?> = [0x90], calls = List<Call>()
+  for piece in pieces {
+    var hole = 0
+    match piece {
+      :fixed(byte) => {
+        bytes.add("bytes {byte.hex(2)}\n")
+        pattern.push(byte)
+      }
+      :patched(size) => {
+        marks = "patch 0x{pattern.size.hex(1)} {size}\n{marks}"
+        hole = size
+      }
+      :call(encoding, callee, addend) => {
+        marks = "call {pattern.size} {encoding.name} f{callee} {addend}\n{marks}"
+        calls.insert(0, Call { offset: pattern.size, encoding, callee, addend })
+        hole = encoding.width
+      }
+    }
+
+    if hole > 0 { bytes.add("bytes {"Ff".repeat(hole)}\n") }
+    pattern.grow_by(hole, none)
+  }
+
+  lines = if has_marks_first { marks + bytes } else { bytes + marks }
+  ("function {name}\n{lines}", Function { name, pattern, calls })
+}
+
+test "exactly the marked bytes become holes, and every call is kept" (
+  drawn: [(List<Piece>, Bool); 3],
+) {
+  functions = List.filled_by(3, i => written("f{i}", drawn[i].0, drawn[i].1))
+  text = "lobj 1\nlibrary x\nrelease 1\n{functions.map(((lines, _)) => lines).join("")}end\n"
+  expect parse(text.bytes)
+    == Release { library: "x", version: "1", functions: functions.map(((_, function)) => function) }
+}
