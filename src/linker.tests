@@ -104,6 +104,14 @@ fn Program.report(self, image: [u8], given: [ReleaseIndex]) -> Report {
   expected = model.expected_outline(releases, image, @base, 3)
   expect model.outline(found.text) == expected
   expect found.has_fit == not expected.has("No release fits.")
+
+  // A reason such as "p 0: p 1 explains the same bytes" names a listed release of that library.
+  for line in found.text.lines().filter(line => line.contains(" explains the same bytes")) {
+    words = line.words().list()
+    winner = words[3].to_int() else panic("a version is a number")
+    expect words[2] == words[0] and not section_of(found, winner).is_empty()
+  }
+
   found
 }
 

@@ -381,6 +381,28 @@ test "functions that touch can together explain a longer one" {
     """)
 }
 
+test "a function that's too short to be searched for shares nothing" {
+  expect report_on("topsum", [("x 1", "f=to? g=sum"), ("x 2", "f=top g=sum")]) == fits("""
+    x 2: identified
+      0x0000..0x0003  f  only in this release
+      0x0003..0x0006  g  also in x 1
+
+    Ruled out
+      x 1: x 2 explains the same bytes, and also f at 0x0000..0x0003
+    """)
+}
+
+test "a broken match that lies across two functions that only touch is a conflict" {
+  expect report_on("topend", [("x 1", "a=top b=end"), ("y 1", "f=open>f")]) == fits("""
+    x 1: identified
+      0x0000..0x0003  a  only in this release
+      0x0003..0x0006  b  only in this release
+
+    y 1: doubtful (some calls don't fit, as with a modified release or look-alike code)
+      0x0001..0x0006  f  CONFLICT: its call to f leads outside the image
+    """)
+}
+
 // A function that's cut from an image of distinct bytes, so that matches nest, overlap and touch.
 // With a call, its last byte leads outside the image.
 type Start = Int where 0 <= it < 14
