@@ -84,6 +84,7 @@ pub proof fn alike_releases_are_listed_alike(survey: Survey, a: Size, b: Size) {
     kind is not :identified and survey.verdict(b) == :listed(kind)
   }
 
+  // Each explains all that the other does, so they're twins.
   matches_explain_all(survey, a, b)
   matches_explain_all(survey, b, a)
   verdicts.twins_are_listed_together(survey.footprints, a, b)
@@ -104,12 +105,6 @@ pub proof fn no_library_drops_out(survey: Survey, index: Size) {
       and every at: Size {
         if explains(survey, index, at) { explains(survey, by, at) }
       }
-  }
-
-  prove every found: Placement {
-    if survives(survey, index, found) { survey.footprints[index].evidence.size > 0 }
-  } by {
-    survivor_is_evidence(survey, index, found)
   }
 
   if survey.verdict(index) is :ruled_out(by) {

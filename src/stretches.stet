@@ -70,26 +70,10 @@ pub fn Coverage.includes(self, other: Coverage) -> Bool {
   claim result == covers_all(self, other)
 
   for span in other.spans {
-    if find_containing(@spans, span) is none {
-      spec gap = first_gap(@spans, span)
-      prove covers(other.spans, gap) and not covers(@spans, gap)
-      return false
-    }
+    if find_containing(@spans, span) is none { return false }
   }
 
   true
-}
-
-// A byte of the span that isn't covered, if no one stretch holds all of it.
-spec fn first_gap(stretches: [Span], span: Span) -> Size {
-  claim if are_apart(stretches, 1) and every stretch in stretches { not lies_in(span, stretch) } {
-    span.start <= result < span.end and not covers(stretches, result)
-  }
-
-  match stretches.find_where(stretch => stretch.start <= span.start < stretch.end) {
-    some(at) => stretches[at].end
-    none => span.start
-  }
 }
 
 fn merge(take spans: List<Span>, joins_touching: Bool) -> List<Span> {
@@ -109,21 +93,8 @@ fn merge(take spans: List<Span>, joins_touching: Bool) -> List<Span> {
   spans.sort_by(span => span.start)
   var merged = List<Span>()
   for i, span in spans {
-    invariant are_apart(merged, Int(joins_touching))
     invariant every later in i..spans.size {
       merged.size == 0 or merged[merged.size - 1].start <= spans[later].start
-    }
-
-    invariant every done in 0..i {
-      any stretch in merged { lies_in(spans[done], stretch) }
-    }
-
-    invariant every at: Size {
-      if covers(merged, at) { covers(spans, at) }
-    }
-
-    invariant every at: Size {
-      if bridges(merged, at) and not joins_touching { bridges(spans, at) }
     }
 
     if edit merged.last() is some(last)

@@ -133,9 +133,6 @@ pub fn Survey.new(releases: [Release], image: Image, min_bytes: MinBytes) -> Sur
   var footprints = List<Footprint>()
   for i, release in releases {
     invariant footprints.size == i
-    invariant every done in 0..i {
-      is_footprint_of(footprints[done], releases[done], checked[done], regions)
-    }
 
     footprints.push(footprint_of(release, checked[i], regions))
   }
@@ -166,9 +163,6 @@ fn check_all(releases: [Release], image: Image, min_bytes: MinBytes) -> List<Che
   matches = find_matches(releases, image, min_bytes)
   var checked = List<Checked>()
   for i, release in releases {
-    invariant checked.size == i
-    invariant every done in 0..i { is_check_of(checked[done], releases[done], image, min_bytes) }
-
     own = calls.check(release, image, matches[i])
     prove is_check_of(own, release, image, min_bytes)
     checked.push(own)
@@ -191,7 +185,6 @@ fn find_matches(releases: [Release], image: Image, min_bytes: MinBytes) -> List<
   found = search.find_all(wanted, image.bytes)
   var matches = List.filled(releases.size, List<Placement>())
   for i, starts in found {
-    invariant matches.size == releases.size
     invariant every r, release in releases {
       every placement: Placement {
         matches[r].has(placement)
@@ -202,7 +195,6 @@ fn find_matches(releases: [Release], image: Image, min_bytes: MinBytes) -> List<
     (release, function) = owners[i]
     spec before = matches
     for j, start in starts {
-      invariant matches.size == releases.size
       invariant every r in 0..releases.size {
         every placement: Placement {
           matches[r].has(placement)

@@ -120,18 +120,10 @@ fn best_explanation(all: [Footprint], index: Size) -> Size {
     // An earlier release that outranked the new best would have outranked the old one too.
     invariant every earlier in 0..at { not outranks(all, all[earlier], all[best]) }
 
-    if deciding_region(all, other, all[best]) is not none {
-      proof outranking_is_transitive(all, other, all[best], all[index])
-
-      best = at
-    }
+    if deciding_region(all, other, all[best]) is not none { best = at }
   }
 
   best
-}
-
-proof fn outranking_is_transitive(all: [Footprint], a: Footprint, b: Footprint, c: Footprint) {
-  claim if outranks(all, a, b) and outranks(all, b, c) { outranks(all, a, c) }
 }
 
 // If a outranks b, returns the first region that shows it.

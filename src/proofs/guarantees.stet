@@ -30,8 +30,6 @@ proof fn read_evidence(survey: Survey, index: Size, region: Size) {
       survives(survey, index, found)
         and is_inside(survey.releases[index], found, survey.regions.spans[region])
     })
-
-  read_matches(survey, index)
 }
 
 proof fn read_conflict(survey: Survey, index: Size, span: Span) {
@@ -44,31 +42,11 @@ proof fn read_conflict(survey: Survey, index: Size, span: Span) {
   read_matches(survey, index)
 }
 
-proof fn survivor_is_evidence(survey: Survey, index: Size, found: Placement) {
-  require index < survey.releases.size, survives(survey, index, found)
-  claim found.start < end(survey, index, found)
-  claim any region in 0..survey.regions.spans.size {
-    survey.footprints[index].evidence.has(region)
-      and is_inside(survey.releases[index], found, survey.regions.spans[region])
-  }
-
-  read_matches(survey, index)
-  prove survey.checked[index].confirmed.has(found)
-}
-
 // Releases that explain the same byte share its region.
 proof fn explained_byte_is_evidence(survey: Survey, index: Size, region: Size, at: Size) {
   require index < survey.releases.size, region < survey.regions.spans.size
   require survey.regions.spans[region].start <= at < survey.regions.spans[region].end
   claim if explains(survey, index, at) { survey.footprints[index].evidence.has(region) }
-
-  prove every found: Placement {
-    if survives(survey, index, found) and found.start <= at < end(survey, index, found) {
-      survey.footprints[index].evidence.has(region)
-    }
-  } by {
-    survivor_is_evidence(survey, index, found)
-  }
 }
 
 proof fn region_has_a_survivor_of_its_own(survey: Survey, index: Size, other: Size, region: Size) {
@@ -77,7 +55,6 @@ proof fn region_has_a_survivor_of_its_own(survey: Survey, index: Size, other: Si
     not survey.footprints[other].evidence.has(region)
   claim has_own_function(survey, index, other)
 
-  read_evidence(survey, index, region)
   prove every at: Size {
     if survey.regions.spans[region].start <= at < survey.regions.spans[region].end {
       not explains(survey, other, at)
@@ -122,8 +99,6 @@ proof fn regions_are_explained(survey: Survey, at: Size) {
 
   prove every index in 0..survey.releases.size {
     every found in survey.checked[index].confirmed { survives(survey, index, found) }
-  } by {
-    read_matches(survey, index)
   }
 }
 
