@@ -1,8 +1,13 @@
 # Notes
 
 ## Open questions
-SPEC.md is a brief, so these were decided here. The owner has let both stand.
+SPEC.md is a brief, so these were decided here. The first is new, and the owner has let the other
+two stand.
 
+- **Does a function under `--min-bytes` share the place where its bytes are?** No, so it's a limit
+  of rule 4. If a function is just under the cut in one release, and in another has the same bytes
+  and a few more, it's evidence for the second alone. Counting such matches would let a one-byte
+  `ret` share every function. A lower `--min-bytes` shows the sharing.
 - **May a program hold two releases of one library?** Yes, and both are listed if each has evidence
   that the other lacks. But where one release explains everything that another does, and more, the
   other is ruled out, although a second copy that's stripped to its shared functions can't be
@@ -18,7 +23,7 @@ SPEC.md is a brief, so these were decided here. The owner has let both stand.
 4. A function that several releases share never counts as evidence for just one of them.
 5. Releases that the surviving functions can't tell apart are all listed.
 6. No library drops out of the list: a release that has evidence is only ruled out in favor of a
-   listed release of the same library that explains all of it.
+   listed release of the same library that explains every byte of it.
 7. A damaged candidate file stops the run. It never gives a shorter list.
 8. A look-alike never changes which releases fit, and never counts as evidence.
 9. A match with broken calls that isn't a look-alike is a conflict, unless it lies within matches
@@ -26,16 +31,20 @@ SPEC.md is a brief, so these were decided here. The owner has let both stand.
 10. A function with fewer unpatched bytes than `--min-bytes` is never evidence by itself.
 
 ## Other rules
-- A function is shared if another release's bytes match in the same place, whatever its name there.
+- A function is shared if another release's function is found in the same place, whatever its name.
 - Matches that overlap count as one shared piece of evidence, so a function that's found inside a
   longer one doesn't tell their releases apart.
 - A function that another library has too doesn't choose between the releases of this one.
 - Where a call leads can tell two releases apart, even if all their functions' bytes are shared.
-- A release is identified by a combination of shared functions if no other has them all.
+- A combination of shared functions identifies a release if it rules out the others that have them.
+  If each is also in a release that stays listed, it doesn't, even if no other has them all.
 - A match with broken calls has no row if it lies within matches whose calls hold, whether or not
   it's a look-alike. Its release is still named after "also in", since it has those bytes.
+- "Within matches" means within one, or within several that overlap. A broken match that lies across
+  two that only touch, or that reaches past them, keeps its row and isn't named after "also in".
 - A release with a conflict is only ruled out by one that has the same conflict.
 - A function may be in the image more than once, and a call may lead to any copy.
+- A candidate file has no checksum, so "damaged" means cut short or not in the format.
 - Addresses don't wrap around, and functions needn't be aligned.
 - Findings go from surest to least sure, and then by library and release, compared as plain text.
 - Two files that name the same library and release are refused, even if they're identical.

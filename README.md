@@ -45,7 +45,7 @@ choose among the candidates, so give it every release that you have.
 | ambiguous | The library is there, but other releases of it share this one's evidence. |
 | possible | Other libraries have all of its evidence too, so it may not be there at all. |
 | doubtful | Some of its functions match while their calls don't, and they aren't look-alikes. Look at the CONFLICT lines: it may be a modified or unknown release, a wrong `--base`, or still unrelated code. |
-| Ruled out | Another release of the library explains all that it does and more. Or its only matches have broken calls, and each is a look-alike or lies within other functions whose calls hold. |
+| Ruled out | Another release of the library explains every byte that it does, and more. Or its only matches have broken calls, and each is a look-alike or lies within other functions whose calls hold. |
 | Not found | None of the functions that were searched for is in the image. |
 | Not searched for | All of its functions are shorter than `--min-bytes`. |
 
@@ -109,24 +109,60 @@ Offsets count from the function's first byte. Offsets and sizes are decimal, or 
 an addend is decimal. Marked bytes have to be inside the function, and can't overlap.
 
 ## What's proved, and what's tested
-Proved, for every input:
-- A match ignores exactly the marked bytes, and the search returns exactly the places that match.
-- Each call of a confirmed function leads to the bytes of the function that it names, and that
-  one's calls hold too.
-- Given a release's matches, each is either confirmed or broken, and a broken one is taken for a
-  look-alike exactly when it meets the three conditions above.
-- Each piece of evidence has a confirmed match in it, and no conflict comes from a look-alike. Any
-  other broken match is a conflict, unless it lies within a stretch that's marked as explained.
-- Given each release's evidence, one is only identified if every other candidate lacks some of its
-  evidence. Releases of a library with the same evidence and conflicts are listed together or not at
-  all. One that has evidence is listed unless a listed release of its library explains all of it and
-  more.
+The proofs start from the image's bytes and the parsed candidates, and end at the verdicts, the rows
+of evidence and the exit code. They hold for every input, but don't say that a run finishes, or that
+it never panics. Below, a function *survives* if it has at least `--min-bytes` unpatched bytes, it
+matches, and its calls hold.
 
-Only tested: reading .lobj files, leaving out the functions under `--min-bytes`, that no function
-whose calls hold is dropped, marking the stretches that confirmed matches explain, the rest of
-gathering the matches into evidence, the choice among the four listed verdicts apart from the rule
-above, and the report's text. The tests include a toy linker, whose generated images have known
-answers, with and without unrelated code, and a plain model of the rule on look-alikes.
+Proved about matches:
+- A match ignores exactly the marked bytes. Every match of every function that's long enough is
+  found, and a shorter function is never a match by itself.
+- A match is confirmed exactly when each of its calls leads to the function that it names, and the
+  same is true of that one.
+- Any other match is a look-alike exactly when it meets the three conditions above. If it isn't one,
+  it's a conflict, unless it lies within a confirmed match or several that overlap.
+- A release's evidence is exactly its surviving functions. Those that overlap are one piece of
+  evidence, which their releases share, and those that only touch are separate.
+
+Proved about verdicts:
+- A release is listed exactly when it has evidence or a conflict, and no other release of its
+  library has all of its bytes and conflicts, and also evidence that both it and every other library
+  lack.
+- A listed release is doubtful exactly when it has a conflict. Otherwise it's identified if it has
+  evidence that no other listed release has, possible if other libraries have all of its evidence,
+  and ambiguous in the remaining case.
+
+These follow, and src/guarantees.stet proves each from the image and the candidates:
+- Against any other candidate, an identified release has a surviving function that overlaps none of
+  that one's.
+- Two releases of a library whose functions survive in the same places, and are broken in the same
+  places apart from look-alikes, are listed with the same verdict or not at all. Neither is
+  identified.
+- A release with a surviving function is listed, or else a release of its library is listed whose
+  surviving functions cover every byte that its own do.
+- A release only fits if it has a surviving function, and is only doubtful if it has a broken match
+  that isn't a look-alike.
+- A release never fits if it has such a broken match, with a byte that no surviving function covers.
+
+Proved about the report:
+- Every listed release gets a section with its verdict, which it shares only with releases of its
+  library that have the same evidence and conflicts.
+- Each of its surviving functions gets a row with the right range. The row says "also in" if a
+  release outside the section has a match within that piece of evidence, and "only in" if none has.
+- Once the arguments are accepted, the exit code is 0 if a release fits and 1 if none does, unless
+  the report can't be written, which gives 3. If reading or parsing a file fails, nothing is
+  reported, and the code is 2. No candidate file is skipped.
+
+Only tested:
+- Reading the arguments and the .lobj files, including which files are refused.
+- Turning the sections and rows into text, their order, and the names in them.
+- The rows of short functions, look-alikes and conflicts, and that there are no further rows.
+- The last three sections, and the reasons that are given.
+
+The tests compare reports with a plain model of the whole program, which tries every offset. Their
+images come from toy linkers and have known answers, with two libraries that share code, several
+releases in one image, several calls in a function and unrelated code. Others have matches that
+overlap, calls that lead anywhere, a changed byte or missing candidates.
 
 Everything is held in memory. An 88 MB image and 1,000 releases of 1,000 functions each took 8
 seconds and 670 MB.
