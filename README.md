@@ -151,7 +151,7 @@ Proved about the report:
   release outside the section has a match within that piece of evidence, and "only in" if none has.
 - Once the arguments are accepted, the exit code is 0 if a release fits and 1 if none does, unless
   the report can't be written, which gives 3. If reading or parsing a file fails, nothing is
-  reported, and the code is 2. No candidate file is skipped.
+  reported, and the code is 2. A report is on as many releases as there are candidate files.
 
 Only tested:
 - Reading the arguments and the .lobj files, including which files are refused.
