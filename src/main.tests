@@ -278,3 +278,18 @@ test "by default a library is listed only for a function with 32 unpatched bytes
   expect exit_code == if is_there { 0 } else { 1 }
   for i, (unpatched, _) in functions { expect report.contains("  f{i}  ") == (unpatched >= 32) }
 }
+
+test "a release isn't ruled out by its own function, where another marks fewer bytes"
+    with scenarios {
+  // The linker fills in release 1's call, and the assembler had already filled in release 2's.
+  tag = code("tag", 31)
+  candidates = [
+    ("db 1", function("tag", tag, ["free"]) + function("free", free)),
+    ("db 2", function("tag", "{tag}\u{1}") + function("free", free)),
+  ]
+  expect search("{tag}\u{1}{free}", candidates) == fit("""
+    db 1 or 2: ambiguous (the surviving functions don't single out one release)
+      0x0000..0x0020  tag   only in these releases
+      0x0020..0x0048  free  only in these releases
+    """)
+}
