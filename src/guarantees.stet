@@ -2,7 +2,7 @@
 // No rule here mentions a region or a footprint, so a mistake in those ideas can't hide in it.
 part proofs/guarantees
 
-import ./calls { Placement, calls_hold, end_of }
+import ./calls { Placement, calls_hold, end_of, is_in_image }
 import ./patterns { Span }
 import ./stretches { covers, covers_all, lies_in }
 import ./survey { Survey, is_at, is_inside, is_match, looks_alike }
@@ -88,6 +88,29 @@ pub proof fn alike_releases_are_listed_alike(survey: Survey, a: Size, b: Size) {
   matches_explain_all(survey, a, b)
   matches_explain_all(survey, b, a)
   verdicts.twins_are_listed_together(survey.footprints, a, b)
+}
+
+// Wherever a has a surviving function, b has one of any length whose calls hold.
+spec fn has_function_for_each(survey: Survey, a: Size, b: Size) -> Bool {
+  survey.releases.get(b) is some(release) and every own: Placement {
+    if survives(survey, a, own) {
+      any twin: Placement {
+        is_in_image(release, survey.image, twin)
+          and calls_hold(release, survey.image, twin)
+          and twin.start == own.start
+          and end(survey, b, twin) == end(survey, a, own)
+      }
+    }
+  }
+}
+
+// How many bytes a release marks for patching never makes it lose to one with the same functions.
+pub proof fn patches_single_out_nothing(survey: Survey, a: Size, b: Size) {
+  require a < survey.releases.size, b < survey.releases.size, a != b
+  require survey.releases[a].library == survey.releases[b].library
+  require has_function_for_each(survey, a, b)
+  claim survey.verdict(a) is not :listed(:identified)
+  claim survey.verdict(b) != :ruled_out(a)
 }
 
 // A release with a surviving function is listed, or else one release of its library is listed that

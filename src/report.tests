@@ -428,3 +428,38 @@ test "matches that overlap are reported as the model says" (cases: [[[Cut?; 3]; 
     _ = report_on(alphabet, [("x 1", functions[0]), ("x 2", functions[1]), ("y 1", functions[2])])
   }
 }
+
+// Four functions of four letters each, which are all linked. Each release marks any of their bytes
+// for patching, so a function may be long enough in one release and too short in another.
+type Marks = [[Bool; 4]; 4]
+
+fn marked_functions(marks: Marks) -> Text {
+  functions = List.filled_by(4, function => {
+    var code = "f{function}="
+    for i, is_patched in marks[function] {
+      code.push(if is_patched { '?' } else { alphabet[4 * function + i] })
+    }
+
+    code
+  })
+
+  functions.join(" ")
+}
+
+test "releases that differ only in what they mark for patching are listed together" (
+  cases: [[Marks; 3]; 8],
+) {
+  for marks in cases {
+    report = report_on(alphabet, [
+      ("x 1", marked_functions(marks[0])),
+      ("x 2", marked_functions(marks[1])),
+      ("x 3", marked_functions(marks[2])),
+    ])
+    has_long_function = marks.any(release => {
+      release.any(function => function.count(is_patched => not is_patched) >= 3)
+    })
+
+    expect report.has_fit == has_long_function
+    expect report.text.starts_with("x 1 or 2 or 3: ambiguous") == has_long_function
+  }
+}
