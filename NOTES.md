@@ -4,10 +4,13 @@
 SPEC.md is a brief, so these were decided here. The first is new, and the owner has let the other
 two stand.
 
-- **Does a function under `--min-bytes` share the place where its bytes are?** No, so it's a limit
-  of rule 4. If a function is just under the cut in one release, and in another has the same bytes
-  and a few more, it's evidence for the second alone. Counting such matches would let a one-byte
-  `ret` share every function. A lower `--min-bytes` shows the sharing.
+- **What else should a function under `--min-bytes` share?** Rule 4 wants it to share any place
+  where its bytes are, and rule 10 wants it to count nowhere. It now shares only the exact range of
+  a long function in its own library. Two cases still give a wrong "identified":
+  - Another release has the same bytes and a few more, and the image happens to have those too.
+    Sharing there would let a one-byte `ret` share every function.
+  - Another library has the same function, and marks less of it for patching. Sharing there would
+    list absent releases, since real libraries fill each other's ranges by chance.
 - **May a program hold two releases of one library?** Yes, and both are listed if each has evidence
   that the other lacks. But where one release explains everything that another does, and more, the
   other is ruled out, although a second copy that's stripped to its shared functions can't be
@@ -20,7 +23,8 @@ two stand.
 2. A function that's in the image is found, wherever the linker put it and whatever it filled in.
 3. A function is evidence only if each of its calls leads to the function that it names, and the
    same is true of that one.
-4. A function that several releases share never counts as evidence for just one of them.
+4. A function that several releases share never counts as evidence for just one of them. The first
+   open question has the limits for short functions.
 5. Releases that the surviving functions can't tell apart are all listed.
 6. No library drops out of the list: a release that has evidence is only ruled out in favor of a
    listed release of the same library that explains every byte of it.
@@ -28,7 +32,8 @@ two stand.
 8. A look-alike never changes which releases fit, and never counts as evidence.
 9. A match with broken calls that isn't a look-alike is a conflict, unless it lies within matches
    whose calls hold.
-10. A function with fewer unpatched bytes than `--min-bytes` is never evidence by itself.
+10. A function with fewer unpatched bytes than `--min-bytes` is never evidence by itself. It only
+    counts as a counterpart, so it never puts a library on the list.
 
 ## Other rules
 - A function is shared if another release's function is found in the same place, whatever its name.
@@ -43,6 +48,7 @@ two stand.
 - "Within matches" means within one, or within several that overlap. A broken match that lies across
   two that only touch, or that reaches past them, keeps its row and isn't named after "also in".
 - A release with a conflict is only ruled out by one that has the same conflict.
+- A short function whose calls don't hold is never a counterpart, a conflict or a look-alike.
 - A function may be in the image more than once, and a call may lead to any copy.
 - A candidate file has no checksum, so "damaged" means cut short or not in the format.
 - Addresses don't wrap around, and functions needn't be aligned.

@@ -30,7 +30,7 @@ stops just before its second offset.
 | Option | Meaning |
 |-|-|
 | `--base ADDRESS` | Where the image's first byte is loaded, 0 by default. Only absolute calls need it. The image is read as one flat run of bytes. |
-| `--min-bytes N` | The unpatched bytes that a function needs to be evidence, 32 by default. A shorter one is only checked where a call leads to it. |
+| `--min-bytes N` | The unpatched bytes that a function needs to be evidence, 32 by default. See "Chance matches". |
 
 The exit code is 0 if a release fits, 1 if none does, 2 for a bad argument or file, and 3 if the
 report couldn't be written.
@@ -47,16 +47,24 @@ choose among the candidates, so give it every release that you have.
 | doubtful | Some of its functions match while their calls don't, and they aren't look-alikes. Look at the CONFLICT lines: it may be a modified or unknown release, a wrong `--base`, or still unrelated code. |
 | Ruled out | Another release of the library explains every byte that it does, and more. Or its only matches have broken calls, and each is a look-alike or lies within other functions whose calls hold. |
 | Not found | None of the functions that were searched for is in the image. |
-| Not searched for | All of its functions are shorter than `--min-bytes`. |
+| Not searched for | All of its functions are shorter than `--min-bytes`, and none is a counterpart. |
 
 ## Chance matches
 A small function can match code that isn't the library's. Two rules deal with that, and each has a
 limit.
 
-**A function under `--min-bytes` is never evidence by itself.** It isn't searched for, and is only
-checked where a call leads to it. So a library is missed if only such functions of it were linked,
-and finding them can't tell two releases apart. A lower `--min-bytes` finds more, and lets in more
-chance matches.
+**A function under `--min-bytes` is never evidence by itself.** It isn't searched for, so a library
+is missed if only such functions of it were linked. A lower `--min-bytes` finds more, and lets in
+more chance matches. A short function is only checked in two kinds of place:
+
+- Where a call leads to it.
+- Where another release of its library has a long function as evidence, and its own release has no
+  long one with that range. If it matches exactly that range and its calls hold, it's a
+  *counterpart*, and both releases share the evidence. That happens when two releases have the same
+  code, and one marks more of it for patching.
+
+A short function shares nothing else. So a release can be identified by a function that another
+library has under the cut, or that another release has under the cut and a few bytes shorter.
 
 **A match with broken calls is a look-alike** when all three of these are true:
 
@@ -111,12 +119,12 @@ an addend is decimal. Marked bytes have to be inside the function, and can't ove
 ## What's proved, and what's tested
 The proofs start from the image's bytes and the parsed candidates, and end at the verdicts, the rows
 of evidence and the exit code. They hold for every input, but don't say that a run finishes, or that
-it never panics. Below, a function *survives* if it has at least `--min-bytes` unpatched bytes, it
-matches, and its calls hold.
+it never panics. Below, a function *survives* if it matches, its calls hold, and it either has at
+least `--min-bytes` unpatched bytes or is a counterpart.
 
 Proved about matches:
 - A match ignores exactly the marked bytes. Every match of every function that's long enough is
-  found, and a shorter function is never a match by itself.
+  found, and so is every counterpart. No other short function counts as a match.
 - A match is confirmed exactly when each of its calls leads to the function that it names, and the
   same is true of that one.
 - Any other match is a look-alike exactly when it meets the three conditions above. If it isn't one,
@@ -138,10 +146,12 @@ These follow, and src/guarantees.stet proves each from the image and the candida
 - Two releases of a library whose functions survive in the same places, and are broken in the same
   places apart from look-alikes, are listed with the same verdict or not at all. Neither is
   identified.
+- A release isn't identified, and doesn't rule out another of its library, if that one has a
+  function in each of the same ranges whose calls hold, however much of it is patched.
 - A release with a surviving function is listed, or else a release of its library is listed whose
   surviving functions cover every byte that its own do.
 - A release only fits if it has a surviving function, and is only doubtful if it has a broken match
-  that isn't a look-alike.
+  that isn't a look-alike. Counterparts alone never make a library fit.
 - A release never fits if it has such a broken match, with a byte that no surviving function covers.
 
 Proved about the report:

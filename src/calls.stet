@@ -173,8 +173,28 @@ pub fn check(release: Release, image: Image, matches: [Placement]) -> Checked {
     }
   }
 
-  helpers = follow_calls(release, image, confirmed).difference(Set.of(confirmed)).keys()
-  Checked { confirmed, helpers, broken }
+  Checked { confirmed, helpers: helpers_of(release, image, confirmed), broken }
+}
+
+// Confirms the further matches whose calls hold. The others are dropped, and aren't broken matches.
+pub fn Checked.confirm_more(edit self, release: Release, image: Image, further: [Placement]) {
+  proved require every placement in further { is_in_image(release, image, placement) }
+  claim every placement: Placement {
+    @confirmed.has(placement)
+      == ((old @confirmed).has(placement)
+        or (further.has(placement) and calls_hold(release, image, placement)))
+  }
+
+  claim identical(@broken, old @broken)
+
+  if further.is_empty() { return }
+  sound = sound_placements(release, image, further)
+  @confirmed.append(further.filter(placement => sound.has(placement)))
+  @helpers = helpers_of(release, image, @confirmed)
+}
+
+fn helpers_of(release: Release, image: Image, confirmed: [Placement]) -> List<Placement> {
+  follow_calls(release, image, confirmed).difference(Set.of(confirmed)).keys()
 }
 
 // Returns the matches at either end of a call from a broken match to another match. A sound match

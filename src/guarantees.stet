@@ -5,14 +5,14 @@ part proofs/guarantees
 import ./calls { Placement, calls_hold, end_of, is_in_image }
 import ./patterns { Span }
 import ./stretches { covers, covers_all, lies_in }
-import ./survey { Survey, is_at, is_inside, is_match, looks_alike }
+import ./survey { Survey, is_at, is_counterpart, is_inside, is_match, looks_alike, stands_alone }
 import ./verdicts { explains_all }
 
-// The function is long enough, its bytes are at that place, and its calls hold.
+// The function's bytes are at that place, its calls hold, and it's long enough or a counterpart.
 spec fn survives(survey: Survey, index: Size, found: Placement) -> Bool {
   survey.releases.get(index) is some(release)
-    and is_match(release, survey.image, survey.min_bytes, found)
-    and calls_hold(release, survey.image, found)
+    and (stands_alone(release, survey.image, survey.min_bytes, found)
+      or is_counterpart(survey.releases, release, survey.image, survey.min_bytes, found))
 }
 
 // The function's bytes are at that place, but its calls don't hold, and it's not a look-alike.
@@ -75,7 +75,7 @@ spec fn has_match_for_each(survey: Survey, a: Size, b: Size) -> Bool {
   }
 }
 
-// Names, look-alikes, short functions and those that were left out never choose between releases.
+// Names, look-alikes and functions that don't survive never choose between releases.
 pub proof fn alike_releases_are_listed_alike(survey: Survey, a: Size, b: Size) {
   require a < survey.releases.size, b < survey.releases.size, a != b
   require survey.releases[a].library == survey.releases[b].library
@@ -111,6 +111,12 @@ pub proof fn patches_single_out_nothing(survey: Survey, a: Size, b: Size) {
   require has_function_for_each(survey, a, b)
   claim survey.verdict(a) is not :listed(:identified)
   claim survey.verdict(b) != :ruled_out(a)
+
+  prove every region in survey.footprints[a].evidence {
+    survey.footprints[b].evidence.has(region)
+  } by {
+    same_functions_share_evidence(survey, a, b, region)
+  }
 }
 
 // A release with a surviving function is listed, or else one release of its library is listed that
@@ -136,7 +142,7 @@ pub proof fn no_library_drops_out(survey: Survey, index: Size) {
   }
 }
 
-// Neither a look-alike nor a short function makes a release fit, or makes it doubtful.
+// Neither a look-alike nor a function that doesn't survive makes a release fit, or doubtful.
 pub proof fn chance_lists_nothing(survey: Survey, index: Size) {
   require index < survey.releases.size
   claim if survey.verdict(index) is :listed(kind) {
@@ -160,6 +166,19 @@ pub proof fn chance_lists_nothing(survey: Survey, index: Size) {
   } by {
     read_conflict(survey, index, span)
   }
+}
+
+// Short functions alone never put a library on the list.
+pub proof fn short_functions_list_no_library(survey: Survey, index: Size) {
+  require index < survey.releases.size
+  claim if survey.verdict(index) is :listed(:identified | :ambiguous | :possible) {
+    any release in survey.releases {
+      release.library == survey.releases[index].library
+        and any long: Placement { stands_alone(release, survey.image, survey.min_bytes, long) }
+    }
+  }
+
+  chance_lists_nothing(survey, index)
 }
 
 // A release never fits if a byte of a damaged function of it is explained by no candidate.

@@ -47,7 +47,17 @@ fn Model.new(releases: [Release], image: [u8], base: Int, min_bytes: Int) -> Mod
   }
 
   matches = model.present.filter(found => model.unpatched(found) >= min_bytes)
-  model.confirmed = matches.filter(found => holding.has(found))
+  long = matches.filter(found => holding.has(found))
+  model.confirmed = holding.filter(found => {
+    alike = long.filter(other => {
+      (other.start, other.end) == (found.start, found.end)
+        and releases[other.release].library == releases[found.release].library
+    })
+
+    is_counterpart = not alike.is_empty() and alike.all(other => other.release != found.release)
+    long.has(found) or is_counterpart
+  })
+
   model.broken = matches.filter(found => not holding.has(found))
   model.holding = holding
   model

@@ -4,7 +4,7 @@ import ./calls { BrokenMatch, Image, Placement, end_of }
 import ./objects { Release }
 import ./patterns { Span }
 import ./stretches { Region }
-import ./survey { MinBytes, Survey, is_inside, is_match }
+import ./survey { MinBytes, Survey, is_counterpart, is_inside, is_match }
 import ./verdicts { Footprint, Listing, Verdict }
 
 pub data Report { text: Text, has_fit: Bool }
@@ -22,7 +22,9 @@ type Case {
 
 spec fn has_match_in(survey: Survey, index: Size, extent: Span) -> Bool {
   survey.releases.get(index) is some(release) and any found: Placement {
-    is_match(release, survey.image, survey.min_bytes, found) and is_inside(release, found, extent)
+    (is_match(release, survey.image, survey.min_bytes, found)
+        or is_counterpart(survey.releases, release, survey.image, survey.min_bytes, found))
+      and is_inside(release, found, extent)
   }
 }
 

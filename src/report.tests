@@ -381,8 +381,38 @@ test "functions that touch can together explain a longer one" {
     """)
 }
 
-test "a function that's too short to be searched for shares nothing" {
+test "a short function shares a range that it fills" {
   expect report_on("topsum", [("x 1", "f=to? g=sum"), ("x 2", "f=top g=sum")]) == fits("""
+    x 1 or 2: ambiguous (the surviving functions don't single out one release)
+      0x0000..0x0003  f  only in these releases
+      0x0003..0x0006  g  only in these releases
+    """)
+}
+
+test "a short function doesn't share a range with another library" {
+  expect report_on("topsum", [("x 1", "f=top"), ("y 1", "f=to? g=sum")]) == fits("""
+    x 1: identified
+      0x0000..0x0003  f  only in this release
+
+    y 1: identified
+      0x0003..0x0006  g  only in this release
+    """)
+}
+
+test "a short function that shares a range has its calls checked, and is never a conflict" {
+  candidates = [("x 1", "f=to>v v=1"), ("x 2", "f=to>v v=2"), ("x 3", "f=to\u{1}")]
+  expect report_on("to\u{1}1", candidates) == fits("""
+    x 1 or 3: ambiguous (the surviving functions don't single out one release)
+      0x0000..0x0003  f  only in these releases
+      0x0003..0x0004  v  called, but too short to count
+
+    Not searched for, since no function has 3 or more unpatched bytes
+      x 2
+    """)
+}
+
+test "a short function doesn't share a range that's longer than itself" {
+  expect report_on("topsum", [("x 1", "f=to g=sum"), ("x 2", "f=top g=sum")]) == fits("""
     x 2: identified
       0x0000..0x0003  f  only in this release
       0x0003..0x0006  g  also in x 1

@@ -22,7 +22,9 @@ pub type Survey {
   pub readonly footprints: List<Footprint>,
 }
   claim @checked.size == @releases.size and @footprints.size == @releases.size
-  claim every i, release in @releases { is_check_of(@checked[i], release, @image, @min_bytes) }
+  claim every i, release in @releases {
+    is_outcome_of(@checked[i], @releases, release, @image, @min_bytes)
+  }
   claim are_regions_of(@regions, @releases, @checked)
   claim every i, release in @releases {
     is_footprint_of(@footprints[i], release, @checked[i], @regions)
@@ -43,19 +45,68 @@ pub spec fn looks_alike(release: Release, image: Image, min_bytes: Int, found: P
   }
 }
 
-// Every match is there, as confirmed if its calls hold and as broken if they don't.
-spec fn is_check_of(checked: Checked, release: Release, image: Image, min_bytes: Int) -> Bool {
+// The function is long enough to be evidence by itself, it matches, and its calls hold.
+pub spec fn stands_alone(release: Release, image: Image, min_bytes: Int, found: Placement) -> Bool {
+  is_match(release, image, min_bytes, found) and calls_hold(release, image, found)
+}
+
+spec fn has_range(release: Release, image: Image, min_bytes: Int, start: Int, end: Int) -> Bool {
+  any found: Placement {
+    stands_alone(release, image, min_bytes, found)
+      and found.start == start
+      and end_of(release, found) == end
+  }
+}
+
+// A counterpart is a short function with just the range of a long one in another release of its
+// library. Both explain the same bytes, so that range can't tell the releases apart.
+pub spec fn is_counterpart(
+  releases: [Release],
+  release: Release,
+  image: Image,
+  min_bytes: Int,
+  found: Placement,
+) -> Bool {
+  end = end_of(release, found)
+  is_in_image(release, image, found)
+    and calls_hold(release, image, found)
+    and not has_range(release, image, min_bytes, found.start, end)
+    and any other in releases {
+      other.library == release.library and has_range(other, image, min_bytes, found.start, end)
+    }
+}
+
+// Every match whose calls don't hold is there, and no other.
+spec fn are_broken_of(all: [BrokenMatch], release: Release, image: Image, min_bytes: Int) -> Bool {
   (every found: Placement {
-    checked.confirmed.has(found)
-      == (is_match(release, image, min_bytes, found) and calls_hold(release, image, found))
+    (any broken in all { broken.placement == found })
+      == (is_match(release, image, min_bytes, found) and not calls_hold(release, image, found))
   })
-    and (every found: Placement {
-      (any broken in checked.broken { broken.placement == found })
-        == (is_match(release, image, min_bytes, found) and not calls_hold(release, image, found))
-    })
-    and every broken in checked.broken {
+    and every broken in all {
       broken.is_look_alike == looks_alike(release, image, min_bytes, broken.placement)
     }
+}
+
+// What a release's own functions show, before it's compared with any other.
+spec fn is_check_of(checked: Checked, release: Release, image: Image, min_bytes: Int) -> Bool {
+  are_broken_of(checked.broken, release, image, min_bytes) and every found: Placement {
+    checked.confirmed.has(found) == stands_alone(release, image, min_bytes, found)
+  }
+}
+
+// The same, with the counterparts confirmed too.
+spec fn is_outcome_of(
+  checked: Checked,
+  releases: [Release],
+  release: Release,
+  image: Image,
+  min_bytes: Int,
+) -> Bool {
+  are_broken_of(checked.broken, release, image, min_bytes) and every found: Placement {
+    checked.confirmed.has(found)
+      == (stands_alone(release, image, min_bytes, found)
+        or is_counterpart(releases, release, image, min_bytes, found))
+  }
 }
 
 pub spec fn is_inside(release: Release, placement: Placement, outer: Span) -> Bool {
@@ -128,7 +179,8 @@ pub fn Survey.new(releases: [Release], image: Image, min_bytes: MinBytes) -> Sur
     and identical(result.image, image)
     and result.min_bytes == min_bytes
 
-  checked = check_all(releases, image, min_bytes)
+  var checked = check_all(releases, image, min_bytes)
+  confirm_counterparts(edit checked, releases, image, min_bytes)
   regions = regions_of(releases, checked)
   var footprints = List<Footprint>()
   for i, release in releases {
@@ -140,11 +192,13 @@ pub fn Survey.new(releases: [Release], image: Image, min_bytes: MinBytes) -> Sur
   Survey { releases, image, min_bytes, checked, regions, footprints }
 }
 
-// Returns a release's matches, whether or not their calls hold.
+// Returns a release's matches, whether or not their calls hold, and its counterparts.
 pub fn Survey.matches(self, index: Size) -> List<Placement> {
   require index < @releases.size
   claim every found: Placement {
-    result.has(found) == is_match(@releases[index], @image, @min_bytes, found)
+    result.has(found)
+      == (is_match(@releases[index], @image, @min_bytes, found)
+        or is_counterpart(@releases, @releases[index], @image, @min_bytes, found))
   }
 
   @checked[index].confirmed + @checked[index].broken.map(broken => broken.placement)
@@ -169,6 +223,146 @@ fn check_all(releases: [Release], image: Image, min_bytes: MinBytes) -> List<Che
   }
 
   checked
+}
+
+// Only a library's own ranges are tried, since a short function fills another's by chance.
+fn confirm_counterparts(
+  edit checked: List<Checked>,
+  releases: [Release],
+  image: Image,
+  min_bytes: MinBytes,
+) {
+  proved require checked.size == releases.size
+  proved require every i, release in releases { is_check_of(checked[i], release, image, min_bytes) }
+  claim checked.size == releases.size
+  claim every i, release in releases {
+    is_outcome_of(checked[i], releases, release, image, min_bytes)
+  }
+
+  spec before = checked
+  ranges = ranges_by_library(releases, checked)
+  for i, release in releases {
+    invariant checked.size == releases.size
+    invariant every later in i..releases.size { identical(checked[later], before[later]) }
+    invariant every done in 0..i {
+      is_outcome_of(checked[done], releases, releases[done], image, min_bytes)
+    }
+
+    own = confirmed_spans(release, checked[i])
+    prove every span: Span {
+      own.has(span) == has_range(release, image, min_bytes, span.start, span.end)
+    }
+
+    prove every span: Span {
+      ranges[release.library].has(span) == any other in releases {
+        other.library == release.library
+          and has_range(other, image, min_bytes, span.start, span.end)
+      }
+    }
+
+    lacking = ranges[release.library].difference(Set.of(own))
+    further = short_matches(release, image, min_bytes, lacking)
+    prove every found: Placement {
+      (further.has(found) and calls_hold(release, image, found))
+        == is_counterpart(releases, release, image, min_bytes, found)
+    } by {
+      if is_in_image(release, image, found) {
+        span = found.span(release)
+        prove further.has(found)
+          == (lacking.has(span)
+            and not is_long_enough(release.functions[found.function], min_bytes))
+      }
+    }
+
+    checked[i].confirm_more(release, image, further)
+  }
+}
+
+fn ranges_by_library(releases: [Release], checked: [Checked]) -> Map<Text, Set<Span>> {
+  require checked.size == releases.size
+  claim every release in releases { result.has(release.library) }
+  claim every library: Text {
+    every span: Span {
+      (result.get(library) is some(spans) and spans.has(span)) == any r, release in releases {
+        release.library == library
+          and any found in checked[r].confirmed { is_at(release, found, span) }
+      }
+    }
+  }
+
+  var ranges = Map<Text, Set<Span>>()
+  for i, release in releases {
+    invariant every library: Text {
+      every span: Span {
+        (ranges.get(library) is some(spans) and spans.has(span)) == any r in 0..i {
+          releases[r].library == library
+            and any found in checked[r].confirmed { is_at(releases[r], found, span) }
+        }
+      }
+    }
+
+    ranges.get_or_insert(release.library, Set()).extend(confirmed_spans(release, checked[i]))
+  }
+
+  ranges
+}
+
+// Returns each place where a function that's too short to be searched for fills one of the ranges.
+fn short_matches(
+  release: Release,
+  image: Image,
+  min_bytes: MinBytes,
+  ranges: Set<Span>,
+) -> List<Placement> {
+  claim every found: Placement {
+    result.has(found)
+      == (is_in_image(release, image, found)
+        and not is_long_enough(release.functions[found.function], min_bytes)
+        and any span in ranges { is_at(release, found, span) })
+  }
+
+  starts = starts_by_size(ranges)
+  var matches = List<Placement>()
+  for index, function in release.functions {
+    invariant every found: Placement {
+      matches.has(found)
+        == (found.function < index
+          and is_in_image(release, image, found)
+          and not is_long_enough(release.functions[found.function], min_bytes)
+          and any span in ranges { is_at(release, found, span) })
+    }
+
+    listed = starts.get(function.pattern.size) else continue
+    if is_searchable(function, min_bytes) { continue }
+    filled = listed.filter(start => patterns.matches(function.pattern, image.bytes, start))
+    matches.append(filled.map(start => Placement { function: index, start }))
+  }
+
+  matches
+}
+
+fn starts_by_size(spans: Set<Span>) -> Map<Size, List<Size>> {
+  claim every size: Size {
+    every start: Size {
+      (result.get(size) is some(listed) and listed.has(start))
+        == any span in spans { span.start == start and span.end == start + size }
+    }
+  }
+
+  var starts = Map<Size, List<Size>>()
+  for span in spans {
+    invariant every size: Size {
+      every start: Size {
+        (starts.get(size) is some(listed) and listed.has(start)) == any done in spans {
+          not _rest.has(done) and done.start == start and done.end == start + size
+        }
+      }
+    }
+
+    starts.get_or_insert(span.end - span.start, []).push(span.start)
+  }
+
+  starts
 }
 
 // Returns each release's matches.

@@ -21,9 +21,10 @@ test "a function that's found inside another shares its region" {
   expect evidence("abcdef", ["f=abcdef", "f=bcd"]) == [([0], [span(0, 6)]), ([0], [span(1, 4)])]
 }
 
-test "a function needs enough unpatched bytes to be evidence" {
+test "a function needs enough unpatched bytes to be evidence by itself" {
+  expect evidence("abcdef", ["f=ab", "f=a????f"]) == [([], []), ([], [])]
   expect evidence("abcdef", ["f=ab", "f=a????f", "f=a?c??f"])
-    == [([], []), ([], []), ([0], [span(0, 6)])]
+    == [([], []), ([0], [span(0, 6)]), ([0], [span(0, 6)])]
 }
 
 test "a broken match is a conflict unless a confirmed one accounts for it" {

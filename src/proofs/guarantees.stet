@@ -111,3 +111,24 @@ proof fn unexplained_damage_is_a_conflict(survey: Survey, index: Size, found: Pl
   read_conflict(survey, index, span)
   prove survey.footprints[index].conflicts.has(span)
 }
+
+// A function in the range of a surviving one of its library is a counterpart, or else its release
+// has a long one there.
+proof fn same_functions_share_evidence(survey: Survey, a: Size, b: Size, region: Size) {
+  require a < survey.releases.size, b < survey.releases.size, has_function_for_each(survey, a, b)
+  require survey.releases[a].library == survey.releases[b].library
+  claim if survey.footprints[a].evidence.has(region) { survey.footprints[b].evidence.has(region) }
+
+  prove every own: Placement {
+    if survives(survey, a, own) {
+      any twin: Placement {
+        survives(survey, b, twin)
+          and twin.start == own.start
+          and end(survey, b, twin) == end(survey, a, own)
+      }
+    }
+  }
+
+  read_evidence(survey, a, region)
+  read_evidence(survey, b, region)
+}
