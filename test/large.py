@@ -36,11 +36,12 @@ def link(image, functions, kept):
             image += b"\xe8" + struct.pack("<i", starts[callee] - len(image) - 5)
 
 
-def run(name, image, paths, exit_code):
+def run(name, image, paths, exit_code, timeout=None):
     with open("image", "wb") as file:
         file.write(image)
     began = time.monotonic()
-    done = subprocess.run([os.environ["PROGRAM"], "image", *paths], capture_output=True, text=True)
+    command = [os.environ["PROGRAM"], "image", *paths]
+    done = subprocess.run(command, capture_output=True, text=True, timeout=timeout)
     print(f"{name}: {len(image)} bytes, {len(paths)} releases, {time.monotonic() - began:.1f} s")
     assert done.returncode == exit_code, done.stderr
     return done.stdout.splitlines()
@@ -98,7 +99,20 @@ def blank_function():
     assert lines[2].startswith("blank 1 or 2: ambiguous") and len(lines) == 3 + 200_000 - 31
 
 
+def bundled_library():
+    """Later releases bundle another library, which is all that sets them apart in the image."""
+    own, bundled = ([(rng.randbytes(40), []) for _ in range(count)] for count in (100, 1000))
+    paths = [write_release("app", f"{n:03}", own + bundled * (n >= 200)) for n in range(400)]
+    paths += [write_release(f"other{n}", 1, [(rng.randbytes(40), [])]) for n in range(600)]
+    paths.append(write_release("zip", 1, bundled))
+    image = b"".join(code for code, _ in own + bundled)
+    lines = run("a bundled library", image, paths, 0, timeout=60)
+    verdicts = [line.split(": ")[1].split()[0] for line in lines if line.startswith(("app", "zip"))]
+    assert verdicts == ["ambiguous", "ambiguous", "possible"]
+
+
 many_releases()
 long_chain()
 many_look_alikes()
 blank_function()
+bundled_library()
