@@ -111,8 +111,33 @@ def bundled_library():
     assert verdicts == ["ambiguous", "ambiguous", "possible"]
 
 
+def cpu_seconds(name, image, paths, exit_code):
+    before = os.times().children_user
+    run(name, image, paths, exit_code, timeout=60)
+    return os.times().children_user - before
+
+
+def related_releases():
+    """However releases are related, comparing them doesn't take far longer than reading them."""
+    functions = [(rng.randbytes(40), []) for _ in range(1000)]
+    image = b"".join(code for code, _ in functions)
+    histories = {
+        "alike": [1000] * 1000,
+        "growing": range(600, 1000),
+        "in a few steps": rng.choices(rng.sample(range(500, 1000), 5), k=700),
+    }
+    for name, sizes in histories.items():
+        paths = [write_release("app", n, functions[:size]) for n, size in enumerate(sizes)]
+        # A fork of many more would time the report's size, with a section for each growing release.
+        fork = write_release("fork", 1, functions[980:])
+        limit = 5 + 20 * cpu_seconds(f"{name}, only read", b"", paths, 1)
+        assert cpu_seconds(name, image, paths, 0) < limit
+        assert cpu_seconds(f"{name}, with a fork", image, paths + [fork], 0) < limit
+
+
 many_releases()
 long_chain()
 many_look_alikes()
 blank_function()
 bundled_library()
+related_releases()
