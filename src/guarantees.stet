@@ -48,8 +48,10 @@ pub proof fn shared_code_identifies_nothing(survey: Survey, index: Size, other: 
   require index < survey.releases.size, other < survey.releases.size, other != index
   claim if survey.verdict(index) is :listed(:identified) { has_own_function(survey, index, other) }
 
-  prove every region in survey.footprints[index].evidence {
-    if not survey.footprints[other].evidence.has(region) { has_own_function(survey, index, other) }
+  prove every region in survey.lineup.footprints[index].evidence {
+    if not survey.lineup.footprints[other].evidence.has(region) {
+      has_own_function(survey, index, other)
+    }
   } by {
     region_has_a_survivor_of_its_own(survey, index, other, region)
   }
@@ -87,7 +89,7 @@ pub proof fn alike_releases_are_listed_alike(survey: Survey, a: Size, b: Size) {
   // Each explains all that the other does, so they're twins.
   matches_explain_all(survey, a, b)
   matches_explain_all(survey, b, a)
-  verdicts.twins_are_listed_together(survey.footprints, a, b)
+  verdicts.twins_are_listed_together(survey.lineup, a, b)
 }
 
 // Wherever a has a surviving function, b has one of any length whose calls hold.
@@ -112,8 +114,8 @@ pub proof fn patches_single_out_nothing(survey: Survey, a: Size, b: Size) {
   claim survey.verdict(a) is not :listed(:identified)
   claim survey.verdict(b) != :ruled_out(a)
 
-  prove every region in survey.footprints[a].evidence {
-    survey.footprints[b].evidence.has(region)
+  prove every region in survey.lineup.footprints[a].evidence {
+    survey.lineup.footprints[b].evidence.has(region)
   } by {
     same_functions_share_evidence(survey, a, b, region)
   }
@@ -155,13 +157,13 @@ pub proof fn chance_lists_nothing(survey: Survey, index: Size) {
     }
   }
 
-  prove every region in survey.footprints[index].evidence {
+  prove every region in survey.lineup.footprints[index].evidence {
     any found: Placement { survives(survey, index, found) }
   } by {
     read_evidence(survey, index, region)
   }
 
-  prove every span in survey.footprints[index].conflicts {
+  prove every span in survey.lineup.footprints[index].conflicts {
     any found: Placement { is_damaged(survey, index, found) }
   } by {
     read_conflict(survey, index, span)

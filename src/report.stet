@@ -131,14 +131,17 @@ spec fn is_true_finding(finding: Finding, judged: [Verdict], footprints: [Footpr
 
 // The surest come first.
 fn Case.findings(self) -> List<Finding> {
-  claim every finding in result { is_true_finding(finding, @verdicts, @survey.footprints) }
+  claim every finding in result {
+    is_true_finding(finding, @verdicts, @survey.lineup.footprints)
+  }
+
   claim every index, verdict in @verdicts {
     if verdict is :listed(_) {
       any finding in result { finding.members.has(index) }
     }
   }
 
-  footprints = @survey.footprints[..]
+  footprints = @survey.lineup.footprints[..]
   var findings = List<Finding>()
   for index, verdict in @verdicts {
     invariant every finding in findings { is_true_finding(finding, @verdicts, footprints) }
@@ -151,7 +154,7 @@ fn Case.findings(self) -> List<Finding> {
     :listed(listing) = verdict else continue
     match findings.find_where(finding => footprints[finding.members[0]] == footprints[index]) {
       some(twin) => {
-        proof verdicts.twins_are_listed_together(footprints, index, findings[twin].members[0])
+        proof verdicts.twins_are_listed_together(@survey.lineup, index, findings[twin].members[0])
 
         findings[twin].members.push(index)
       }
@@ -331,8 +334,7 @@ fn Case.titles(self, indexes: [Size], separator: Str) -> Text {
 
 // Where the loser has the deciding bytes too, it's a call that decides, so that's the reason given.
 fn Case.why_outranked(self, loser: Size, winner: Size) -> Text {
-  footprints = @survey.footprints[..]
-  region = verdicts.deciding_region(footprints, footprints[winner], footprints[loser])
+  region = @survey.lineup.deciding_region(winner, loser)
     else panic("a release is only ruled out by one that outranks it")
   extent = @survey.regions.spans[region]
   release = @survey.releases[loser]

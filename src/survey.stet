@@ -7,27 +7,27 @@ import ./objects { Function, Release }
 import ./patterns { Span }
 import ./search
 import ./stretches { Coverage, Region, Regions, bridges, covers, lies_in }
-import ./verdicts { Footprint, Verdict }
+import ./verdicts { Footprint, Lineup, Verdict }
 
 // How many unpatched bytes a function needs to be evidence by itself.
 pub type MinBytes = Int where it >= 1, "has to be at least 1"
 
-// `checked` and `footprints` have an item for each release.
+// `checked` and `lineup` have an item for each release.
 pub type Survey {
   pub readonly releases: [Release],
   pub readonly image: Image,
   pub readonly min_bytes: MinBytes,
   pub readonly checked: List<Checked>,
   pub readonly regions: Regions,
-  pub readonly footprints: List<Footprint>,
+  pub readonly lineup: Lineup,
 }
-  claim @checked.size == @releases.size and @footprints.size == @releases.size
+  claim @checked.size == @releases.size and @lineup.footprints.size == @releases.size
   claim every i, release in @releases {
     is_outcome_of(@checked[i], @releases, release, @image, @min_bytes)
   }
   claim are_regions_of(@regions, @releases, @checked)
   claim every i, release in @releases {
-    is_footprint_of(@footprints[i], release, @checked[i], @regions)
+    is_footprint_of(@lineup.footprints[i], release, @checked[i], @regions)
   }
 
 spec fn is_long_enough(function: Function, min_bytes: Int) -> Bool {
@@ -189,7 +189,7 @@ pub fn Survey.new(releases: [Release], image: Image, min_bytes: MinBytes) -> Sur
     footprints.push(footprint_of(release, checked[i], regions))
   }
 
-  Survey { releases, image, min_bytes, checked, regions, footprints }
+  Survey { releases, image, min_bytes, checked, regions, lineup: Lineup.new(footprints) }
 }
 
 // Returns a release's matches, whether or not their calls hold, and its counterparts.
@@ -207,7 +207,7 @@ pub fn Survey.matches(self, index: Size) -> List<Placement> {
 pub fn Survey.verdict(self, index: Size) -> Verdict {
   require index < @releases.size
 
-  verdicts.judge(@footprints, index)
+  @lineup.judge(index)
 }
 
 fn check_all(releases: [Release], image: Image, min_bytes: MinBytes) -> List<Checked> {

@@ -5,7 +5,7 @@ fn span(start: Size, end: Size) -> Span { Span { start, end } }
 
 fn footprints(image: Str, releases: [Str]) -> List<Footprint> {
   parsed = releases.map(functions => lobj.parse(samples.candidate("x 1", functions)))
-  Survey.new(parsed, Image { bytes: image, base: 0 }, 3).footprints
+  Survey.new(parsed, Image { bytes: image, base: 0 }, 3).lineup.footprints
 }
 
 fn evidence(image: Str, releases: [Str]) -> List<(List<Region>, List<Span>)> {

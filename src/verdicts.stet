@@ -16,6 +16,97 @@ pub type Listing =
 // A release that's ruled out names a listed one, by its index.
 pub type Verdict = listed(Listing) | ruled_out(Size) | no_evidence
 
+// Every candidate's footprint. For each, `exclusive` is the evidence that no other library has.
+pub type Lineup { pub readonly footprints: List<Footprint>, exclusive: List<Set<Region>> }
+  claim @exclusive.size == @footprints.size
+  claim every i, footprint in @footprints {
+    every region: Region {
+      @exclusive[i].has(region)
+        == (footprint.evidence.has(region)
+          and not is_foreign(@footprints, footprint.library, region))
+    }
+  }
+
+pub fn Lineup.new(take footprints: List<Footprint>) -> Lineup {
+  claim identical(result.footprints, old footprints)
+
+  common = common_regions(footprints)
+  exclusive = footprints.map(footprint => footprint.evidence.difference(common))
+  Lineup { footprints, exclusive }
+}
+
+// Returns the regions that are evidence for more than one library.
+fn common_regions(footprints: [Footprint]) -> Set<Region> {
+  claim every footprint in footprints {
+    every region in footprint.evidence {
+      result.has(region) == is_foreign(footprints, footprint.library, region)
+    }
+  }
+
+  var by_library = Map<Text, Set<Region>>()
+  for i, footprint in footprints {
+    invariant every library: Text {
+      every region: Region {
+        (by_library.get(library) is some(regions) and regions.has(region))
+          == any done in footprints[..i] { done.library == library and done.evidence.has(region) }
+      }
+    }
+
+    by_library.get_or_insert(footprint.library, Set()).add_all(footprint.evidence)
+  }
+
+  common = in_several(by_library)
+  prove every footprint in footprints {
+    every region in footprint.evidence {
+      common.has(region) == is_foreign(footprints, footprint.library, region)
+    }
+  } by {
+    prove by_library.get(footprint.library) is some(own) and own.has(region)
+    prove every other in footprints {
+      if other.evidence.has(region) {
+        by_library.get(other.library) is some(theirs) and theirs.has(region)
+      }
+    }
+
+    prove every other in footprints {
+      if other.library != footprint.library and other.evidence.has(region) { common.has(region) }
+    }
+
+    prove common.has(region)
+      == any other, theirs in by_library { other != footprint.library and theirs.has(region) }
+  }
+
+  common
+}
+
+fn in_several(by_library: Map<Text, Set<Region>>) -> Set<Region> {
+  claim every region: Region {
+    result.has(region) == any a, first in by_library {
+      first.has(region) and any b, second in by_library { a != b and second.has(region) }
+    }
+  }
+
+  var seen = Set<Region>(), again = Set<Region>()
+  for _, regions in by_library {
+    invariant every region: Region {
+      seen.has(region) == any a, first in by_library { not _rest.has(a) and first.has(region) }
+    }
+
+    invariant every region: Region {
+      again.has(region) == any a, first in by_library {
+        not _rest.has(a)
+          and first.has(region)
+          and any b, second in by_library { not _rest.has(b) and a != b and second.has(region) }
+      }
+    }
+
+    again.add_all(regions.intersection(seen))
+    seen.add_all(regions)
+  }
+
+  again
+}
+
 pub spec fn explains_all(a: Footprint, b: Footprint) -> Bool {
   (every region in b.evidence { a.evidence.has(region) })
     and covers_all(a.bytes, b.bytes)
@@ -60,155 +151,193 @@ spec fn due_listing(all: [Footprint], index: Size) -> Listing {
   :ambiguous
 }
 
-pub fn judge(all: [Footprint], index: Size) -> Verdict {
-  require index < all.size
-  claim (result is :listed(_)) == deserves_listing(all, all[index])
-  claim (result is :no_evidence) == is_blank(all[index])
-  claim if result is :listed(kind) { kind == due_listing(all, index) }
+pub fn Lineup.judge(self, index: Size) -> Verdict {
+  require index < @footprints.size
+  claim (result is :listed(_)) == deserves_listing(@footprints, @footprints[index])
+  claim (result is :no_evidence) == is_blank(@footprints[index])
+  claim if result is :listed(kind) { kind == due_listing(@footprints, index) }
 
   // A library never drops out: what's ruled out is explained by a listed release of it.
   claim if result is :ruled_out(by) {
-    by < all.size and outranks(all, all[by], all[index]) and deserves_listing(all, all[by])
+    by < @footprints.size
+      and outranks(@footprints, @footprints[by], @footprints[index])
+      and deserves_listing(@footprints, @footprints[by])
   }
 
   // Shared functions never single out a release.
   claim if result is :listed(:identified) {
-    every other in 0..all.size {
-      other == index or any region in all[index].evidence { not all[other].evidence.has(region) }
+    every other in 0..@footprints.size {
+      other == index
+        or any region in @footprints[index].evidence { not @footprints[other].evidence.has(region) }
     }
   }
 
   // A release is only called ambiguous if the list has another that it could be taken for.
   claim if result is :listed(:ambiguous) {
-    any at, other in all {
+    any at, other in @footprints {
       at != index
-        and other.library == all[index].library
-        and deserves_listing(all, other)
-        and any region in all[index].evidence { other.evidence.has(region) }
+        and other.library == @footprints[index].library
+        and deserves_listing(@footprints, other)
+        and any region in @footprints[index].evidence { other.evidence.has(region) }
     }
   }
 
-  footprint = all[index]
+  footprint = @footprints[index]
   if footprint.evidence.is_empty() and footprint.conflicts.is_empty() { return :no_evidence }
-  best = best_explanation(all, index)
-  if best == index { :listed(listing(all, index)) } else { :ruled_out(best) }
+  best = @best_explanation(index)
+  if best == index { :listed(@listing(index)) } else { :ruled_out(best) }
 }
 
 spec fn are_twins(a: Footprint, b: Footprint) -> Bool {
   a.library == b.library and explains_all(a, b) and explains_all(b, a)
 }
 
-pub proof fn twins_are_listed_together(all: [Footprint], a: Size, b: Size) {
-  require a < all.size, b < all.size, are_twins(all[a], all[b])
-  claim (judge(all, a) is :listed(_)) == (judge(all, b) is :listed(_))
-  claim if judge(all, a) is :listed(kind) { judge(all, b) == :listed(kind) }
-  claim a == b or judge(all, a) is not :listed(:identified)
+pub proof fn twins_are_listed_together(lineup: Lineup, a: Size, b: Size) {
+  require a < lineup.footprints.size,
+    b < lineup.footprints.size,
+    are_twins(lineup.footprints[a], lineup.footprints[b])
+  claim (lineup.judge(a) is :listed(_)) == (lineup.judge(b) is :listed(_))
+  claim if lineup.judge(a) is :listed(kind) { lineup.judge(b) == :listed(kind) }
+  claim a == b or lineup.judge(a) is not :listed(:identified)
 
-  prove every other in all { outranks(all, other, all[a]) == outranks(all, other, all[b]) }
+  prove every other in lineup.footprints {
+    outranks(lineup.footprints, other, lineup.footprints[a])
+      == outranks(lineup.footprints, other, lineup.footprints[b])
+  }
 }
 
 // Returns a release that nothing outranks, and that is either this one or outranks it. One pass is
 // enough, since outranking is transitive.
-fn best_explanation(all: [Footprint], index: Size) -> Size {
-  require index < all.size
-  claim result < all.size
-  claim result == index or outranks(all, all[result], all[index])
-  claim every other in all { not outranks(all, other, all[result]) }
+fn Lineup.best_explanation(self, index: Size) -> Size {
+  require index < @footprints.size
+  claim result < @footprints.size
+  claim result == index or outranks(@footprints, @footprints[result], @footprints[index])
+  claim every other in @footprints { not outranks(@footprints, other, @footprints[result]) }
 
   var best = index
-  for at, other in all {
+  for at in 0..@footprints.size {
     // An earlier release that outranked the new best would have outranked the old one too.
-    invariant every earlier in 0..at { not outranks(all, all[earlier], all[best]) }
+    invariant every earlier in 0..at {
+      not outranks(@footprints, @footprints[earlier], @footprints[best])
+    }
 
-    if deciding_region(all, other, all[best]) is not none { best = at }
+    if @deciding_region(at, best) is not none { best = at }
   }
 
   best
 }
 
 // If a outranks b, returns the first region that shows it.
-pub fn deciding_region(all: [Footprint], a: Footprint, b: Footprint) -> Region? {
-  claim (result is not none) == outranks(all, a, b)
+pub fn Lineup.deciding_region(self, a: Size, b: Size) -> Region? {
+  require a < @footprints.size, b < @footprints.size
+  claim (result is not none) == outranks(@footprints, @footprints[a], @footprints[b])
 
-  if a.library != b.library or not a.conflicts.has_all(b.conflicts) { return none }
-  if not a.evidence.has_all(b.evidence) or not a.bytes.includes(b.bytes) { return none }
-  for region in a.evidence {
-    if not b.evidence.has(region) and not is_in_other_library(all, a.library, region) {
-      return region
-    }
+  winner = @footprints[a]
+  loser = @footprints[b]
+
+  // This settles most pairs without reading their evidence, which is often nearly the same.
+  if @exclusive[a].size <= @exclusive[b].size {
+    proof no_larger_superset_adds_nothing(@exclusive[a], @exclusive[b])
+
+    return none
+  }
+
+  if winner.library != loser.library or not winner.conflicts.has_all(loser.conflicts) {
+    return none
+  }
+
+  if not winner.evidence.has_all(loser.evidence) or not winner.bytes.includes(loser.bytes) {
+    return none
+  }
+
+  for region in @exclusive[a] {
+    if not loser.evidence.has(region) { return region }
   }
 
   none
 }
 
-fn is_in_other_library(all: [Footprint], library: Text, region: Region) -> Bool {
-  claim result == is_foreign(all, library, region)
+proof fn no_larger_superset_adds_nothing(a: Set<Region>, b: Set<Region>) {
+  require a.size <= b.size
+  claim if every region in b { a.has(region) } {
+    every region in a { b.has(region) }
+  }
 
-  all.any(other => other.evidence.has(region) and other.library != library)
+  if every region in b { a.has(region) } { pigeonhole(b.keys(), region => region, a.keys()) }
 }
 
-fn listing(all: [Footprint], index: Size) -> Listing {
-  require index < all.size
-  claim result == due_listing(all, index)
+fn Lineup.listing(self, index: Size) -> Listing {
+  require index < @footprints.size
+  claim result == due_listing(@footprints, index)
   claim if result is :identified {
-    every other in 0..all.size {
-      other == index or any region in all[index].evidence { not all[other].evidence.has(region) }
+    every other in 0..@footprints.size {
+      other == index
+        or any region in @footprints[index].evidence { not @footprints[other].evidence.has(region) }
     }
   }
 
-  footprint = all[index]
+  footprint = @footprints[index]
   if not footprint.conflicts.is_empty() { return :doubtful }
 
-  rivals = rivals_of(all, index)
+  rivals = @rivals_of(index)
   prove every region in footprint.evidence {
-    is_own(all, index, region) == every rival in rivals { not all[rival].evidence.has(region) }
+    is_own(@footprints, index, region)
+      == every rival in rivals { not @footprints[rival].evidence.has(region) }
   } by {
-    rivals_stand_for_the_listed(all, index, region)
+    rivals_stand_for_the_listed(self, index, region)
   }
 
-  if footprint.evidence.any(region => not rivals.any(rival => all[rival].evidence.has(region))) {
-    :identified
-  } else if footprint.evidence.all(region => is_in_other_library(all, footprint.library, region)) {
-    :possible
-  } else {
-    :ambiguous
-  }
+  has_own = footprint.evidence.any(region => {
+    not rivals.any(rival => @footprints[rival].evidence.has(region))
+  })
+
+  if has_own { :identified } else if @exclusive[index].is_empty() { :possible } else { :ambiguous }
 }
 
 // A rival that's ruled out leaves its regions with a listed release, which isn't this one.
-proof fn rivals_stand_for_the_listed(all: [Footprint], index: Size, region: Region) {
-  require index < all.size
-  claim is_own(all, index, region) == every at, other in all {
-    at == index or not other.evidence.has(region) or outranks(all, all[index], other)
+proof fn rivals_stand_for_the_listed(lineup: Lineup, index: Size, region: Region) {
+  require index < lineup.footprints.size
+  claim is_own(lineup.footprints, index, region) == every at, other in lineup.footprints {
+    at == index
+      or not other.evidence.has(region)
+      or outranks(lineup.footprints, lineup.footprints[index], other)
   }
 
-  prove every at in 0..all.size {
-    if at != index and all[at].evidence.has(region) and not outranks(all, all[index], all[at]) {
-      not is_own(all, index, region)
+  prove every at in 0..lineup.footprints.size {
+    if at != index
+        and lineup.footprints[at].evidence.has(region)
+        and not outranks(lineup.footprints, lineup.footprints[index], lineup.footprints[at]) {
+      not is_own(lineup.footprints, index, region)
     }
   } by {
-    best = best_explanation(all, at)
-    if at != index and all[at].evidence.has(region) and not outranks(all, all[index], all[at]) {
-      prove best != index and all[best].evidence.has(region)
-      prove deserves_listing(all, all[best])
+    best = lineup.best_explanation(at)
+    if at != index
+        and lineup.footprints[at].evidence.has(region)
+        and not outranks(lineup.footprints, lineup.footprints[index], lineup.footprints[at]) {
+      prove best != index and lineup.footprints[best].evidence.has(region)
+      prove deserves_listing(lineup.footprints, lineup.footprints[best])
     }
   }
 }
 
 // Returns the other releases that this one doesn't outrank.
-fn rivals_of(all: [Footprint], index: Size) -> List<Size> {
-  require index < all.size
+fn Lineup.rivals_of(self, index: Size) -> List<Size> {
+  require index < @footprints.size
   claim every rival in result {
-    rival < all.size and rival != index and not outranks(all, all[index], all[rival])
+    rival < @footprints.size
+      and rival != index
+      and not outranks(@footprints, @footprints[index], @footprints[rival])
   }
 
-  claim every other in 0..all.size {
-    other == index or result.has(other) or outranks(all, all[index], all[other])
+  claim every other in 0..@footprints.size {
+    other == index
+      or result.has(other)
+      or outranks(@footprints, @footprints[index], @footprints[other])
   }
 
   var rivals = List<Size>()
-  for at, other in all {
-    if at != index and deciding_region(all, all[index], other) is none { rivals.push(at) }
+  for at in 0..@footprints.size {
+    if at != index and @deciding_region(index, at) is none { rivals.push(at) }
   }
 
   rivals

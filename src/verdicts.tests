@@ -15,7 +15,8 @@ fn footprint(library: Str, functions: Str) -> Footprint {
 }
 
 fn verdicts_on(all: [Footprint]) -> Text {
-  words = List.filled_by(all.size, index => match judge(all, index) {
+  lineup = Lineup.new(all)
+  words = List.filled_by(all.size, index => match lineup.judge(index) {
     :listed(listing) => "{listing.name}"
     :ruled_out(by) => "out for {by}"
     :no_evidence => "nothing"

@@ -17,7 +17,7 @@ proof fn read_matches(survey: Survey, index: Size) {
 proof fn read_bytes(survey: Survey, index: Size) {
   require index < survey.releases.size
   claim every at: Size {
-    covers(survey.footprints[index].bytes.spans, at) == explains(survey, index, at)
+    covers(survey.lineup.footprints[index].bytes.spans, at) == explains(survey, index, at)
   }
 
   read_matches(survey, index)
@@ -25,7 +25,7 @@ proof fn read_bytes(survey: Survey, index: Size) {
 
 proof fn read_evidence(survey: Survey, index: Size, region: Size) {
   require index < survey.releases.size
-  claim survey.footprints[index].evidence.has(region)
+  claim survey.lineup.footprints[index].evidence.has(region)
     == (region < survey.regions.spans.size and any found: Placement {
       survives(survey, index, found)
         and is_inside(survey.releases[index], found, survey.regions.spans[region])
@@ -34,7 +34,7 @@ proof fn read_evidence(survey: Survey, index: Size, region: Size) {
 
 proof fn read_conflict(survey: Survey, index: Size, span: Span) {
   require index < survey.releases.size
-  claim survey.footprints[index].conflicts.has(span)
+  claim survey.lineup.footprints[index].conflicts.has(span)
     == ((any found: Placement {
       is_damaged(survey, index, found) and is_at(survey.releases[index], found, span)
     }) and every region in survey.regions.spans { not lies_in(span, region) })
@@ -46,13 +46,13 @@ proof fn read_conflict(survey: Survey, index: Size, span: Span) {
 proof fn explained_byte_is_evidence(survey: Survey, index: Size, region: Size, at: Size) {
   require index < survey.releases.size, region < survey.regions.spans.size
   require survey.regions.spans[region].start <= at < survey.regions.spans[region].end
-  claim if explains(survey, index, at) { survey.footprints[index].evidence.has(region) }
+  claim if explains(survey, index, at) { survey.lineup.footprints[index].evidence.has(region) }
 }
 
 proof fn region_has_a_survivor_of_its_own(survey: Survey, index: Size, other: Size, region: Size) {
   require index < survey.releases.size, other < survey.releases.size
-  require survey.footprints[index].evidence.has(region),
-    not survey.footprints[other].evidence.has(region)
+  require survey.lineup.footprints[index].evidence.has(region),
+    not survey.lineup.footprints[other].evidence.has(region)
   claim has_own_function(survey, index, other)
 
   prove every at: Size {
@@ -66,17 +66,17 @@ proof fn region_has_a_survivor_of_its_own(survey: Survey, index: Size, other: Si
 
 proof fn matches_explain_all(survey: Survey, a: Size, b: Size) {
   require a < survey.releases.size, b < survey.releases.size, has_match_for_each(survey, a, b)
-  claim explains_all(survey.footprints[b], survey.footprints[a])
+  claim explains_all(survey.lineup.footprints[b], survey.lineup.footprints[a])
 
-  prove every region in survey.footprints[a].evidence {
-    survey.footprints[b].evidence.has(region)
+  prove every region in survey.lineup.footprints[a].evidence {
+    survey.lineup.footprints[b].evidence.has(region)
   } by {
     read_evidence(survey, a, region)
     read_evidence(survey, b, region)
   }
 
-  prove every span in survey.footprints[a].conflicts {
-    survey.footprints[b].conflicts.has(span)
+  prove every span in survey.lineup.footprints[a].conflicts {
+    survey.lineup.footprints[b].conflicts.has(span)
   } by {
     read_conflict(survey, a, span)
     read_conflict(survey, b, span)
@@ -86,7 +86,7 @@ proof fn matches_explain_all(survey: Survey, a: Size, b: Size) {
     if explains(survey, a, at) { explains(survey, b, at) }
   }
 
-  prove covers_all(survey.footprints[b].bytes, survey.footprints[a].bytes) by {
+  prove covers_all(survey.lineup.footprints[b].bytes, survey.lineup.footprints[a].bytes) by {
     read_bytes(survey, a)
     read_bytes(survey, b)
   }
@@ -105,11 +105,11 @@ proof fn regions_are_explained(survey: Survey, at: Size) {
 proof fn unexplained_damage_is_a_conflict(survey: Survey, index: Size, found: Placement, at: Size) {
   require is_damaged(survey, index, found), found.start <= at < end(survey, index, found)
   require not covers(survey.regions.spans, at)
-  claim any span in survey.footprints[index].conflicts { span.start == found.start }
+  claim any span in survey.lineup.footprints[index].conflicts { span.start == found.start }
 
   span = Span { start: found.start, end: end(survey, index, found) }
   read_conflict(survey, index, span)
-  prove survey.footprints[index].conflicts.has(span)
+  prove survey.lineup.footprints[index].conflicts.has(span)
 }
 
 // A function in the range of a surviving one of its library is a counterpart, or else its release
@@ -117,7 +117,9 @@ proof fn unexplained_damage_is_a_conflict(survey: Survey, index: Size, found: Pl
 proof fn same_functions_share_evidence(survey: Survey, a: Size, b: Size, region: Size) {
   require a < survey.releases.size, b < survey.releases.size, has_function_for_each(survey, a, b)
   require survey.releases[a].library == survey.releases[b].library
-  claim if survey.footprints[a].evidence.has(region) { survey.footprints[b].evidence.has(region) }
+  claim if survey.lineup.footprints[a].evidence.has(region) {
+    survey.lineup.footprints[b].evidence.has(region)
+  }
 
   prove every own: Placement {
     if survives(survey, a, own) {
