@@ -103,7 +103,6 @@ fn holders_of(survey: Survey) -> List<List<Size>> {
     spec before = holders
     matches = survey.matches(index)
     for i, placement in matches {
-      invariant holders.size == survey.regions.spans.size
       invariant every region, extent in survey.regions.spans {
         every other: Size {
           holders[region].has(other)

@@ -132,5 +132,4 @@ proof fn same_functions_share_evidence(survey: Survey, a: Size, b: Size, region:
   }
 
   read_evidence(survey, a, region)
-  read_evidence(survey, b, region)
 }
