@@ -1,8 +1,8 @@
 # Notes
 
 ## Open questions
-SPEC.md is a brief, so these were decided here. The first is new, and the owner has let the other
-two stand.
+SPEC.md is a brief, so these were decided here. The owner has let the last two stand, and the others
+are new.
 
 - **What else should a function under `--min-bytes` share?** Rule 4 wants it to share any place
   where its bytes are, and rule 10 wants it to count nowhere. It now shares only the exact range of
@@ -11,6 +11,10 @@ two stand.
     Sharing there would let a one-byte `ret` share every function.
   - Another library has the same function, and marks less of it for patching. Sharing there would
     list absent releases, since real libraries fill each other's ranges by chance.
+- **Should an image that's a .lobj file be refused?** It isn't. If the image is forgotten, as in
+  `libid *.lobj`, the first candidate is searched in its place, and no release fits.
+- **Should addresses wrap around?** They don't. On a 16-bit processor, a `rel16` call that reaches
+  more than 32 KB by wrapping makes an unmodified release doubtful. `patch` avoids that, unchecked.
 - **May a program hold two releases of one library?** Yes, and both are listed if each has evidence
   that the other lacks. But where one release explains everything that another does, and more, the
   other is ruled out, although a second copy that's stripped to its shared functions can't be
@@ -51,6 +55,6 @@ two stand.
 - A short function whose calls don't hold is never a counterpart, a conflict or a look-alike.
 - A function may be in the image more than once, and a call may lead to any copy.
 - A candidate file has no checksum, so "damaged" means cut short or not in the format.
-- Addresses don't wrap around, and functions needn't be aligned.
+- Functions needn't be aligned.
 - Findings go from surest to least sure, and then by library and release, compared as plain text.
 - Two files that name the same library and release are refused, even if they're identical.

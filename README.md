@@ -79,11 +79,12 @@ A look-alike is neither evidence nor a conflict. Under a listed release, its row
 in place of `CONFLICT:`. A release that has nothing but look-alikes is ruled out.
 
 The bytes can't always tell a stranger from a modified library. So a modified release can pass as a
-fit, or be ruled out, when its only broken calls are in look-alikes.
+fit, or be ruled out, when its only broken calls are in look-alikes. It also fits if no match calls
+the changed function, which then looks like one that the linker left out.
 
 ## The .lobj format
-A candidate is a UTF-8 text file that describes one release. `#` starts a comment, indentation is
-free, and a name is one word.
+A candidate is a UTF-8 text file that describes one release. `#` starts a comment, even inside a
+word. Indentation is free, and a name is one word.
 
 ```text
 lobj 1
@@ -174,5 +175,7 @@ images come from toy linkers and have known answers, with two libraries that sha
 releases in one image, several calls in a function and unrelated code. Others have matches that
 overlap, calls that lead anywhere, a changed byte or missing candidates.
 
-Everything is held in memory. An 88 MB image and 1,000 releases of 1,000 functions each took 8
-seconds and 670 MB.
+Everything is held in memory. An 88 MB image and 1,000 releases of 1,000 functions each took 4
+seconds and 700 MB. Functions that differ only in their patched bytes all match one another's
+places, so their cost grows with the square of their number: ten releases with 2,000 such wrappers
+took 41 seconds and 3.2 GB.
