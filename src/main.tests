@@ -293,3 +293,37 @@ test "a release isn't ruled out by its own function, where another marks fewer b
       0x0020..0x0048  free  only in these releases
     """)
 }
+
+fn forgotten_image(file: Str) -> CommandResult {
+  refusal("{file} is a candidate, but the image comes first")
+}
+
+const lock = code("lock", 40)
+
+test "a candidate in place of the image is refused, even if it's cut short" with scenarios {
+  first = each(
+    "lobj 1\nlibrary db\nrelease 1\n{function("free", free)}end\n",
+    "\u{feff}# from the vendor\r\n\r\n  lobj 1  # format\r\nlibrary db\r\nrel",
+  )
+  with_examples(() => {
+    write_file("db-1.lobj", first)
+    write_file("db-2.lobj", "lobj 1\nlibrary db\nrelease 2\n{function("lock", lock)}end\n")
+    expect run_command("db-1.lobj db-2.lobj") == forgotten_image("db-1.lobj")
+    expect run_command("db-1.lobj pump.bin") == forgotten_image("db-1.lobj")
+  })
+}
+
+test "an image is searched even if it's named .lobj, or has `lobj 1` further on" with scenarios {
+  expected = """
+    Searched 59 bytes, loaded at 0x0, for 1 release. Ranges are offsets in the image.
+
+    db 1: identified
+      0x0000..0x0028  free  only in this release
+
+    """
+  with_examples(() => {
+    write_file("pump.lobj", "{free}\nlobj 1\nlibrary db\n")
+    write_file("db-1.lobj", "lobj 1\nlibrary db\nrelease 1\n{function("free", free)}end\n")
+    expect run_command("pump.lobj db-1.lobj") == CommandResult { stdout: expected }
+  })
+}
