@@ -327,3 +327,83 @@ test "an image is searched even if it's named .lobj, or has `lobj 1` further on"
     expect run_command("pump.lobj db-1.lobj") == CommandResult { stdout: expected }
   })
 }
+
+// The start of a file, up to the end of its first line that isn't blank or a comment.
+data Opening {
+  has_byte_order_mark: Bool,
+  skipped: List<(List<Blank>, Comment?)>,
+  first_line: FirstLine,
+  spaces: [List<Space>; 3],
+  comment: Comment?,
+}
+
+// A comment needn't be UTF-8.
+data Comment { bytes: List<u8> }
+
+table Space | char: Str {
+  space     | " "
+  tab       | "\t"
+  line_end  | "\r"
+  form_feed | "\u{c}"
+}
+
+type Blank = ascii(Space) | no_break | zero_width
+
+table FirstLine | words: Str {
+  header        | "lobj 1"
+  no_version    | "lobj"
+  other_version | "lobj 10"
+  extra_word    | "lobj 1 1"
+  one_word      | "lobj1"
+  capitals      | "LOBJ 1"
+  after_code    | "\u{0}lobj 1"
+  second_line   | "code\nlobj 1"
+}
+
+fn Comment.written(self) -> List<u8> { concat(["#", @bytes.filter(byte => byte != '\n')]) }
+
+fn Opening.written(self) -> List<u8> {
+  var file = concat([if @has_byte_order_mark { "\u{feff}" } else { "" }])
+  for (blanks, comment) in @skipped {
+    for blank in blanks {
+      file.extend(match blank {
+        :ascii(kind) => kind.char
+        :no_break => "\u{a0}"
+        :zero_width => "\u{200b}"
+      })
+    }
+
+    if comment is some(text) { file.append(text.written()) }
+    file.push('\n')
+  }
+
+  spaces = @spaces.map(run => run.map(kind => kind.char).join(""))
+  file.extend("{spaces[0]}{@first_line.words.replace(" ", " {spaces[1]}")}{spaces[2]}")
+  if @comment is some(text) { file.append(concat([" ", text.written()])) }
+  file
+}
+
+test "a file is refused as the image exactly when a candidate can begin as it does" (
+  drawn: Opening,
+  rest: List<u8>?,
+) with scenarios {
+  with_examples(() => {
+    for first_line in [FirstLine.header, drawn.first_line] {
+      opening = Opening { ..drawn, first_line }.written()
+      write_file("candidate", concat([opening, "\nlibrary x\nrelease 1\nend\n"]))
+      expect run_command("pump.bin candidate").exit_code
+        == if first_line is :header { 1 } else { 2 }
+
+      write_file(
+        "image",
+        if rest is some(bytes) { concat([opening, "\n", bytes]) } else { opening },
+      )
+      result = run_command("image zpack-1.1.lobj")
+      if first_line is :header {
+        expect result == forgotten_image("image")
+      } else {
+        expect result.exit_code == 1 and result.stdout.starts_with("Searched ")
+      }
+    }
+  })
+}
