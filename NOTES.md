@@ -11,8 +11,6 @@ are new.
     Sharing there would let a one-byte `ret` share every function.
   - Another library has the same function, and marks less of it for patching. Sharing there would
     list absent releases, since real libraries fill each other's ranges by chance.
-- **Should an image that's a .lobj file be refused?** It isn't. If the image is forgotten, as in
-  `libid *.lobj`, the first candidate is searched in its place, and no release fits.
 - **Should addresses wrap around?** They don't. On a 16-bit processor, a `rel16` call that reaches
   more than 32 KB by wrapping makes an unmodified release doubtful. `patch` avoids that, unchecked.
 - **May a program hold two releases of one library?** Yes, and both are listed if each has evidence
@@ -38,6 +36,7 @@ are new.
    whose calls hold.
 10. A function with fewer unpatched bytes than `--min-bytes` is never evidence by itself. It only
     counts as a counterpart, so it never puts a library on the list.
+11. A candidate given in place of the image never produces a report.
 
 ## Other rules
 - A function is shared if another release's function is found in the same place, whatever its name.

@@ -35,6 +35,9 @@ stops just before its second offset.
 The exit code is 0 if a release fits, 1 if none does, 2 for a bad argument or file, and 3 if the
 report couldn't be written.
 
+The image comes first. It's refused if it begins as a candidate does, with `lobj 1` as its first line
+after any byte-order mark, blank lines and comments. The file's name doesn't matter.
+
 ## Reading the report
 Every candidate appears once. The first three kinds are the releases that fit. The report can only
 choose among the candidates, so give it every release that you have.
@@ -166,6 +169,8 @@ Proved about the report:
 
 Only tested:
 - Reading the arguments and the .lobj files, including which files are refused.
+- Telling that an image begins as a candidate does. It's proved that no image is searched without
+  passing that check.
 - Turning the sections and rows into text, their order, and the names in them.
 - The rows of short functions, look-alikes and conflicts, and that there are no further rows.
 - The last three sections, and the reasons that are given.

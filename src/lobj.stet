@@ -26,11 +26,30 @@ pub fn parse(file: [u8]) -> Release {
   Release { library, version, functions: parse_functions(lines[3..end]) }
 }
 
+// Whether the first line that `parse` would read is `lobj 1`. The file may be a huge binary, so
+// this stops at that line, and makes no list of its words.
+pub fn begins_as_candidate(file: [u8]) -> Bool {
+  for bytes in raw_lines(file) {
+    text = without_comment(bytes) else return false
+    if text.is_blank() { continue }
+    return text.words().get(0) == "lobj"
+      and text.words().get(1) == "1"
+      and text.words().count() == 2
+  }
+
+  false
+}
+
+fn raw_lines(file: [u8]) -> ByteParts { (file.strip_prefix("\u{feff}") else file).split('\n') }
+
+// Returns none if what comes before the comment isn't UTF-8.
+fn without_comment(line: [u8]) -> Str? { line.cut('#').0.utf8() }
+
 fn split_lines(file: [u8]) -> List<Line> {
   var lines = List<Line>(), number = 0
-  for bytes in (file.strip_prefix("\u{feff}") else file).split('\n') {
+  for bytes in raw_lines(file) {
     number += 1
-    text = bytes.cut('#').0.utf8() else fail Error { line: number, message: "this isn't UTF-8" }
+    text = without_comment(bytes) else fail Error { line: number, message: "this isn't UTF-8" }
     if not text.is_blank() { lines.push(Line { number, words: text.words().list() }) }
   }
 

@@ -38,7 +38,7 @@ Address is FromText {
   fn read(text: Str) -> Address? { Address { value: try lobj.parse_number(text) } }
 }
 
-data BadCandidate { message: Text }
+data BadFile { message: Text }
 
 // Returns the releases in order, so that the report doesn't depend on the order of the arguments.
 fn read_candidates(files: [cli.File]) -> List<Release> {
@@ -50,12 +50,12 @@ fn read_candidates(files: [cli.File]) -> List<Release> {
   var releases = List<Release>(), sources = Map<Text, Text>()
   for file in files {
     release = lobj.parse(io.read(file.path())) catch lobj.Error(e) {
-      fail BadCandidate { message: "{file.text()}:{e.line}: {e.message}" }
+      fail BadFile { message: "{file.text()}:{e.line}: {e.message}" }
     }
 
     title = release.title()
     if sources.get(title) is some(earlier) {
-      fail BadCandidate { message: "{earlier} and {file.text()} both say that they are {title}" }
+      fail BadFile { message: "{earlier} and {file.text()} both say that they are {title}" }
     }
 
     sources[title] = file.text()
@@ -77,7 +77,16 @@ fn examine(options: Options) -> Report {
     }
   }
 
+  // A candidate is never searched in place of the image.
+  claim before report.identify(_, image, _) {
+    any lobj.begins_as_candidate(file) returned false { file == image.bytes }
+  }
+
   bytes = io.read(options.image.path())
+  if lobj.begins_as_candidate(bytes) {
+    fail BadFile { message: "{options.image.text()} is a candidate, but the image comes first" }
+  }
+
   releases = read_candidates(options.candidates)
   found = report.identify(releases, Image { bytes, base: options.base.value }, options.min_bytes)
   heading = "Searched {bytes.size.with_noun("byte", "bytes")}, loaded at {options.base}, for "
@@ -106,7 +115,7 @@ fn main() -> u8 {
   found = examine(options) catch e {
     return match e {
       io.Error(problem) => io.report(2, "libid: {problem}")
-      BadCandidate(bad) => io.report(2, "libid: {system.unquoted_line(bad.message)}")
+      BadFile(bad) => io.report(2, "libid: {system.unquoted_line(bad.message)}")
     }
   }
 

@@ -27,8 +27,16 @@ expect_text out 'zpack 1.1 or 1.2: ambiguous'
 expect_exit 1 "$PROGRAM" "$examples/pump.bin" "$examples/ringlog-3.0.lobj"
 expect_text out 'No release fits.'
 
+# The image is forgotten.
+expect_exit 2 "$PROGRAM" "$examples"/*.lobj
+expect_text err 'ringlog-2.0.lobj is a candidate, but the image comes first'
+
 # The operands are the wrong way around.
 expect_exit 2 "$PROGRAM" "$examples/ringlog-3.0.lobj" "$examples/pump.bin"
+expect_text err 'ringlog-3.0.lobj is a candidate, but the image comes first'
+
+# The image is given as a candidate too.
+expect_exit 2 "$PROGRAM" "$examples/pump.bin" "$examples/pump.bin"
 expect_text err 'pump.bin:1: '
 
 expect_exit 0 "$PROGRAM" --help
