@@ -179,7 +179,7 @@ test "two broken matches that a call joins are both conflicts" with scenarios {
     + function("free", free)
     + function("open", open)
   expect search("{stop}\u{1}{close}\u{1}{modified_free}{open}", [("db 1", db)]) == no_fit("""
-    db 1: doubtful (some calls don't fit, as with a modified release or look-alike code)
+    db 1: doubtful (some calls don't fit, as with a modified release or unrelated code)
       0x0000..0x0021  stop   CONFLICT: its call to close leads to 0x0021, whose own calls don't fit
       0x0021..0x0042  close  CONFLICT: its call to free leads to other code at 0x0042
       0x006a..0x009a  open   only in this release
@@ -190,7 +190,7 @@ test "a broken match that also calls a confirmed one is a conflict" with scenari
   reset = code("reset", 32)
   db = function("reset", reset, ["open", "free"]) + function("open", open) + function("free", free)
   expect search("{reset}\u{2}\u{31}{open}{modified_free}", [("db 1", db)]) == no_fit("""
-    db 1: doubtful (some calls don't fit, as with a modified release or look-alike code)
+    db 1: doubtful (some calls don't fit, as with a modified release or unrelated code)
       0x0000..0x0022  reset  CONFLICT: its call to free leads to other code at 0x0052
       0x0022..0x0052  open   only in this release
     """)
@@ -204,7 +204,7 @@ test "a look-alike has fewer than 256 unpatched bytes" with scenarios {
     ("b 1", function("sort", sort, ["free"]) + function("free", free)),
   ]
   expect search("{scan}\u{1}{app}{sort}\u{1}{app}", candidates) == no_fit("""
-    b 1: doubtful (some calls don't fit, as with a modified release or look-alike code)
+    b 1: doubtful (some calls don't fit, as with a modified release or unrelated code)
       0x0110..0x0211  sort  CONFLICT: its call to free leads to other code at 0x0211
 
     Ruled out
@@ -215,7 +215,7 @@ test "a look-alike has fewer than 256 unpatched bytes" with scenarios {
 test "a call that leads outside the image is a conflict" with scenarios {
   rom = function("close", close) + "bytes 0000\ncall 32 abs16 free\n" + function("free", free)
   expect search("{close}\u{22}\u{40}{free}", [("rom 1", rom)]) == no_fit("""
-    rom 1: doubtful (some calls don't fit, as with a modified release or look-alike code)
+    rom 1: doubtful (some calls don't fit, as with a modified release or unrelated code)
       0x0000..0x0022  close  CONFLICT: its call to free leads outside the image (is --base right?)
       0x0022..0x004a  free   only in this release
     """)

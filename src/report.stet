@@ -168,7 +168,7 @@ table meaning(listing: Listing) -> Str {
   :identified => "identified"
   :ambiguous  => "ambiguous (the surviving functions don't single out one release)"
   :possible   => "possible (other libraries have all of these functions too)"
-  :doubtful   => "doubtful (some calls don't fit, as with a modified release or look-alike code)"
+  :doubtful   => "doubtful (some calls don't fit, as with a modified release or unrelated code)"
 }
 
 data Row { start: Size, end: Size, function: Text, note: Text }

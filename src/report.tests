@@ -87,7 +87,7 @@ test "a modified release is doubtful, and isn't a fit" {
   expect report.text == """
     No release fits.
 
-    x 1: doubtful (some calls don't fit, as with a modified release or look-alike code)
+    x 1: doubtful (some calls don't fit, as with a modified release or unrelated code)
       0x0000..0x0004  f  CONFLICT: its call to g leads to 0x0004, whose own calls don't fit
       0x0004..0x0008  g  CONFLICT: its call to h leads to other code at 0x0008
       0x000c..0x000f  s  only in this release
@@ -101,7 +101,7 @@ test "a look-alike and a conflict may have the same bytes" {
   expect report.text == """
     No release fits.
 
-    x 1: doubtful (some calls don't fit, as with a modified release or look-alike code)
+    x 1: doubtful (some calls don't fit, as with a modified release or unrelated code)
       0x0000..0x0004  f      CONFLICT: its call to g leads to 0x0004, whose own calls don't fit
       0x0004..0x0008  alias  look-alike: its call to h leads to other code at 0x0008
       0x0004..0x0008  g      CONFLICT: its call to h leads to other code at 0x0008
@@ -428,7 +428,7 @@ test "a broken match that lies across two functions that only touch is a conflic
       0x0000..0x0003  a  only in this release
       0x0003..0x0006  b  only in this release
 
-    y 1: doubtful (some calls don't fit, as with a modified release or look-alike code)
+    y 1: doubtful (some calls don't fit, as with a modified release or unrelated code)
       0x0001..0x0006  f  CONFLICT: its call to f leads outside the image
     """)
 }
