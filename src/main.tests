@@ -407,3 +407,70 @@ test "a file is refused as the image exactly when a candidate can begin as it do
     }
   })
 }
+
+// A library for a 16-bit processor. open calls lock, and close calls free.
+fn rtos() -> Text {
+  function("free", free)
+    + function("open", code("open", 32))
+    + "bytes 0000\ncall 32 rel16 lock 0\n"
+    + function("close", close)
+    + "bytes 0000\ncall 32 rel16 free 0\n"
+    + function("lock", lock)
+}
+
+// Both calls reach over 32 KB, one forwards and one backwards. They hold 0x90c2 and 0x7a7a.
+fn rtos_image(size: Size) -> Text {
+  calls = "{free}{code("open", 32)}\u{90}{".".repeat(34_076)}{close}zz{".".repeat(2946)}{lock}"
+  calls + ".".repeat(size - calls.size)
+}
+
+test "a rel16 call wraps around in an image of 65,536 bytes" with scenarios {
+  expect search(rtos_image(65_536), [("rtos 1", rtos())], each("", "--base 0x4000")) == fit("""
+    rtos 1: identified
+      0x0000..0x0028  free   only in this release
+      0x0028..0x004a  open   only in this release
+      0x8566..0x8588  close  only in this release
+      0x910a..0x9132  lock   only in this release
+    """)
+}
+
+test "a rel16 call doesn't wrap around in a larger image" with scenarios {
+  expect search(rtos_image(65_537), [("rtos 1", rtos())]) == no_fit("""
+    rtos 1: doubtful (some calls don't fit, as with a modified release or unrelated code)
+      0x0000..0x0028  free   only in this release
+      0x0028..0x004a  open   CONFLICT: its call to lock leads outside the image
+      0x8566..0x8588  close  look-alike: its call to free leads to other code at 0x10000
+      0x910a..0x9132  lock   only in this release
+    """)
+}
+
+test "a rel16 call can still lead past the end of a small image" with scenarios {
+  expect search("{free}{close}zz", [("rtos 1", rtos())]) == no_fit("""
+    rtos 1: doubtful (some calls don't fit, as with a modified release or unrelated code)
+      0x0000..0x0028  free   only in this release
+      0x0028..0x004a  close  CONFLICT: its call to free leads outside the image
+    """)
+}
+
+test "a wrapped call to other code makes a look-alike, whose row has the wrapped offset"
+    with scenarios {
+  image = rtos_image(65_536).replace(lock, modified_free)
+  expect search(image, [("rtos 1", rtos())]) == fit("""
+    rtos 1: identified
+      0x0000..0x0028  free   only in this release
+      0x0028..0x004a  open   look-alike: its call to lock leads to other code at 0x910a
+      0x8566..0x8588  close  only in this release
+    """)
+}
+
+test "a wrapped call reaches a function that's too short to be searched for" with scenarios {
+  stub = code("lock", 8)
+  library = rtos().replace(function("lock", lock), function("lock", stub))
+  expect search(rtos_image(65_536).replace(lock, stub), [("rtos 1", library)]) == fit("""
+    rtos 1: identified
+      0x0000..0x0028  free   only in this release
+      0x0028..0x004a  open   only in this release
+      0x8566..0x8588  close  only in this release
+      0x910a..0x9112  lock   called, but too short to count
+    """)
+}
