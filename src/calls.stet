@@ -71,6 +71,19 @@ spec fn leads_to(image: Image, caller: Placement, call: Call, callee: Placement)
     and callee.start < image.bytes.size
 }
 
+// A linker for a 16-bit processor stores the low 16 bits of the distance. However far that is, the
+// call leads to its function.
+pub proof fn linked_rel16_call_arrives(image: Image, caller: Placement, call: Call, start: Size) {
+  spec field = caller.start + call.offset
+
+  require call.encoding is :rel16, image.bytes.size <= 65_536
+  require start < image.bytes.size, field + 2 <= image.bytes.size
+  require image.bytes[field] + 256 * image.bytes[field + 1]
+    == (start + call.addend - field).floor_mod(65_536)
+
+  claim leads_to(image, caller, call, Placement { function: call.callee, start })
+}
+
 // Every call of the caller leads to the function that it names, at one of these placements.
 spec fn calls_stay_in(
   release: Release,

@@ -98,6 +98,30 @@ test "each encoding leads back to the address that a linker stored" (
   }
 }
 
+test "only rel16 reaches its callee by overflowing its field, and only in a 16-bit image" (
+  caller: u16,
+  callee: u16,
+  addend: Int,
+  base: u64,
+) {
+  smallest = max(Int(caller) + 8, Int(callee) + 1)
+  for size in [smallest, max(smallest, 65_536), max(smallest, 65_537)] {
+    var bytes = List.filled(size, u8(0xee))
+    for encoding in Encoding.all {
+      origin = if encoding.is_relative { -i128(caller) } else { i128(base) }
+      value = origin + callee + addend
+      range = i128(1) << (8 * encoding.width)
+      lowest = if encoding.is_relative { -range / 2 } else { 0 }
+      for i in 0..encoding.width { bytes[Int(caller) + i] = u8.wrap(value >> (8 * i)) }
+
+      call = Call { offset: 0, encoding, callee: 7, addend }
+      arrives = destination(Image { bytes, base }, caller, call) == at(7, callee)
+      expect arrives
+        == (lowest <= value < lowest + range or (encoding is :rel16 and size <= 65_536))
+    }
+  }
+}
+
 type Index = Int where 0 <= it < 3
 
 // Every function here is its own index, followed by a one-byte address for each call, and the

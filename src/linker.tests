@@ -34,7 +34,15 @@ data Unit { release: ReleaseIndex, used: [Name; 2] }
 
 type Units = List<Unit> where it.size <= 3
 
-data Program { libraries: [Library; 2], units: Units, is_absolute: Bool, base: u8, filler: u8 }
+// A large addend makes calls wrap around, even in a small image.
+table Linking | encoding: Encoding | addend: Int {
+  absolute    | :abs16             | 2
+  relative    | :rel16             | 2
+  far_ahead   | :rel16             | 40_000
+  far_behind  | :rel16             | -40_000
+}
+
+data Program { libraries: [Library; 2], units: Units, linking: Linking, base: u8, filler: u8 }
 
 // Where the linker put a function.
 data Placed { release: ReleaseIndex, name: Name, body: Body, start: Size }
@@ -50,7 +58,7 @@ fn Program.source(self, release: ReleaseIndex) -> Source {
 }
 
 fn Program.candidate(self, release: ReleaseIndex) -> Release {
-  encoding = if @is_absolute { Encoding.abs16 } else { Encoding.rel16 }
+  encoding = @linking.encoding
   functions = List.filled_by(4, name => {
     body = @source(release)[name]
     code = body.fixed_code()
@@ -59,7 +67,12 @@ fn Program.candidate(self, release: ReleaseIndex) -> Release {
       name: "f{name}",
       pattern: code.bytes.map(byte => some(byte)) + List.filled(1 + 2 * callees.size, none),
       calls: List.filled_by(callees.size, i => {
-        Call { offset: code.size + 1 + 2 * i, encoding, callee: callees[i], addend: 2 }
+        Call {
+          offset: code.size + 1 + 2 * i,
+          encoding,
+          callee: callees[i],
+          addend: @linking.addend,
+        }
       }),
     }
   })
@@ -83,8 +96,8 @@ fn Program.link_unit(self, unit: Unit, edit image: List<u8>) -> List<Placed> {
     image.push(@filler)
     for name in function.body.calls() {
       callee = placed.first_where(other => other.name == name) else panic("callees are linked")
-      origin = if @is_absolute { Int(@base) } else { -image.size }
-      image.put_le16(u16.wrap(origin + callee.start + 2))
+      origin = if @linking is :absolute { Int(@base) } else { -image.size }
+      image.put_le16(u16.wrap(origin + callee.start + @linking.addend))
     }
   }
 

@@ -79,7 +79,8 @@ fn Model.target(self, caller: Found, call: Call) -> Int {
   for i in 0..call.encoding.width { value += Int(@image[field + i]) << (8 * i) }
   if not call.encoding.is_relative { return value - @base - call.addend }
   if value >= 1 << (bits - 1) { value -= 1 << bits }
-  field + value - call.addend
+  named = field + value - call.addend
+  if call.encoding is :rel16 and @image.size <= 65_536 { named & 0xffff } else { named }
 }
 
 fn Model.leads(self, caller: Found, call: Call, callee: Found) -> Bool {
