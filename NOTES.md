@@ -11,8 +11,6 @@ are new.
     Sharing there would let a one-byte `ret` share every function.
   - Another library has the same function, and marks less of it for patching. Sharing there would
     list absent releases, since real libraries fill each other's ranges by chance.
-- **Should addresses wrap around?** They don't. On a 16-bit processor, a `rel16` call that reaches
-  more than 32 KB by wrapping makes an unmodified release doubtful. `patch` avoids that, unchecked.
 - **May a program hold two releases of one library?** Yes, and both are listed if each has evidence
   that the other lacks. But where one release explains everything that another does, and more, the
   other is ruled out, although a second copy that's stripped to its shared functions can't be
@@ -37,6 +35,8 @@ are new.
 10. A function with fewer unpatched bytes than `--min-bytes` is never evidence by itself. It only
     counts as a counterpart, so it never puts a library on the list.
 11. A candidate given in place of the image never produces a report.
+12. In an image of at most 65,536 bytes, a `rel16` call that the linker filled in correctly leads to
+    its function, however far apart the two are.
 
 ## Other rules
 - A function is shared if another release's function is found in the same place, whatever its name.

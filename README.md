@@ -120,6 +120,11 @@ end
 Offsets count from the function's first byte. Offsets and sizes are decimal, or hex after `0x`, and
 an addend is decimal. Marked bytes have to be inside the function, and can't overlap.
 
+In an image of at most 65,536 bytes, a `rel16` call wraps around, as on a 16-bit processor. It leads
+to the offset that it names, addend included, modulo 65,536, whatever `--base` is. If that's past the
+image's end, the call leads outside the image. Larger images and the other encodings don't wrap, so
+a call that relies on wrapping there is taken to be broken.
+
 ## What's proved, and what's tested
 The proofs start from the image's bytes and the parsed candidates, and end at the verdicts, the rows
 of evidence and the exit code. They hold for every input, but don't say that a run finishes, or that
@@ -131,6 +136,8 @@ Proved about matches:
   found, and so is every counterpart. No other short function counts as a match.
 - A match is confirmed exactly when each of its calls leads to the function that it names, and the
   same is true of that one.
+- In an image of at most 65,536 bytes, a `rel16` call whose field holds the low 16 bits of the
+  distance plus the addend leads to its function, however far away that is.
 - Any other match is a look-alike exactly when it meets the three conditions above. If it isn't one,
   it's a conflict, unless it lies within a confirmed match or several that overlap.
 - A release's evidence is exactly its surviving functions. Those that overlap are one piece of

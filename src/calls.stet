@@ -28,6 +28,9 @@ pub data BrokenMatch { placement: Placement, call: Call, fault: Fault, is_look_a
 // A function with this many unpatched bytes isn't taken to match by chance.
 const too_long_for_chance = 256
 
+// An image that fits in this many bytes may be for a 16-bit processor, whose addresses wrap around.
+const address_space_16 = 65_536
+
 // Each match is either confirmed or broken. The helpers are the other functions that the confirmed
 // ones lead to, which were too short to search for.
 pub data Checked { confirmed: List<Placement>, helpers: List<Placement>, broken: List<BrokenMatch> }
@@ -38,7 +41,12 @@ spec fn named_offset(image: Image, caller_start: Int, call: Call) -> Int {
   end = field + call.encoding.width
   if field < 0 or end > image.bytes.size { return -1 }
   if call.encoding.is_relative {
-    signed_value(image.bytes[field..end]) + field - call.addend
+    named = signed_value(image.bytes[field..end]) + field - call.addend
+    if call.encoding is :rel16 and image.bytes.size <= 65_536 {
+      named.floor_mod(65_536)
+    } else {
+      named
+    }
   } else {
     unsigned_value(image.bytes[field..end]) - image.base - call.addend
   }
@@ -291,7 +299,11 @@ fn destination(image: Image, caller_start: Size, call: Call) -> Placement? {
   field = caller_start + call.offset
   stored = read_field(image.bytes[field..field + call.encoding.width], call.encoding.is_relative)
   origin = if call.encoding.is_relative { i128(field) } else { -i128(image.base) }
-  start = origin + stored - call.addend
+  var start = origin + stored - call.addend
+  if call.encoding is :rel16 and image.bytes.size <= address_space_16 {
+    start = start.floor_mod(address_space_16)
+  }
+
   if start < 0 or start >= image.bytes.size { return none }
   Placement { function: call.callee, start: Int(start) }
 }

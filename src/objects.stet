@@ -5,6 +5,7 @@ pub type Width = Int where 1 <= it <= 8
 
 // How a call's address is stored, always with the low byte first. An absolute field holds
 // `callee + addend`, and a relative one holds `callee + addend - field`, as a signed number.
+// In an image of at most 65,536 bytes, rel16 holds that modulo 65,536.
 pub table Encoding | width: Width | is_relative: Bool {
   rel8             | 1            | true
   rel16            | 2            | true
