@@ -474,3 +474,38 @@ test "a wrapped call reaches a function that's too short to be searched for" wit
       0x910a..0x9112  lock   called, but too short to count
     """)
 }
+
+test "a name keeps its #, and a call to it keeps its addend" with scenarios {
+  run = code("open", 32)
+  candidate = "# a comment\nfunction run\nbytes {codec.hex(run)} 00\t#field\n"
+    + "call 32 rel8 run\{lambda#1} 64  # a comment\n"
+    + function("run\{lambda#1}", free)
+    + function("run\{lambda#2}", lock)
+  candidates = [("c#pack 1.1#rc2", candidate), ("c#pack 1.1", function("run", close))]
+  expect search("{run}A{free}", candidates) == fit("""
+    c#pack 1.1#rc2: identified
+      0x0000..0x0021  run            only in this release
+      0x0021..0x0049  run\{lambda#1}  only in this release
+
+    Not found
+      c#pack 1.1
+    """)
+}
+
+test "a # that touches the bytes before it is bad hex" with scenarios {
+  with_examples(() => {
+    write_file("image", free)
+    write_file(
+      "db-1.lobj",
+      "lobj 1\nlibrary db\nrelease 1\nfunction free\nbytes {codec.hex(free)}#free\nend\n",
+    )
+    expect run_command("image db-1.lobj") == refusal("db-1.lobj:5: expected pairs of hex digits")
+  })
+}
+
+test "a release isn't reported as one whose name it begins with" with scenarios {
+  expect search(free, [("db 1.1#rc2", function("free", free))]) == fit("""
+    db 1.1#rc2: identified
+      0x0000..0x0028  free  only in this release
+    """)
+}
