@@ -509,3 +509,59 @@ test "a release isn't reported as one whose name it begins with" with scenarios 
       0x0000..0x0028  free  only in this release
     """)
 }
+
+// A name is any printable word that doesn't begin with #.
+type Letter = hash | slash | no_break_space | other(Char)
+
+fn drawn_name(letters: [Letter]) -> Text {
+  var name = ""
+  for letter in letters {
+    char = match letter {
+      :hash => '#'
+      :slash => '/'
+      :no_break_space => '\u{a0}'
+      :other(drawn) => drawn
+    }
+
+    if char == ' ' or char.is_unsafe_to_print() { continue }
+    if name.is_empty() and char == '#' { name.push('n') }
+    name.push_char(char)
+  }
+
+  if name.is_empty() { "n" } else { name }
+}
+
+test "every name is reported whole, whatever comment follows it" (
+  names: [List<Letter>; 3],
+  comment: (Space, Comment)?,
+) with scenarios {
+  [library, release, name] = names.map(letters => drawn_name(letters)) else panic("three names")
+  shared = "function b{name}\nbytes {codec.hex(free)}"
+  own = "function a{name}\nbytes {codec.hex(close)} 00\ncall 32 rel8 b{name} 64"
+  ending = if comment is some((gap, text)) {
+    concat([gap.char, text.written(), "\n"])
+  } else {
+    concat(["\n"])
+  }
+
+  expected = """
+    Searched 73 bytes, loaded at 0x0, for 2 releases. Ranges are offsets in the image.
+
+    {library} {release}: identified
+      0x0000..0x0021  a{name}  only in this release
+      0x0021..0x0049  b{name}  also in {library} {release}+
+
+    Ruled out
+      {library} {release}+: {library} {release} explains the same bytes, and also a{name} at 0x0000..0x0021
+
+    """
+  with_examples(() => {
+    write_file("image", "{close}A{free}")
+    for (file, version, functions) in [("new", "", "{own}\n{shared}"), ("old", "+", "{shared}")] {
+      lines = "lobj 1\nlibrary {library}\nrelease {release}{version}\n{functions}\nend\n"
+      write_file(file, lines.bytes.replace("\n", ending))
+    }
+
+    expect run_command("image new old") == CommandResult { stdout: expected }
+  })
+}
