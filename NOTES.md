@@ -37,6 +37,7 @@ are new.
 11. A candidate given in place of the image never produces a report.
 12. In an image of at most 65,536 bytes, a `rel16` call that the linker filled in correctly leads to
     its function, however far apart the two are.
+13. A library, release or function is reported by its whole name, as its file gives it.
 
 ## Other rules
 - A function is shared if another release's function is found in the same place, whatever its name.
@@ -54,6 +55,8 @@ are new.
 - A short function whose calls don't hold is never a counterpart, a conflict or a look-alike.
 - A function may be in the image more than once, and a call may lead to any copy.
 - A candidate file has no checksum, so "damaged" means cut short or not in the format.
+- Only ASCII white space separates words, so a no-break space and a `#` after it stay in a name. A
+  line that has nothing else, or only a comment, may have any white space.
 - Functions needn't be aligned.
 - Findings go from surest to least sure, and then by library and release, compared as plain text.
 - Two files that name the same library and release are refused, even if they're identical.

@@ -86,8 +86,9 @@ fit, or be ruled out, when its only broken calls are in look-alikes. It also fit
 the changed function, which then looks like one that the linker left out.
 
 ## The .lobj format
-A candidate is a UTF-8 text file that describes one release. `#` starts a comment, even inside a
-word. Indentation is free, and a name is one word.
+A candidate is a UTF-8 text file that describes one release. Indentation is free, and a name is one
+word. `#` starts a comment only where it begins a word: at the start of a line, or after white space.
+Elsewhere it's an ordinary character, so `1.1#rc2` is a whole name, and `bytes 53#push` is refused.
 
 ```text
 lobj 1

@@ -43,7 +43,18 @@ pub fn begins_as_candidate(file: [u8]) -> Bool {
 fn raw_lines(file: [u8]) -> ByteParts { (file.strip_prefix("\u{feff}") else file).split('\n') }
 
 // Returns none if what comes before the comment isn't UTF-8.
-fn without_comment(line: [u8]) -> Str? { line.cut('#').0.utf8() }
+fn without_comment(line: [u8]) -> Str? {
+  var end = line.find_or_end('#')
+  before = try line[..end].utf8()
+
+  // Any white space may indent a comment, though only ASCII's separates words.
+  if end == line.size or before.is_blank() { return before }
+  while end < line.size and not line[end - 1].is_space() {
+    end += 1 + line[end + 1..].find_or_end('#')
+  }
+
+  line[..end].utf8()
+}
 
 fn split_lines(file: [u8]) -> List<Line> {
   var lines = List<Line>(), number = 0

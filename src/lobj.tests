@@ -77,6 +77,17 @@ test "a mistake in a function is refused, with its line" {
     == "7: this release has no function sun (use `patch` for outside code)"
 }
 
+test "a # starts a comment only where it begins a word" {
+  expect complaint("A1", "A1#load") == "8: expected pairs of hex digits"
+  expect complaint("0x7 2", "0x7 2#data") == "9: expected a number such as 12 or 0x0c"
+  expect complaint("sum -4", "sum -4#next") == "7: the addend has to be a decimal number"
+  expect complaint("lobj 1", "lobj 1#format") == "1: only version 1 of the format is known"
+  expect complaint("end", "end#") == "13: no `end` follows, so the file may have been cut short"
+  expect complaint("1.2.0", "#1") == "3: expected `release VERSION`"
+  expect complaint("end", "{each("", " ", "\u{a0}")}#no gap\nend\t#") == "accepted"
+  expect not begins_as_candidate("lobj 1#format")
+}
+
 test "a number reads back from decimal and from hex" (number: u64) {
   expect parse_number("{number}") == number
   expect parse_number("0x{number.hex(1)}") == number
