@@ -1,30 +1,15 @@
 # Notes
 
 ## Open questions
-SPEC.md is a brief, so these were decided here. The owner has let the last two stand, and the others
-are new.
-
-- **What else should a function under `--min-bytes` share?** Rule 4 wants it to share any place
-  where its bytes are, and rule 10 wants it to count nowhere. It now shares only the exact range of
-  a long function in its own library. Two cases still give a wrong "identified":
-  - Another release has the same bytes and a few more, and the image happens to have those too.
-    Sharing there would let a one-byte `ret` share every function.
-  - Another library has the same function, and marks less of it for patching. Sharing there would
-    list absent releases, since real libraries fill each other's ranges by chance.
-- **May a program hold two releases of one library?** Yes, and both are listed if each has evidence
-  that the other lacks. But where one release explains everything that another does, and more, the
-  other is ruled out, although a second copy that's stripped to its shared functions can't be
-  disproved.
-- **Are calls between libraries checked?** No. The library that's called may not be among the
-  candidates, so such an address is only ignored.
+None.
 
 ## Rules that must always hold
 1. Only bytes that are marked for patching are ignored. One other byte that differs is no match.
 2. A function that's in the image is found, wherever the linker put it and whatever it filled in.
 3. A function is evidence only if each of its calls leads to the function that it names, and the
    same is true of that one.
-4. A function that several releases share never counts as evidence for just one of them. The first
-   open question has the limits for short functions.
+4. A function that several releases share never counts as evidence for just one of them. A
+   function under `--min-bytes` shares only the exact range of a long one in its own library.
 5. Releases that the surviving functions can't tell apart are all listed.
 6. No library drops out of the list: a release that has evidence is only ruled out in favor of a
    listed release of the same library that explains every byte of it.

@@ -52,6 +52,12 @@ choose among the candidates, so give it every release that you have.
 | Not found | None of the functions that were searched for is in the image. |
 | Not searched for | All of its functions are shorter than `--min-bytes`, and none is a counterpart. |
 
+A program may hold two releases of one library, and both are listed if each has evidence that the
+other lacks. But where one explains everything that the other does, and more, the other is ruled out,
+although a second copy that's stripped to its shared functions can't be disproved.
+
+Calls between libraries aren't checked, since the library that's called may not be a candidate.
+
 ## Chance matches
 A small function can match code that isn't the library's. Two rules deal with that, and each has a
 limit.
