@@ -35,8 +35,8 @@ stops just before its second offset.
 The exit code is 0 if a release fits, 1 if none does, 2 for a bad argument or file, and 3 if the
 report couldn't be written.
 
-The image comes first. It's refused if it begins as a candidate does, with `lobj 1` as its first line
-after any byte-order mark, blank lines and comments. The file's name doesn't matter.
+The image comes first. It's refused if it begins as a candidate does, with `lobj 1` as its first
+line after any byte-order mark, blank lines and comments. The file's name doesn't matter.
 
 ## Reading the report
 Every candidate appears once. The first three kinds are the releases that fit. The report can only
@@ -53,8 +53,8 @@ choose among the candidates, so give it every release that you have.
 | Not searched for | All of its functions are shorter than `--min-bytes`, and none is a counterpart. |
 
 A program may hold two releases of one library, and both are listed if each has evidence that the
-other lacks. But where one explains everything that the other does, and more, the other is ruled out,
-although a second copy that's stripped to its shared functions can't be disproved.
+other lacks. But where one explains everything that the other does, and more, the other is ruled
+out, although a second copy that's stripped to its shared functions can't be disproved.
 
 Calls between libraries aren't checked, since the library that's called may not be a candidate.
 
@@ -128,9 +128,9 @@ Offsets count from the function's first byte. Offsets and sizes are decimal, or 
 an addend is decimal. Marked bytes have to be inside the function, and can't overlap.
 
 In an image of at most 65,536 bytes, a `rel16` call wraps around, as on a 16-bit processor. It leads
-to the offset that it names, addend included, modulo 65,536, whatever `--base` is. If that's past the
-image's end, the call leads outside the image. Larger images and the other encodings don't wrap, so
-a call that relies on wrapping there is taken to be broken.
+to the offset that it names, addend included, modulo 65,536, whatever `--base` is. If that's past
+the image's end, the call leads outside the image. Larger images and the other encodings don't wrap,
+so a call that relies on wrapping there is taken to be broken.
 
 ## What's proved, and what's tested
 The proofs start from the image's bytes and the parsed candidates, and end at the verdicts, the rows

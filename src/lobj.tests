@@ -85,8 +85,10 @@ test "a # starts a comment only where it begins a word" {
   expect complaint("end", "end#") == "13: no `end` follows, so the file may have been cut short"
   expect complaint("1.2.0", "#1") == "3: expected `release VERSION`"
   expect complaint("end", "{each("", " ", "\u{a0}")}#no gap\nend\t#") == "accepted"
-  expect not begins_as_candidate("lobj 1#format")
 }
+
+expect begins_as_candidate(each("lobj 1", "lobj 1 #format", "\u{a0}# note\nlobj 1"))
+expect not begins_as_candidate(each("", "# lobj 1", "lobj 1#format"))
 
 test "a number reads back from decimal and from hex" (number: u64) {
   expect parse_number("{number}") == number
