@@ -93,6 +93,7 @@ fn holders_of(survey: Survey) -> List<List<Size>> {
 
   var holders = List.filled(survey.regions.spans.size, List<Size>())
   for index, release in survey.releases {
+    // This is why each region can index `holders` below.
     invariant holders.size == survey.regions.spans.size
     invariant every region, extent in survey.regions.spans {
       every other: Size {
