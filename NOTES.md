@@ -19,10 +19,14 @@ None.
    whose calls hold.
 10. A function with fewer unpatched bytes than `--min-bytes` is never evidence by itself. It only
     counts as a counterpart, so it never puts a library on the list.
-11. A candidate given in place of the image never produces a report.
+11. A candidate given in place of the image never produces a report or a list.
 12. In an image of at most 65,536 bytes, a `rel16` call that the linker filled in correctly leads to
     its function, however far apart the two are.
 13. A library, release or function is reported by its whole name, as its file gives it.
+14. The list has exactly the report's listed releases, with the same verdicts.
+15. A check never passes while any candidate's evidence has a byte that no declared release explains.
+16. What's declared never changes a verdict. Declaring one of two releases that can't be told apart
+    neither confirms it nor hides the other.
 
 ## Other rules
 - A function is shared if another release's function is found in the same place, whatever its name.
@@ -45,3 +49,11 @@ None.
 - Functions needn't be aligned.
 - Findings go from surest to least sure, and then by library and release, compared as plain text.
 - Two files that name the same library and release are refused, even if they're identical.
+- In a filed list, white space is what separates words in a candidate: a space, tab, CR, LF or form
+  feed. Headings are trimmed like any field, and then have to be in lower case.
+- Blank rows of a filed list are skipped before the header too, however many fields they have.
+- A space outside a field's quotes, or a CR on its own outside quotes, isn't CSV, and is refused.
+- A row that has the wrong number of fields or an empty name is blamed on the line where it starts.
+  A filed list with no header at all is blamed on line 1.
+- A declared release that's doubtful still explains its evidence. One that's ruled out explains none.
+- If `--declared` is given twice, the last one counts, as with the other options.
