@@ -31,6 +31,7 @@ stops just before its second offset.
 |-|-|
 | `--base ADDRESS` | Where the image's first byte is loaded, 0 by default. Only absolute calls need it. The image is read as one flat run of bytes. |
 | `--min-bytes N` | The unpatched bytes that a function needs to be evidence, 32 by default. See "Chance matches". |
+| `--list` | Prints the listed releases as CSV, in place of the report. See "The list". |
 
 The exit code is 0 if a release fits, 1 if none does, 2 for a bad argument or file, and 3 if the
 report couldn't be written.
@@ -57,6 +58,28 @@ other lacks. But where one explains everything that the other does, and more, th
 out, although a second copy that's stripped to its shared functions can't be disproved.
 
 Calls between libraries aren't checked, since the library that's called may not be a candidate.
+
+## The list
+    tmp/libid examples/pump.bin examples/*.lobj --list
+
+```text
+library,release,verdict,finding,bytes
+ringlog,2.0,identified,1,35
+zpack,1.1,ambiguous,2,76
+zpack,1.2,ambiguous,2,76
+```
+
+There's a row for each *listed* release (identified, ambiguous, possible or doubtful), in the
+report's order. The header is always printed, and the exit codes are the report's.
+
+- `finding` numbers the report's sections, from 1. Releases that share a section share a number.
+- `bytes` counts the image's bytes in the release's *evidence*, each once. That's its surviving
+  functions, with their patched bytes and any counterparts, but no look-alike, conflict or function
+  that's "too short to count".
+
+Lines end in LF. A field is quoted only if it holds a comma, a quote or a line break. Names are
+printed unchanged, so import them into a spreadsheet as text: it may otherwise save the release
+`1.10` as `1.1`, or run a name that begins with `=`.
 
 ## Chance matches
 A small function can match code that isn't the library's. Two rules deal with that, and each has a

@@ -1,10 +1,11 @@
 // libid IMAGE CANDIDATE...
 //
-// Reads the files and prints the report. No other module uses a port.
+// Reads the files and prints the report or the list. No other module uses a port.
 import cli
 import io
 import system
 import ./calls { Image }
+import ./list
 import ./lobj
 import ./objects { Release }
 import ./report { Report }
@@ -16,6 +17,7 @@ data Options {
   candidates: Candidates,                // a .lobj file for each release to look for
   base: Address = Address { value: 0 },  // the address at which the image's first byte is loaded
   min_bytes: MinBytes = 32,              // the unpatched bytes that a function needs to be evidence
+  list: Bool,                            // print the listed releases as CSV, in place of the report
 }
 
 Options is cli.Cli {
@@ -67,7 +69,7 @@ fn read_candidates(files: [cli.File]) -> List<Release> {
 }
 
 fn examine(options: Options) -> Report {
-  claim if succeeds {
+  claim if succeeds and not options.list {
     any report.identify(releases, image, min_bytes) returned found {
       releases.size == options.candidates.size
         and image.base == options.base.value
@@ -77,8 +79,17 @@ fn examine(options: Options) -> Report {
     }
   }
 
+  claim if succeeds and options.list {
+    any list.write(releases, image, min_bytes) returned found {
+      releases.size == options.candidates.size
+        and image.base == options.base.value
+        and min_bytes == options.min_bytes
+        and result == found
+    }
+  }
+
   // A candidate is never searched in place of the image.
-  claim before report.identify(_, image, _) {
+  claim before survey.Survey.new(_, image, _) {
     any lobj.begins_as_candidate(file) returned false { file == image.bytes }
   }
 
@@ -88,7 +99,10 @@ fn examine(options: Options) -> Report {
   }
 
   releases = read_candidates(options.candidates)
-  found = report.identify(releases, Image { bytes, base: options.base.value }, options.min_bytes)
+  loaded = Image { bytes, base: options.base.value }
+  if options.list { return list.write(releases, loaded, options.min_bytes) }
+
+  found = report.identify(releases, loaded, options.min_bytes)
   heading = "Searched {bytes.size.with_noun("byte", "bytes")}, loaded at {options.base}, for "
     + "{releases.size.with_noun("release", "releases")}. Ranges are offsets in the image.\n\n"
   Report { ..found, text: heading + found.text }

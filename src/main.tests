@@ -117,8 +117,7 @@ fn function(name: Str, bytes: Str, callees: [Str] = []) -> Text {
   text
 }
 
-// Returns the exit code, and the report without its first two lines.
-fn search(image: Str, candidates: [(Str, Text)], options: Str = "") -> (Int, Text) {
+fn run_on(image: Str, candidates: [(Str, Text)], options: Str) -> CommandResult {
   var result = CommandResult {}
   scenarios.run(main, autostart: false, () => {
     write_file("image", image)
@@ -132,6 +131,12 @@ fn search(image: Str, candidates: [(Str, Text)], options: Str = "") -> (Int, Tex
     result = run_command(arguments)
   })
 
+  result
+}
+
+// Returns the exit code, and the report without its first two lines.
+fn search(image: Str, candidates: [(Str, Text)], options: Str = "") -> (Int, Text) {
+  result = run_on(image, candidates, options)
   (result.exit_code, result.stdout.lines()[2..].join("\n"))
 }
 
@@ -563,5 +568,89 @@ test "every name is reported whole, whatever comment follows it" (
     }
 
     expect run_command("image new old") == CommandResult { stdout: expected }
+  })
+}
+
+const pack = code("pack", 48)
+const checksum = code("checksum", 32)
+const log_put = code("put", 40)
+const sha = code("sha", 32)
+
+// A program with zpack 1.1 or 1.2, and with ringlog 2.0, which has some of hash's code.
+const pump = "{app}{pack}{checksum}{app}{log_put}{sha}"
+
+fn zpack(unpack: Str) -> Text {
+  function("pack", pack) + function("checksum", checksum) + function("unpack", code(unpack, 32))
+}
+
+fn ringlog() -> Text { function("put", log_put) + function("sha", sha) }
+
+fn pump_candidates() -> List<(Str, Text)> {
+  [
+    ("zpack 1.0", function("pack", code("oldpack", 48)) + function("checksum", checksum)),
+    ("zpack 1.1", zpack("unpack")),
+    ("zpack 1.2", zpack("newunpack")),
+    ("ringlog 2.0", ringlog()),
+    ("ringlog 3.0", function("put", code("newput", 40))),
+    ("hash 1", function("sha", sha) + function("md5", code("md5", 32))),
+    ("tiny 1", function("nop", code("nop", 8))),
+  ]
+}
+
+fn listed(exit_code: u8, rows: Str) -> CommandResult {
+  CommandResult { exit_code, stdout: "library,release,verdict,finding,bytes\n{rows}\n" }
+}
+
+test "--list has a row for each listed release, in the report's order" with scenarios {
+  expect run_on(pump, pump_candidates(), "--list") == listed(0, """
+    ringlog,2.0,identified,1,72
+    zpack,1.1,ambiguous,2,80
+    zpack,1.2,ambiguous,2,80
+    hash,1,possible,3,32
+    """)
+}
+
+test "an empty list has its header, and the report's exit code" with scenarios {
+  expect run_on(app, pump_candidates(), "--list")
+    == CommandResult { exit_code: 1, stdout: "library,release,verdict,finding,bytes\n" }
+}
+
+test "bytes has patched bytes and counterparts, but no look-alike or short function"
+    with scenarios {
+  tag = code("tag", 31)
+  stub = code("stub", 8)
+  common = function("open", open, ["stub"])
+    + function("stub", stub)
+    + function("close", close, ["free"])
+    + function("free", free)
+  candidates = [
+    ("db 1", function("tag", tag, ["free"]) + common),
+    ("db 2", function("tag", "{tag}\u{1}") + common),
+  ]
+  expect run_on("{tag}\u{1}{free}{open}\u{1}{stub}{close}\u{1}{app}", candidates, "--list")
+    == listed(0, "db,1,ambiguous,1,121\ndb,2,ambiguous,1,121")
+}
+
+test "a doubtful release is on the list, even with no evidence, and isn't a fit" with scenarios {
+  db = function("close", close, ["free"]) + function("free", free)
+  expect run_on("{close}z", [("db 1", db)], "--list") == listed(1, "db,1,doubtful,1,0")
+}
+
+test "bytes counts matches that overlap once, in plain digits" with scenarios {
+  expect run_on("~".repeat(1234), [("fill 1", function("fill", "~".repeat(32)))], "--list")
+    == listed(0, "fill,1,identified,1,1234")
+}
+
+test "a name in the list is unchanged, and quoted only for a comma or a quote" with scenarios {
+  candidates = [("a,b 1\"#rc2", function("put", log_put)), ("\u{feff}c =1+1", function("sha", sha))]
+  expect run_on(pump, candidates, "--list")
+    == listed(0, "\"a,b\",\"1\"\"#rc2\",identified,1,40\n\u{feff}c,=1+1,identified,2,32")
+}
+
+test "a forgotten image or a bad candidate gives no list" with scenarios {
+  with_examples(() => {
+    expect run_command("zpack-1.0.lobj zpack-1.1.lobj --list") == forgotten_image("zpack-1.0.lobj")
+    expect run_command("pump.bin zpack-1.1.lobj gone --list")
+      == refusal("\"gone\": no such file or folder")
   })
 }

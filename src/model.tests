@@ -207,21 +207,33 @@ fn Model.rows(self, members: [Size]) -> List<Text> {
   Set.of(rows).keys().sorted()
 }
 
+// The report's sections for listed releases, each with its verdict and its releases.
+fn sections(all: [Share]) -> List<(Str, List<Size>)> {
+  indexes: List<Size> = List.filled_by(all.size, index => index)
+  var found = List<(Str, List<Size>)>()
+  for word in ["identified", "ambiguous", "possible", "doubtful"] {
+    for index, own in all {
+      members = indexes.filter(other => all[other] == own)
+      if members[0] == index and is_listed(all, own) and verdict(all, own) == word {
+        found.push((word, members))
+      }
+    }
+  }
+
+  found
+}
+
 // The outline that a report has to have. The releases are in order, as main gives them.
 pub fn expected_outline(releases: [Release], image: [u8], base: Int, min_bytes: Int) -> List<Text> {
   model = Model.new(releases, image, base, min_bytes)
   indexes: List<Size> = List.filled_by(releases.size, index => index)
   all = indexes.map(index => model.share(index))
   var lines = List<Text>()
-  for word in ["identified", "ambiguous", "possible", "doubtful"] {
-    if word == "doubtful" and lines.is_empty() { lines.push("No release fits.") }
-    for index, own in all {
-      members = indexes.filter(other => all[other] == own)
-      if members[0] == index and is_listed(all, own) and verdict(all, own) == word {
-        lines.push("{model.titles(members, " or ")}: {word}")
-        lines.append(model.rows(members))
-      }
-    }
+  listed = sections(all)
+  if listed.all(((word, _)) => word == "doubtful") { lines.push("No release fits.") }
+  for (word, members) in listed {
+    lines.push("{model.titles(members, " or ")}: {word}")
+    lines.append(model.rows(members))
   }
 
   unlisted = indexes.filter(index => not is_listed(all, all[index])).map(index => {
@@ -242,6 +254,21 @@ pub fn expected_outline(releases: [Release], image: [u8], base: Int, min_bytes: 
     for i, (heading, title) in unlisted.filter(((heading, _)) => heading.starts_with(start)) {
       if i == 0 { lines.push(heading) }
       lines.push(title)
+    }
+  }
+
+  lines
+}
+
+// The lines that --list has to print, where no name needs quotes.
+pub fn expected_list(releases: [Release], image: [u8], base: Int, min_bytes: Int) -> List<Text> {
+  model = Model.new(releases, image, base, min_bytes)
+  all = List.filled_by(releases.size, index => model.share(index))
+  var lines: List<Text> = ["library,release,verdict,finding,bytes"]
+  for at, (word, members) in sections(all) {
+    for index in members {
+      release = releases[index]
+      lines.push("{release.library},{release.version},{word},{at + 1},{all[index].bytes.size}")
     }
   }
 

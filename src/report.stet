@@ -10,8 +10,8 @@ import ./verdicts { Footprint, Listing, Verdict }
 pub data Report { text: Text, has_fit: Bool }
 
 // All that a report is written from. Releases are named by their indexes.
-type Case {
-  survey: Survey,
+pub type Case {
+  pub readonly survey: Survey,
   verdicts: List<Verdict>,
   // For each region, the releases whose bytes match there, whether or not their calls hold.
   holders: List<List<Size>>,
@@ -37,7 +37,7 @@ spec fn are_holders_of(holders: [List<Size>], survey: Survey) -> Bool {
 }
 
 // Releases of one library that have exactly the same evidence.
-data Finding { listing: Listing, members: List<Size> }
+pub data Finding { listing: Listing, members: List<Size> }
 
 pub fn identify(releases: [Release], image: Image, min_bytes: MinBytes) -> Report {
   claim any Survey.new(candidates, searched, shortest) returned surveyed {
@@ -80,7 +80,7 @@ pub fn identify(releases: [Release], image: Image, min_bytes: MinBytes) -> Repor
   Report { text: sections.join("\n"), has_fit }
 }
 
-fn Case.new(take survey: Survey) -> Case {
+pub fn Case.new(take survey: Survey) -> Case {
   claim identical(result.survey, old survey)
 
   holders = holders_of(survey)
@@ -130,7 +130,7 @@ spec fn is_true_finding(finding: Finding, judged: [Verdict], footprints: [Footpr
 }
 
 // The surest come first.
-fn Case.findings(self) -> List<Finding> {
+pub fn Case.findings(self) -> List<Finding> {
   claim every finding in result {
     is_true_finding(finding, @verdicts, @survey.lineup.footprints)
   }

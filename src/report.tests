@@ -1,14 +1,20 @@
+import ./list
 import ./lobj
 import ./model
 import ./objects { Call, Function }
 import ./samples
 
-// Every report in this file is also compared with the plain model's.
+// Every report in this file is also compared with the plain model's, and so is its list.
 fn modeled_report(releases: [Release], image: [u8]) -> Report {
   report = identify(releases, Image { bytes: image, base: 0 }, 3)
   expected = model.expected_outline(releases, image, 0, 3)
   expect model.outline(report.text) == expected
   expect report.has_fit == not expected.has("No release fits.")
+  expect list.write(releases, Image { bytes: image, base: 0 }, 3) == Report {
+    text: model.expected_list(releases, image, 0, 3).join("\n") + "\n",
+    has_fit: report.has_fit,
+  }
+
   report
 }
 

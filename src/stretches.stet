@@ -60,6 +60,8 @@ pub fn Coverage.new(take spans: List<Span>) -> Coverage {
   Coverage { spans: merge(spans, joins_touching: true) }
 }
 
+pub fn Coverage.size(self) -> Int { @spans.sum(span => span.end - span.start) }
+
 pub spec fn covers_all(a: Coverage, b: Coverage) -> Bool {
   every at: Size {
     if covers(b.spans, at) { covers(a.spans, at) }
