@@ -78,6 +78,38 @@ pub fn Coverage.includes(self, other: Coverage) -> Bool {
   true
 }
 
+// `run` starts at the first byte that only a has, and goes on for as long as only a has the next.
+pub spec fn is_first_run(run: Span, a: Coverage, b: Coverage) -> Bool {
+  every at: Size {
+    if at <= run.end {
+      (covers(a.spans, at) and not covers(b.spans, at)) == (run.start <= at < run.end)
+    }
+  }
+}
+
+// Returns the first unbroken run of these bytes that the other lacks.
+pub fn Coverage.first_run_outside(self, other: Coverage) -> Span? {
+  claim (result is none) == covers_all(other, self)
+  claim if result is some(run) { is_first_run(run, self, other) }
+
+  for span in @spans {
+    if other.first_gap_in(span) is some(run) { return run }
+  }
+
+  none
+}
+
+fn Coverage.first_gap_in(self, span: Span) -> Span? {
+  var start = span.start, next = @spans.partition_point(own => own.end <= span.start)
+  if @spans.get(next) is some(own) and own.start <= start {
+    start = own.end
+    next += 1
+  }
+
+  end = if @spans.get(next) is some(own) { min(own.start, span.end) } else { span.end }
+  if start < end { Span { start, end } } else { none }
+}
+
 fn merge(take spans: List<Span>, joins_touching: Bool) -> List<Span> {
   claim are_apart(result, Int(joins_touching))
   claim every span in old spans {
