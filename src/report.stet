@@ -39,6 +39,9 @@ spec fn are_holders_of(holders: [List<Size>], survey: Survey) -> Bool {
 // Releases of one library that have exactly the same evidence.
 pub data Finding { listing: Listing, members: List<Size> }
 
+// The part of the report that a candidate is in.
+pub type Standing = listed(Listing) | ruled_out | not_found | not_searched
+
 pub fn identify(releases: [Release], image: Image, min_bytes: MinBytes) -> Report {
   claim any Survey.new(candidates, searched, shortest) returned surveyed {
     identical(candidates, releases)
@@ -57,16 +60,11 @@ pub fn identify(releases: [Release], image: Image, min_bytes: MinBytes) -> Repor
 
   var ruled_out = List<Text>(), not_found = List<Text>(), not_searched = List<Text>()
   for index, release in releases {
-    match case.verdicts[index] {
+    match case.standing(index) {
       :listed(_) => {}
-      :ruled_out(by) => ruled_out.push("{release.title()}: {case.why_outranked(index, by)}")
-      :no_evidence => if case.survey.checked[index].broken.first() is some(broken) {
-        ruled_out.push("{release.title()}: {why_broken(release, broken)}")
-      } else if release.functions.any(function => survey.is_searchable(function, min_bytes)) {
-        not_found.push(release.title())
-      } else {
-        not_searched.push(release.title())
-      }
+      :ruled_out => ruled_out.push("{release.title()}: {case.why_ruled_out(index)}")
+      :not_found => not_found.push(release.title())
+      :not_searched => not_searched.push(release.title())
     }
   }
 
@@ -86,6 +84,21 @@ pub fn Case.new(take survey: Survey) -> Case {
   holders = holders_of(survey)
   judged = List.filled_by(survey.releases.size, index => survey.verdict(index))
   Case { survey, verdicts: judged, holders }
+}
+
+pub fn Case.standing(self, index: Size) -> Standing {
+  functions = @survey.releases[index].functions
+  match @verdicts[index] {
+    :listed(listing) => :listed(listing)
+    :ruled_out(_) => :ruled_out
+    :no_evidence => if not @survey.checked[index].broken.is_empty() {
+      :ruled_out
+    } else if functions.any(function => survey.is_searchable(function, @survey.min_bytes)) {
+      :not_found
+    } else {
+      :not_searched
+    }
+  }
 }
 
 fn holders_of(survey: Survey) -> List<List<Size>> {
@@ -330,6 +343,11 @@ fn Case.titles(self, indexes: [Size], separator: Str) -> Text {
   }
 
   titles
+}
+
+fn Case.why_ruled_out(self, index: Size) -> Text {
+  if @verdicts[index] is :ruled_out(by) { return @why_outranked(index, by) }
+  why_broken(@survey.releases[index], @survey.checked[index].broken[0])
 }
 
 // Where the loser has the deciding bytes too, it's a call that decides, so that's the reason given.
