@@ -32,9 +32,10 @@ stops just before its second offset.
 | `--base ADDRESS` | Where the image's first byte is loaded, 0 by default. Only absolute calls need it. The image is read as one flat run of bytes. |
 | `--min-bytes N` | The unpatched bytes that a function needs to be evidence, 32 by default. See "Chance matches". |
 | `--list` | Prints the listed releases as CSV, in place of the report. See "The list". |
+| `--declared FILE` | Checks a filed list against the image, and implies `--list`. See "Checking a filed list". |
 
 The exit code is 0 if a release fits, 1 if none does, 2 for a bad argument or file, and 3 if the
-report couldn't be written.
+report couldn't be written. With `--declared`, 0 and 1 say whether the check passes.
 
 The image comes first. It's refused if it begins as a candidate does, with `lobj 1` as its first
 line after any byte-order mark, blank lines and comments. The file's name doesn't matter.
@@ -80,6 +81,50 @@ report's order. The header is always printed, and the exit codes are the report'
 Lines end in LF. A field is quoted only if it holds a comma, a quote or a line break. Names are
 printed unchanged, so import them into a spreadsheet as text: it may otherwise save the release
 `1.10` as `1.1`, or run a name that begins with `=`.
+
+## Checking a filed list
+examples/filed.csv declares zpack 1.2 and ringlog 3.0.
+
+    tmp/libid examples/pump.bin examples/*.lobj --declared examples/filed.csv
+
+```text
+library,release,verdict,finding,bytes,check,unexplained
+ringlog,2.0,identified,1,35,undeclared,0x0060..0x0083
+zpack,1.1,ambiguous,2,76,covered,
+zpack,1.2,ambiguous,2,76,consistent,
+ringlog,3.0,not found,,,disputed,
+```
+
+**A check can't see code that has no candidate.** If a library is neither declared nor given as a
+candidate, the check passes with it in the image. Nor does it see what the search misses (see
+"Chance matches").
+
+The listed releases come first, with the verdicts that they have without `--declared`. Then comes
+each other declared release, by library and then release, as `ruled out`, `not found`,
+`not searched for` or `no candidate`. A byte is *explained* if it's in the evidence of a release, of
+any library, that's both declared and listed.
+
+| `check` | When | Passes |
+|-|-|-|
+| `confirmed` | Declared, and identified. | yes |
+| `consistent` | Declared, and ambiguous or possible. | yes |
+| `disputed` | Declared, and doubtful, ruled out or not found. | no |
+| `unchecked` | Declared, and not searched for or without a candidate. | no |
+| `covered` | Not declared, not doubtful, and every byte of its evidence is explained. | yes |
+| `undeclared` | Any other listed release. | no |
+
+For an undeclared release, `unexplained` is the first unbroken run of its evidence that isn't
+explained, if there's one. A run continues across functions that touch. The exit code is 0 if every
+row passes or there are none, and otherwise 1.
+
+FILE is UTF-8 CSV (RFC 4180), from a spreadsheet or an earlier `--list`, with LF or CRLF and perhaps
+a byte-order mark. Its header has the columns `library` and `release` in any position, and others
+are ignored. ASCII white space at the ends of a value is ignored, and rows with nothing else are
+skipped. Names are then compared exactly, including case. A release that's declared twice counts
+once, and a header alone declares that there's no outside code.
+
+FILE is refused, with exit code 2 and no list, if it can't be read, isn't such CSV, lacks or repeats
+either column, or has a row with the wrong number of fields or an empty library or release.
 
 ## Chance matches
 A small function can match code that isn't the library's. Two rules deal with that, and each has a

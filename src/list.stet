@@ -6,9 +6,9 @@ import ./survey { MinBytes, Survey }
 import ./verdicts { Listing }
 
 // A listed release, by its index. `finding` is the number of its section in the report.
-data Entry { index: Size, listing: Listing, finding: Size }
+pub data Entry { index: Size, listing: Listing, finding: Size }
 
-const header: List<Text> = ["library", "release", "verdict", "finding", "bytes"]
+pub const header: List<Text> = ["library", "release", "verdict", "finding", "bytes"]
 
 pub fn write(releases: [Release], image: Image, min_bytes: MinBytes) -> Report {
   case = Case.new(Survey.new(releases, image, min_bytes))
@@ -19,7 +19,7 @@ pub fn write(releases: [Release], image: Image, min_bytes: MinBytes) -> Report {
 }
 
 // These come from the report's own findings, so the two can't disagree.
-fn entries(case: Case) -> List<Entry> {
+pub fn entries(case: Case) -> List<Entry> {
   var listed = List<Entry>()
   for at, finding in case.findings() {
     for index in finding.members {
@@ -30,13 +30,13 @@ fn entries(case: Case) -> List<Entry> {
   listed
 }
 
-fn Entry.fields(self, surveyed: Survey) -> List<Text> {
+pub fn Entry.fields(self, surveyed: Survey) -> List<Text> {
   release = surveyed.releases[@index]
   bytes = surveyed.lineup.footprints[@index].bytes.size()
   [release.library, release.version, @listing.name, "{@finding}", "{bytes}"]
 }
 
-fn csv_line(fields: [Text]) -> Text { fields.map(field => csv_field(field)).join(",") + "\n" }
+pub fn csv_line(fields: [Text]) -> Text { fields.map(field => csv_field(field)).join(",") + "\n" }
 
 // csv.Writer won't do, since it also quotes a field that begins with a byte-order mark.
 fn csv_field(value: Str) -> Text {

@@ -5,10 +5,12 @@ import cli
 import io
 import system
 import ./calls { Image }
+import ./check
+import ./filing { Name }
 import ./list
 import ./lobj
 import ./objects { Release }
-import ./report { Report }
+import ./report
 import ./survey { MinBytes }
 
 // Lists the library releases whose functions are in a linked image.
@@ -18,13 +20,15 @@ data Options {
   base: Address = Address { value: 0 },  // the address at which the image's first byte is loaded
   min_bytes: MinBytes = 32,              // the unpatched bytes that a function needs to be evidence
   list: Bool,                            // print the listed releases as CSV, in place of the report
+  declared: cli.File?,                   // check this filed list against the image (implies --list)
 }
 
 Options is cli.Cli {
   image as "IMAGE",
   candidates as "CANDIDATE",
   base as "--base ADDRESS",
-  min_bytes as "--min-bytes N"
+  min_bytes as "--min-bytes N",
+  declared as "--declared FILE"
 }
 
 type Candidates = List<cli.File> where it.size > 0
@@ -41,6 +45,9 @@ Address is FromText {
 }
 
 data BadFile { message: Text }
+
+// What to print. It's a success if a release fits, or with --declared, if the check passes.
+data Answer { text: Text, is_success: Bool }
 
 // Returns the releases in order, so that the report doesn't depend on the order of the arguments.
 fn read_candidates(files: [cli.File]) -> List<Release> {
@@ -68,23 +75,39 @@ fn read_candidates(files: [cli.File]) -> List<Release> {
   releases
 }
 
-fn examine(options: Options) -> Report {
-  claim if succeeds and not options.list {
+fn read_declared(file: cli.File) -> Set<Name> {
+  filing.parse(io.read(file.path())) catch filing.Error(e) {
+    fail BadFile { message: "{file.text()}:{e.line}: {e.message}" }
+  }
+}
+
+fn examine(options: Options) -> Answer {
+  claim if succeeds and options.declared is none and not options.list {
     any report.identify(releases, image, min_bytes) returned found {
       releases.size == options.candidates.size
         and image.base == options.base.value
         and min_bytes == options.min_bytes
-        and result.has_fit == found.has_fit
+        and result.is_success == found.has_fit
         and result.text.ends_with(found.text)
     }
   }
 
-  claim if succeeds and options.list {
+  claim if succeeds and options.declared is none and options.list {
     any list.write(releases, image, min_bytes) returned found {
       releases.size == options.candidates.size
         and image.base == options.base.value
         and min_bytes == options.min_bytes
-        and result == found
+        and result == Answer { text: found.text, is_success: found.has_fit }
+    }
+  }
+
+  claim if succeeds and options.declared is not none {
+    any check.write(releases, image, min_bytes, declared) returned checked {
+      releases.size == options.candidates.size
+        and image.base == options.base.value
+        and min_bytes == options.min_bytes
+        and (any filing.parse(_) returned names { names == declared })
+        and result == Answer { text: checked.text, is_success: checked.passes }
     }
   }
 
@@ -100,12 +123,20 @@ fn examine(options: Options) -> Report {
 
   releases = read_candidates(options.candidates)
   loaded = Image { bytes, base: options.base.value }
-  if options.list { return list.write(releases, loaded, options.min_bytes) }
+  if options.declared is some(file) {
+    checked = check.write(releases, loaded, options.min_bytes, read_declared(file))
+    return Answer { text: checked.text, is_success: checked.passes }
+  }
+
+  if options.list {
+    listed = list.write(releases, loaded, options.min_bytes)
+    return Answer { text: listed.text, is_success: listed.has_fit }
+  }
 
   found = report.identify(releases, loaded, options.min_bytes)
   heading = "Searched {bytes.size.with_noun("byte", "bytes")}, loaded at {options.base}, for "
     + "{releases.size.with_noun("release", "releases")}. Ranges are offsets in the image.\n\n"
-  Report { ..found, text: heading + found.text }
+  Answer { text: heading + found.text, is_success: found.has_fit }
 }
 
 fn main() -> u8 {
@@ -113,6 +144,7 @@ fn main() -> u8 {
   claim before io.write_stdout(text) {
     io.read never failed
       and lobj.parse never failed
+      and filing.parse never failed
       and last examine returned found
       and text == found.text.bytes
   }
@@ -123,7 +155,7 @@ fn main() -> u8 {
   claim if examine failed _ { result == 2 }
   claim if io.write_stdout failed _ { result == 3 }
   claim (not io.write_stdout returned _)
-    or (last examine returned found and result == if found.has_fit { 0 } else { 1 })
+    or (last examine returned found and result == if found.is_success { 0 } else { 1 })
 
   options = cli.read<Options>("libid") catch e { return cli.report(e) }
   found = examine(options) catch e {
@@ -137,5 +169,5 @@ fn main() -> u8 {
     return io.report(3, "libid: the report is incomplete: {e}")
   }
 
-  if found.has_fit { 0 } else { 1 }
+  if found.is_success { 0 } else { 1 }
 }

@@ -388,7 +388,7 @@ fn located(release: Release, placement: Placement) -> Text {
   "{release.functions[placement.function].name} at {range(placement.span(release))}"
 }
 
-fn range(span: Span) -> Text { "{offset(span.start)}..{offset(span.end)}" }
+pub fn range(span: Span) -> Text { "{offset(span.start)}..{offset(span.end)}" }
 
 fn offset(at: Size) -> Text { "0x{at.hex(4)}" }
 

@@ -27,6 +27,14 @@ expect_text out 'zpack 1.1 or 1.2: ambiguous'
 expect_exit 1 "$PROGRAM" "$examples/pump.bin" "$examples/ringlog-3.0.lobj"
 expect_text out 'No release fits.'
 
+# A list passes its own check, and the README's filed list doesn't.
+expect_exit 0 "$PROGRAM" "$examples/pump.bin" "$examples"/*.lobj --list
+mv out list.csv
+expect_exit 0 "$PROGRAM" "$examples/pump.bin" "$examples"/*.lobj --declared list.csv
+expect_text out 'ringlog,2.0,identified,1,35,confirmed,'
+expect_exit 1 "$PROGRAM" "$examples/pump.bin" "$examples"/*.lobj --declared="$examples/filed.csv"
+expect_text out 'ringlog,2.0,identified,1,35,undeclared,0x0060..0x0083'
+
 # The image is forgotten.
 expect_exit 2 "$PROGRAM" "$examples"/*.lobj
 expect_text err 'ringlog-2.0.lobj is a candidate, but the image comes first'

@@ -1,0 +1,3 @@
+library,release
+zpack,1.2
+ringlog,3.0
