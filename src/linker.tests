@@ -1,6 +1,8 @@
 // A toy linker for whole programs. Its two libraries share code, their functions make several
 // calls, and a program may hold any of their releases, even two of one library.
 import ./calls { Image }
+import ./check
+import ./filing
 import ./model
 import ./objects { Call, Encoding, Function, Release }
 import ./report { Report }
@@ -197,5 +199,42 @@ test "a report agrees with the model when candidates are missing and the image i
     var image = program.link().0
     if change is some((at, byte)) and not image.is_empty() { image[at % image.size] = byte }
     _ = program.report(image, every_release.filter(release => not is_missing[release]))
+  }
+}
+
+// Whether the check passes. Its rows are compared with the model's.
+fn Program.passes(self, image: [u8], given: [ReleaseIndex], declared: [ReleaseIndex]) -> Bool {
+  releases = given.map(release => @candidate(release))
+  names = declared.map(release => (@candidate(release).library, "{release}"))
+  filed = Set.of(names.map(((library, release)) => filing.Name { library, release }))
+  outcome = check.write(releases, Image { bytes: image, base: @base }, 3, filed)
+  expect (outcome.text, outcome.passes) == model.expected_check(releases, image, @base, 3, names)
+  outcome.passes
+}
+
+test "a check agrees with the model, whatever is declared, missing or modified" (
+  programs: [(Program, List<ReleaseIndex>, ReleaseIndex?, (u8, u8)?); 4],
+) {
+  for (program, declared, missing, change) in programs {
+    var image = program.link().0
+    if change is some((at, byte)) and not image.is_empty() { image[at % image.size] = byte }
+    _ = program.passes(image, every_release.filter(release => missing != release), declared)
+  }
+}
+
+test "what was linked passes, and nothing passes that lacks a function that was linked" (
+  programs: [(Program, List<ReleaseIndex>); 4],
+) {
+  for (drawn, declared) in programs {
+    // A second copy of a library could rule out the first.
+    units = drawn.units.sorted_by(unit => unit.release).chunks_by(unit => unit.release / 3)
+    program = Program { ..drawn, units: units.map(copies => copies[0]) }
+    (image, placed) = program.link()
+    expect program.passes(image, every_release, placed.map(function => function.release))
+    if program.passes(image, every_release, declared) {
+      expect placed.all(function => declared.any(release => {
+        program.source(release).any(body => body.fixed_code() == function.body.fixed_code())
+      }))
+    }
   }
 }

@@ -1,5 +1,6 @@
 // These tests run the real main on a simulated machine.
 import codec
+import csv
 import server/scenarios { CommandResult, run_command, start_command, write_file }
 
 const examples = embed "../examples/"
@@ -774,4 +775,17 @@ test "a list or a check that can't be written isn't a success" with scenarios {
     process.close_output()
     expect process.wait_for_exit(1m) == 3
   })
+}
+
+test "a list passes its own check, whatever its names are" (names: [List<Letter>; 2])
+    with scenarios {
+  // The two names are tried as they're drawn, and with characters that need quotes.
+  ending = each("", ",\"")
+  [library, release] = names.map(letters => drawn_name(letters) + ending) else panic("two names")
+  title = "{library} {release}"
+  candidates = [(title[..], ringlog())]
+  filed = run_on(pump, candidates, "--list").stdout
+  expect csv.rows(filed, ',')[1..] == [[library, release, "identified", "1", "72"]]
+  expect run_on(pump, candidates, "--declared filed.csv", filed)
+    == passed("{filed.lines()[1]},confirmed,")
 }

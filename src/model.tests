@@ -223,6 +223,18 @@ fn sections(all: [Share]) -> List<(Str, List<Size>)> {
   found
 }
 
+fn Model.unlisted_heading(self, release: Size) -> Text {
+  if (@confirmed + @broken).any(found => found.release == release) {
+    "Ruled out"
+  } else if @releases[release].functions.any(function => {
+    function.pattern.count(byte => byte is not none) >= @min_bytes
+  }) {
+    "Not found"
+  } else {
+    "Not searched for, since no function has {@min_bytes} or more unpatched bytes"
+  }
+}
+
 // The outline that a report has to have. The releases are in order, as main gives them.
 pub fn expected_outline(releases: [Release], image: [u8], base: Int, min_bytes: Int) -> List<Text> {
   model = Model.new(releases, image, base, min_bytes)
@@ -236,19 +248,9 @@ pub fn expected_outline(releases: [Release], image: [u8], base: Int, min_bytes: 
     lines.append(model.rows(members))
   }
 
-  unlisted = indexes.filter(index => not is_listed(all, all[index])).map(index => {
-    heading = if (model.confirmed + model.broken).any(found => found.release == index) {
-      "Ruled out"
-    } else if releases[index].functions.any(function => {
-      function.pattern.count(byte => byte is not none) >= min_bytes
-    }) {
-      "Not found"
-    } else {
-      "Not searched for, since no function has {min_bytes} or more unpatched bytes"
-    }
-
-    (heading, model.titles([index], ""))
-  })
+  unlisted = indexes
+    .filter(index => not is_listed(all, all[index]))
+    .map(index => (model.unlisted_heading(index), model.titles([index], "")))
 
   for start in ["Ruled out", "Not found", "Not searched"] {
     for i, (heading, title) in unlisted.filter(((heading, _)) => heading.starts_with(start)) {
@@ -273,6 +275,61 @@ pub fn expected_list(releases: [Release], image: [u8], base: Int, min_bytes: Int
   }
 
   lines
+}
+
+// The text that --declared has to print, where no name needs quotes, and whether it passes.
+pub fn expected_check(
+  releases: [Release],
+  image: [u8],
+  base: Int,
+  min_bytes: Int,
+  declared: [(Text, Text)],
+) -> (Text, Bool) {
+  model = Model.new(releases, image, base, min_bytes)
+  all = List.filled_by(releases.size, index => model.share(index))
+  names = releases.map(release => (release.library, release.version))
+  var explained = Set<Size>()
+  for index, own in all {
+    if declared.has(names[index]) and is_listed(all, own) { explained.add_all(own.bytes) }
+  }
+
+  var rows = List<(Text, Text, Text)>()
+  for at, (word, members) in sections(all) {
+    for index in members {
+      (library, release) = names[index]
+      run = first_run(all[index].bytes.difference(explained))
+      check = match (declared.has(names[index]), word) {
+        (true, "identified") => "confirmed"
+        (true, "doubtful") => "disputed"
+        (true, _) => "consistent"
+        (false, _) => if word != "doubtful" and run.is_empty() { "covered" } else { "undeclared" }
+      }
+
+      rows.push(("{library},{release},{word},{at + 1},{all[index].bytes.size}", check, run))
+    }
+  }
+
+  for (library, release) in Set.of(declared).keys().sorted() {
+    word = match names.find((library, release)) {
+      some(index) if is_listed(all, all[index]) => continue
+      some(index) => model.unlisted_heading(index).cut(',').0.lower_ascii()
+      none => "no candidate"
+    }
+
+    check = if word is "ruled out" | "not found" { "disputed" } else { "unchecked" }
+    rows.push(("{library},{release},{word},,", check, ""))
+  }
+
+  lines = rows.map(((start, check, run)) => "{start},{check},{run}\n")
+  passes = rows.all(((_, check, _)) => check is "confirmed" | "consistent" | "covered")
+  ("library,release,verdict,finding,bytes,check,unexplained\n{lines.join("")}", passes)
+}
+
+fn first_run(bytes: Set<Size>) -> Text {
+  start = bytes.keys().min() else return ""
+  var end = start
+  while bytes.has(end) { end += 1 }
+  "0x{start.hex(4)}..0x{end.hex(4)}"
 }
 
 // A report without its spacing, and without the reasons that follow a colon or a verdict.

@@ -1,3 +1,5 @@
+import ./check
+import ./filing
 import ./list
 import ./lobj
 import ./model
@@ -454,14 +456,31 @@ fn Cut.code(self) -> Text {
   if @ending is :broken_call { "{letters}>a" } else { letters }
 }
 
+fn cut_functions(cuts: [Cut?]) -> Text {
+  codes = cuts.filter_map(cut => cut?.code())
+  List.filled_by(codes.size, i => "{Char(u8('a' + i))}={codes[i]}").join(" ")
+}
+
 test "matches that overlap are reported as the model says" (cases: [[[Cut?; 3]; 3]; 16]) {
   for releases in cases {
-    functions = releases.map(cuts => {
-      codes = cuts.filter_map(cut => cut?.code())
-      List.filled_by(codes.size, i => "{Char(u8('a' + i))}={codes[i]}").join(" ")
-    })
-
+    functions = releases.map(cuts => cut_functions(cuts))
     _ = report_on(alphabet, [("x 1", functions[0]), ("x 2", functions[1]), ("y 1", functions[2])])
+  }
+}
+
+test "matches that overlap are checked as the model says" (cases: [[([Cut?; 3], Bool); 3]; 16]) {
+  for drawn in cases {
+    var releases = List<Release>(), declared = List<(Text, Text)>()
+    for i, (cuts, is_declared) in drawn {
+      release = lobj.parse(samples.candidate(["x 1", "x 2", "y 1"][i], cut_functions(cuts)))
+      if is_declared { declared.push((release.library, release.version)) }
+      releases.push(release)
+    }
+
+    filed = Set.of(declared.map(((library, release)) => filing.Name { library, release }))
+    outcome = check.write(releases, Image { bytes: alphabet, base: 0 }, 3, filed)
+    expect (outcome.text, outcome.passes)
+      == model.expected_check(releases, alphabet, 0, 3, declared)
   }
 }
 
