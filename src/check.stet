@@ -1,11 +1,11 @@
 // Checks the releases that were declared against those that the image has.
 import ./calls { Image }
 import ./filing { Name }
-import ./list { Entry, csv_line }
+import ./list { Entry, csv_line, is_true_entry }
 import ./objects { Release }
 import ./patterns { Span }
 import ./report { Case, Standing }
-import ./stretches { Coverage }
+import ./stretches { Coverage, covers, is_first_run }
 import ./survey { MinBytes, Survey }
 
 pub data Outcome { text: Text, passes: Bool }
@@ -45,6 +45,17 @@ pub fn write(
   min_bytes: MinBytes,
   declared: Set<Name>,
 ) -> Outcome {
+  claim any Survey.new(candidates, searched, shortest) returned surveyed {
+    identical(candidates, releases)
+      and identical(searched, image)
+      and shortest == min_bytes
+      and any compare(compared, names) returned found {
+        identical(compared.survey, surveyed)
+          and names == declared
+          and result.passes == found.passes()
+      }
+  }
+
   case = Case.new(Survey.new(releases, image, min_bytes))
   comparison = compare(case, declared)
   var text = csv_line(list.header + ["check", "unexplained"])
@@ -62,10 +73,96 @@ pub fn write(
 }
 
 pub fn Comparison.passes(self) -> Bool {
+  claim result
+    == ((every row in @listed { row.check is :confirmed | :consistent | :covered })
+      and every row in @unlisted { row.check is :confirmed | :consistent | :covered })
+
   @listed.all(row => row.check.passes) and @unlisted.all(row => row.check.passes)
 }
 
+pub spec fn is_named(release: Release, name: Name) -> Bool {
+  release.library == name.library and release.version == name.release
+}
+
+pub spec fn is_declared(release: Release, declared: Set<Name>) -> Bool {
+  any name in declared { is_named(release, name) }
+}
+
+spec fn is_explained(surveyed: Survey, declared: Set<Name>, at: Int) -> Bool {
+  any index, release in surveyed.releases {
+    is_declared(release, declared)
+      and surveyed.verdict(index) is :listed(_)
+      and covers(surveyed.lineup.footprints[index].bytes.spans, at)
+  }
+}
+
+// The byte is in the release's evidence, and isn't explained.
+spec fn is_unexplained(surveyed: Survey, declared: Set<Name>, index: Size, at: Int) -> Bool {
+  surveyed.lineup.footprints.get(index) is some(footprint)
+    and covers(footprint.bytes.spans, at)
+    and not is_explained(surveyed, declared, at)
+}
+
+// README.md's table of checks, for a listed release.
+spec fn is_true_row(row: ListedRow, surveyed: Survey, declared: Set<Name>) -> Bool {
+  release = surveyed.releases.get(row.entry.index) else return false
+  if is_declared(release, declared) {
+    return row.unexplained is none and match row.entry.listing {
+      :identified => row.check is :confirmed
+      :ambiguous | :possible => row.check is :consistent
+      :doubtful => row.check is :disputed
+    }
+  }
+
+  match row.unexplained {
+    some(run) => row.check is :undeclared and every at: Size {
+      if at <= run.end {
+        is_unexplained(surveyed, declared, row.entry.index, at) == (run.start <= at < run.end)
+      }
+    }
+    none => (if row.entry.listing is :doubtful {
+      row.check is :undeclared
+    } else {
+      row.check is :covered
+    }) and every at: Size { not is_unexplained(surveyed, declared, row.entry.index, at) }
+  }
+}
+
+// The row fails the check, and its name has no candidate or one that isn't listed.
+spec fn is_true_absence(row: UnlistedRow, surveyed: Survey) -> Bool {
+  row.check is :disputed | :unchecked
+    and ((every release in surveyed.releases { not is_named(release, row.name) })
+      or any index, release in surveyed.releases {
+        is_named(release, row.name) and surveyed.verdict(index) is not :listed(_)
+      })
+}
+
+spec fn has_listed(surveyed: Survey, name: Name) -> Bool {
+  any index, release in surveyed.releases {
+    is_named(release, name) and surveyed.verdict(index) is :listed(_)
+  }
+}
+
 pub fn compare(case: Case, declared: Set<Name>) -> Comparison {
+  // What's declared changes neither which releases are listed nor their verdicts.
+  claim every row in result.listed { is_true_entry(row.entry, case.survey) }
+  claim every index in 0..case.survey.releases.size {
+    if case.survey.verdict(index) is :listed(_) {
+      any row in result.listed { row.entry.index == index }
+    }
+  }
+
+  claim every row in result.listed { is_true_row(row, case.survey, declared) }
+
+  // No declared release goes without a row.
+  claim every name in declared {
+    has_listed(case.survey, name) or any row in result.unlisted { row.name == name }
+  }
+
+  claim every row in result.unlisted {
+    declared.has(row.name) and is_true_absence(row, case.survey)
+  }
+
   Comparison { listed: listed_rows(case, declared), unlisted: unlisted_rows(case, declared) }
 }
 
@@ -78,6 +175,10 @@ fn listed_rows(case: Case, declared: Set<Name>) -> List<ListedRow> {
 
 // The evidence of the releases that are both declared and listed.
 fn explained_bytes(case: Case, declared: Set<Name>) -> Coverage {
+  claim every at: Size {
+    covers(result.spans, at) == is_explained(case.survey, declared, at)
+  }
+
   var spans = List<Span>()
   for index, release in case.survey.releases {
     if declared.has(name_of(release)) and case.standing(index) is :listed(_) {
@@ -104,11 +205,22 @@ fn listed_row(
 }
 
 fn unlisted_rows(case: Case, declared: Set<Name>) -> List<UnlistedRow> {
-  var standings = Map<Name, Standing>()
-  for index, release in case.survey.releases { standings[name_of(release)] = case.standing(index) }
+  claim every name in declared {
+    has_listed(case.survey, name) or any row in result { row.name == name }
+  }
 
+  claim every row in result { declared.has(row.name) and is_true_absence(row, case.survey) }
+
+  standings = standings_by_name(case)
+  names = declared.keys().sorted()
   var rows = List<UnlistedRow>()
-  for name in declared.keys().sorted() {
+  for at, name in names {
+    invariant every done in names[..at] {
+      has_listed(case.survey, done) or any row in rows { row.name == done }
+    }
+
+    invariant every row in rows { declared.has(row.name) and is_true_absence(row, case.survey) }
+
     standing = standings.get(name)
     if standing is not some(:listed(_)) {
       rows.push(UnlistedRow { name, standing, check: check_of_declared(standing) })
@@ -116,4 +228,18 @@ fn unlisted_rows(case: Case, declared: Set<Name>) -> List<UnlistedRow> {
   }
 
   rows
+}
+
+fn standings_by_name(case: Case) -> Map<Name, Standing> {
+  claim every release in case.survey.releases { result.has(name_of(release)) }
+  claim every name, standing in result {
+    any index, release in case.survey.releases {
+      is_named(release, name)
+        and (standing is :listed(_)) == (case.survey.verdict(index) is :listed(_))
+    }
+  }
+
+  var standings = Map<Name, Standing>()
+  for index, release in case.survey.releases { standings[name_of(release)] = case.standing(index) }
+  standings
 }

@@ -3,7 +3,10 @@
 part proofs/guarantees
 
 import ./calls { Placement, calls_hold, end_of, is_in_image }
+import ./check { is_declared, is_named }
+import ./filing { Name }
 import ./patterns { Span }
+import ./report { Case }
 import ./stretches { covers, covers_all, lies_in }
 import ./survey { Survey, is_at, is_counterpart, is_inside, is_match, looks_alike, stands_alone }
 import ./verdicts { explains_all }
@@ -195,4 +198,54 @@ pub proof fn damage_is_never_passed_over(survey: Survey, index: Size, found: Pla
 
   regions_are_explained(survey, at)
   unexplained_damage_is_a_conflict(survey, index, found, at)
+}
+
+// A check never passes while any candidate, listed or not, has a surviving function with a byte
+// that no declared release explains.
+pub proof fn unexplained_code_never_passes(case: Case, declared: Set<Name>, index: Size, at: Size) {
+  require index < case.survey.releases.size, explains(case.survey, index, at)
+  claim if check.compare(case, declared).passes() {
+    any other, release in case.survey.releases {
+      is_declared(release, declared)
+        and case.survey.verdict(other) is :listed(_)
+        and explains(case.survey, other, at)
+    }
+  }
+
+  no_library_drops_out(case.survey, index)
+  prove every other in 0..case.survey.releases.size {
+    covers(case.survey.lineup.footprints[other].bytes.spans, at) == explains(case.survey, other, at)
+  } by {
+    read_bytes(case.survey, other)
+  }
+}
+
+// A check only passes if every declared release fits, and no release is doubtful.
+pub proof fn doubt_never_passes(case: Case, declared: Set<Name>) {
+  claim if check.compare(case, declared).passes() {
+    (every name in declared {
+      any index, release in case.survey.releases {
+        is_named(release, name) and case.survey.verdict(index) is :listed(_)
+      }
+    })
+      and every index in 0..case.survey.releases.size {
+        case.survey.verdict(index) is not :listed(:doubtful)
+      }
+  }
+}
+
+// Declaring one of two releases that can't be told apart neither confirms it nor hides the other.
+pub proof fn declaring_singles_out_nothing(case: Case, declared: Set<Name>, a: Size, b: Size) {
+  require a < case.survey.releases.size, b < case.survey.releases.size, a != b
+  require case.survey.releases[a].library == case.survey.releases[b].library
+  require has_match_for_each(case.survey, a, b), has_match_for_each(case.survey, b, a)
+  claim every row in check.compare(case, declared).listed {
+    if row.entry.index == a {
+      row.check is not :confirmed and any twin in check.compare(case, declared).listed {
+        twin.entry.index == b and twin.entry.listing == row.entry.listing
+      }
+    }
+  }
+
+  alike_releases_are_listed_alike(case.survey, a, b)
 }

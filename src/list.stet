@@ -11,6 +11,15 @@ pub data Entry { index: Size, listing: Listing, finding: Size }
 pub const header: List<Text> = ["library", "release", "verdict", "finding", "bytes"]
 
 pub fn write(releases: [Release], image: Image, min_bytes: MinBytes) -> Report {
+  claim any Survey.new(candidates, searched, shortest) returned surveyed {
+    identical(candidates, releases)
+      and identical(searched, image)
+      and shortest == min_bytes
+      and result.has_fit == any index in 0..releases.size {
+        surveyed.verdict(index) is :listed(:identified | :ambiguous | :possible)
+      }
+  }
+
   case = Case.new(Survey.new(releases, image, min_bytes))
   listed = entries(case)
   var text = csv_line(header)
@@ -18,13 +27,33 @@ pub fn write(releases: [Release], image: Image, min_bytes: MinBytes) -> Report {
   Report { text, has_fit: listed.any(entry => entry.listing is not :doubtful) }
 }
 
+pub spec fn is_true_entry(entry: Entry, surveyed: Survey) -> Bool {
+  entry.index < surveyed.releases.size and surveyed.verdict(entry.index) == :listed(entry.listing)
+}
+
 // These come from the report's own findings, so the two can't disagree.
 pub fn entries(case: Case) -> List<Entry> {
-  var listed = List<Entry>()
-  for at, finding in case.findings() {
-    for index in finding.members {
-      listed.push(Entry { index, listing: finding.listing, finding: at + 1 })
+  claim every entry in result { is_true_entry(entry, case.survey) }
+  claim every index in 0..case.survey.releases.size {
+    if case.survey.verdict(index) is :listed(_) {
+      any entry in result { entry.index == index }
     }
+  }
+
+  findings = case.findings()
+  var listed = List<Entry>()
+  for at, finding in findings {
+    invariant every done in findings[..at] {
+      every index in done.members {
+        any entry in listed { entry.index == index }
+      }
+    }
+
+    listed.append(finding.members.map(index => Entry {
+      index,
+      listing: finding.listing,
+      finding: at + 1,
+    }))
   }
 
   listed

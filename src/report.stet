@@ -87,6 +87,11 @@ pub fn Case.new(take survey: Survey) -> Case {
 }
 
 pub fn Case.standing(self, index: Size) -> Standing {
+  require index < @survey.releases.size
+  claim every listing: Listing {
+    (result == :listed(listing)) == (@survey.verdict(index) == :listed(listing))
+  }
+
   functions = @survey.releases[index].functions
   match @verdicts[index] {
     :listed(listing) => :listed(listing)
