@@ -5,7 +5,7 @@ import ./list { Entry, csv_line, is_true_entry }
 import ./objects { Release }
 import ./patterns { Span }
 import ./report { Case, Standing }
-import ./stretches { Coverage, covers, is_first_run }
+import ./stretches { Coverage, covers }
 import ./survey { MinBytes, Survey }
 
 pub data Outcome { text: Text, passes: Bool }

@@ -79,7 +79,7 @@ pub fn Coverage.includes(self, other: Coverage) -> Bool {
 }
 
 // `run` starts at the first byte that only a has, and goes on for as long as only a has the next.
-pub spec fn is_first_run(run: Span, a: Coverage, b: Coverage) -> Bool {
+spec fn is_first_run(run: Span, a: Coverage, b: Coverage) -> Bool {
   every at: Size {
     if at <= run.end {
       (covers(a.spans, at) and not covers(b.spans, at)) == (run.start <= at < run.end)

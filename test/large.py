@@ -36,15 +36,21 @@ def link(image, functions, kept):
             image += b"\xe8" + struct.pack("<i", starts[callee] - len(image) - 5)
 
 
-def run(name, image, paths, exit_code, timeout=None):
+def run(name, image, paths, exit_code, timeout=None, options=()):
     with open("image", "wb") as file:
         file.write(image)
     began = time.monotonic()
-    command = [os.environ["PROGRAM"], "image", *paths]
+    command = [os.environ["PROGRAM"], "image", *paths, *options]
     done = subprocess.run(command, capture_output=True, text=True, timeout=timeout)
     print(f"{name}: {len(image)} bytes, {len(paths)} releases, {time.monotonic() - began:.1f} s")
     assert done.returncode == exit_code, done.stderr
     return done.stdout.splitlines()
+
+
+def declare(rows):
+    with open("filed.csv", "w") as file:
+        file.write("\n".join(rows))
+    return ["--declared", "filed.csv"]
 
 
 def many_releases():
@@ -66,6 +72,26 @@ def many_releases():
         expected.append(f"{library} {verdict}")
     lines = run("many releases", image, paths, 0)
     assert sorted(line.split(" (")[0] for line in lines if line.startswith("lib")) == expected
+
+    rows = run("their list", image, paths, 0, options=["--list"])
+    assert len(rows) == 1 + SCALE * (4 + 6 * 6)
+    checked = run("their check", image, paths, 0, options=declare(rows))
+    assert [row.rsplit(",", 2)[0] for row in checked] == rows
+
+
+def long_filed_list():
+    """One library has every function of another but the last, and most rows have no candidate."""
+    count = 100_000
+    functions = [(rng.randbytes(32), []) for _ in range(count)]
+    paths = [write_release("all", 1, functions), write_release("most", 1, functions[:-1])]
+    image = b"".join(code + b"\0" for code, _ in functions)
+    absent = [f"gone{number},1" for number in range(5 * count)]
+    options = declare(["library,release", "most,1", *absent])
+    rows = run("a long filed list", image, paths, 1, timeout=60, options=options)
+    unexplained = f"{len(image) - 33:#x}..{len(image) - 1:#x}"
+    assert rows[1] == f"all,1,identified,1,{32 * count},undeclared,{unexplained}"
+    assert rows[2] == f"most,1,possible,2,{32 * (count - 1)},consistent,"
+    assert rows[3:] == [f"{name},no candidate,,,unchecked," for name in sorted(absent)]
 
 
 def long_chain():
@@ -136,6 +162,7 @@ def related_releases():
 
 
 many_releases()
+long_filed_list()
 long_chain()
 many_look_alikes()
 blank_function()
