@@ -202,9 +202,9 @@ so a call that relies on wrapping there is taken to be broken.
 
 ## What's proved, and what's tested
 The proofs start from the image's bytes and the parsed candidates, and end at the verdicts, the rows
-of evidence and the exit code. They hold for every input, but don't say that a run finishes, or that
-it never panics. Below, a function *survives* if it matches, its calls hold, and it either has at
-least `--min-bytes` unpatched bytes or is a counterpart.
+and the exit code. They hold for every input, but don't say that a run finishes, or that it never
+panics. Below, a function *survives* if it matches, its calls hold, and it either has at least
+`--min-bytes` unpatched bytes or is a counterpart.
 
 Proved about matches:
 - A match ignores exactly the marked bytes. Every match of every function that's long enough is
@@ -245,24 +245,36 @@ Proved about the report:
   library that have the same evidence and conflicts.
 - Each of its surviving functions gets a row with the right range. The row says "also in" if a
   release outside the section has a match within that piece of evidence, and "only in" if none has.
-- Once the arguments are accepted, the exit code is 0 if a release fits and 1 if none does, unless
-  the report can't be written, which gives 3. If reading or parsing a file fails, nothing is
-  reported, and the code is 2. A report is on as many releases as there are candidate files.
+- Once the arguments are accepted, the exit code is 0 if a release fits and 1 if none does, or with
+  `--declared`, 0 if every row passes and 1 if not. Output that can't be written gives 3. If reading
+  or parsing a file fails, nothing is reported, and the code is 2. A report or a list is on as many
+  releases as there are candidate files.
+
+Proved about the list and the check, given the names that were read from the filed list:
+- The list has every listed release and no other, with the report's verdict, whatever is declared.
+- A listed release's `check` is as the table says, and its `unexplained` is exactly the first run.
+- A declared release that isn't listed gets a row that fails the check. There are no other rows.
+- A check never passes while any candidate, even one that's ruled out, has a surviving function with
+  a byte that no declared and listed release explains. Nor does it while any release is doubtful.
+- Of two releases of a library whose functions survive and are broken in the same places, neither is
+  confirmed, and if one has a row as a listed release, so does the other.
 
 Only tested:
-- Reading the arguments and the .lobj files, including which files are refused.
+- Reading the arguments, the .lobj files and the filed list, including which files are refused.
 - Telling that an image begins as a candidate does. It's proved that no image is searched without
   passing that check.
 - Turning the sections and rows into text, their order, and the names in them.
 - The rows of short functions, look-alikes and conflicts, and that there are no further rows.
 - The last three sections, and the reasons that are given.
+- Turning the list into CSV, its order, `finding` and `bytes`, and that no release has two rows.
+- The verdict of a declared release that isn't listed, and whether it's disputed or unchecked.
 
-The tests compare reports with a plain model of the whole program, which tries every offset. Their
-images come from toy linkers and have known answers, with two libraries that share code, several
-releases in one image, several calls in a function and unrelated code. Others have matches that
-overlap, calls that lead anywhere, a changed byte or missing candidates.
+The tests compare reports, lists and checks with a plain model of the whole program, which tries
+every offset. Their images come from toy linkers and have known answers, with two libraries that
+share code, several releases in one image, several calls in a function and unrelated code. Others
+have matches that overlap, calls that lead anywhere, a changed byte or missing candidates.
 
 Everything is held in memory. An 88 MB image and 1,000 releases of 1,000 functions each took 4
-seconds and 700 MB. Functions that differ only in their patched bytes all match one another's
-places, so their cost grows with the square of their number: ten releases with 2,000 such wrappers
-took 41 seconds and 3.2 GB.
+seconds and 700 MB, for a report, a list or a check. Functions that differ only in their patched
+bytes all match one another's places, so their cost grows with the square of their number: ten
+releases with 2,000 such wrappers took 41 seconds and 3.2 GB.
