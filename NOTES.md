@@ -52,7 +52,8 @@ None.
 - In a filed list, white space is what separates words in a candidate: a space, tab, CR, LF or form
   feed. Headings are trimmed like any field, and then have to be in lower case.
 - Blank rows of a filed list are skipped before the header too, however many fields they have.
-- A space outside a field's quotes, or a CR on its own outside quotes, isn't CSV, and is refused.
+- A space before a field's opening quote or after its closing one isn't CSV, and is refused. So is
+  a CR with no LF, unless it's inside quotes.
 - A row that has the wrong number of fields or an empty name is blamed on the line where it starts.
   A filed list with no header at all is blamed on line 1.
 - A declared release that's doubtful still explains its evidence. One that's ruled out explains none.
