@@ -10,9 +10,10 @@ None.
    same is true of that one.
 4. A function that several releases share never counts as evidence for just one of them. A
    function under `--min-bytes` shares only the exact range of a long one in its own library.
-5. Releases that the surviving functions can't tell apart are all listed.
-6. No library drops out of the list: a release that has evidence is only ruled out in favor of a
-   listed release of the same library that explains every byte of it.
+5. Releases that the surviving functions can't tell apart are all listed. Under `--only`, those of
+   other libraries are just named after "also in".
+6. No library that's asked about drops out of the list: a release that has evidence is only ruled
+   out in favor of a listed release of the same library that explains every byte of it.
 7. A damaged candidate file stops the run. It never gives a shorter list.
 8. A look-alike never changes which releases fit, and never counts as evidence.
 9. A match with broken calls that isn't a look-alike is a conflict, unless it lies within matches
@@ -23,10 +24,16 @@ None.
 12. In an image of at most 65,536 bytes, a `rel16` call that the linker filled in correctly leads to
     its function, however far apart the two are.
 13. A library, release or function is reported by its whole name, as its file gives it.
-14. The list has exactly the report's listed releases, with the same verdicts.
+14. The list has exactly the listed releases of the report with the same options, and their verdicts.
 15. A check never passes while any candidate's evidence has a byte that no declared release explains.
 16. What's declared never changes a verdict. Declaring one of two releases that can't be told apart
     neither confirms it nor hides the other.
+17. With `--only`, every candidate of that library appears in the report exactly once: in a section's
+    heading, or with a line under one of the last three headings.
+18. With `--only`, no other library's release gets a section or a CSV row of its own.
+19. `--only` never changes a verdict or a row of evidence. Every candidate is still read and searched
+    for, so code that another library shares never passes for this one's own.
+20. A library that no candidate has is refused. It never reads as "not in this product".
 
 ## Other rules
 - A function is shared if another release's function is found in the same place, whatever its name.
@@ -57,4 +64,5 @@ None.
 - A row that has the wrong number of fields or an empty name is blamed on the line where it starts.
   A filed list with no header at all is blamed on line 1.
 - A declared release that's doubtful still explains its evidence. One that's ruled out explains none.
-- If `--declared` is given twice, the last one counts, as with the other options.
+- If `--declared` or `--only` is given twice, the last one counts, as with the other options. An
+  earlier `--only` needn't name a candidate's library.
