@@ -202,6 +202,28 @@ test "a report agrees with the model when candidates are missing and the image i
   }
 }
 
+test "a report on one library has each of its candidates once, and says what the whole one does" (
+  programs: [(Program, (u8, u8)?); 4],
+) {
+  for (program, change) in programs {
+    var bytes = program.link().0
+    if change is some((at, byte)) and not bytes.is_empty() { bytes[at % bytes.size] = byte }
+    whole = program.report(bytes, every_release)
+    releases = every_release.map(release => program.candidate(release))
+    for (library, versions) in [("p", "0 1 2"), ("q", "3 4 5")] {
+      alone = report.identify(releases, Image { bytes, base: program.base }, 3, library)
+      expect alone.text == model.cut_report(whole.text, library)
+
+      // A heading or a line begins with its releases, as in "p 0 or 1: ambiguous".
+      entries = alone.text.lines()
+        .map(line => line.trim().cut(':').0)
+        .filter(entry => entry.starts_with("p ") or entry.starts_with("q "))
+      named = entries.flat_map(entry => entry[2..].split_text(" or "))
+      expect named.sorted().join(" ") == versions
+    }
+  }
+}
+
 // Whether the check passes. Its rows are compared with the model's.
 fn Program.passes(self, image: [u8], given: [ReleaseIndex], declared: [ReleaseIndex]) -> Bool {
   releases = given.map(release => @candidate(release))

@@ -1,7 +1,7 @@
 // Writes the report's listed releases as CSV.
 import ./calls { Image }
 import ./objects { Release }
-import ./report { Case, Report }
+import ./report { Case, Report, is_in_scope }
 import ./survey { MinBytes, Survey }
 import ./verdicts { Listing }
 
@@ -10,18 +10,19 @@ pub data Entry { index: Size, listing: Listing, finding: Size }
 
 pub const header: List<Text> = ["library", "release", "verdict", "finding", "bytes"]
 
-pub fn write(releases: [Release], image: Image, min_bytes: MinBytes) -> Report {
+pub fn write(releases: [Release], image: Image, min_bytes: MinBytes, only: Str? = none) -> Report {
   claim any Survey.new(candidates, searched, shortest) returned surveyed {
     identical(candidates, releases)
       and identical(searched, image)
       and shortest == min_bytes
       and result.has_fit == any index in 0..releases.size {
-        surveyed.verdict(index) is :listed(:identified | :ambiguous | :possible)
+        is_in_scope(releases[index], only)
+          and surveyed.verdict(index) is :listed(:identified | :ambiguous | :possible)
       }
   }
 
   case = Case.new(Survey.new(releases, image, min_bytes))
-  listed = entries(case)
+  listed = entries(case, only)
   var text = csv_line(header)
   for entry in listed { text.add(csv_line(entry.fields(case.survey))) }
   Report { text, has_fit: listed.any(entry => entry.listing is not :doubtful) }
@@ -32,15 +33,15 @@ pub spec fn is_true_entry(entry: Entry, surveyed: Survey) -> Bool {
 }
 
 // These come from the report's own findings, so the two can't disagree.
-pub fn entries(case: Case) -> List<Entry> {
+pub fn entries(case: Case, only: Str? = none) -> List<Entry> {
   claim every entry in result { is_true_entry(entry, case.survey) }
   claim every index in 0..case.survey.releases.size {
-    if case.survey.verdict(index) is :listed(_) {
+    if case.survey.verdict(index) is :listed(_) and is_in_scope(case.survey.releases[index], only) {
       any entry in result { entry.index == index }
     }
   }
 
-  findings = case.findings()
+  findings = case.findings(only)
   var listed = List<Entry>()
   for at, finding in findings {
     invariant every done in findings[..at] {

@@ -83,7 +83,7 @@ fn read_declared(file: cli.File) -> Set<Name> {
 
 fn examine(options: Options) -> Answer {
   claim if succeeds and options.declared is none and not options.list {
-    any report.identify(releases, image, min_bytes) returned found {
+    any report.identify(releases, image, min_bytes, _) returned found {
       releases.size == options.candidates.size
         and image.base == options.base.value
         and min_bytes == options.min_bytes
@@ -93,7 +93,7 @@ fn examine(options: Options) -> Answer {
   }
 
   claim if succeeds and options.declared is none and options.list {
-    any list.write(releases, image, min_bytes) returned found {
+    any list.write(releases, image, min_bytes, _) returned found {
       releases.size == options.candidates.size
         and image.base == options.base.value
         and min_bytes == options.min_bytes

@@ -277,6 +277,37 @@ pub fn expected_list(releases: [Release], image: [u8], base: Int, min_bytes: Int
   lines
 }
 
+// What --only has to print: the library's own lines, cut from the report on every candidate.
+pub fn cut_report(whole: Str, library: Str) -> Text {
+  var kept = List<Text>(), has_fit = false
+  for section in whole.split_text("\n\n") {
+    lines = section.lines()
+    if lines[0].starts_with("Ruled out") or lines[0].starts_with("Not ") {
+      own = lines.filter(line => line.starts_with("  {library} "))
+      if not own.is_empty() { kept.push("{lines[0]}\n{own.join("\n")}") }
+    } else if lines[0].starts_with("{library} ") {
+      kept.push(lines.join("\n"))
+      if not lines[0].contains(": doubtful") { has_fit = true }
+    }
+  }
+
+  if not has_fit { kept.insert(0, "No release of {library} fits.") }
+  kept.join("\n\n") + "\n"
+}
+
+// The same for --list, whose findings are numbered again.
+pub fn cut_list(whole: Str, library: Str) -> Text {
+  var text = "library,release,verdict,finding,bytes\n", findings = List<Text>()
+  for line in whole.lines()[1..] {
+    [name, release, word, finding, bytes] = line.split(',').list() else panic("five fields")
+    if name != library { continue }
+    if not findings.any(earlier => earlier == finding) { findings.push(finding) }
+    text.add("{name},{release},{word},{findings.size},{bytes}\n")
+  }
+
+  text
+}
+
 // The text that --declared has to print, where no name needs quotes, and whether it passes.
 pub fn expected_check(
   releases: [Release],

@@ -26,3 +26,6 @@ pub data Release { library: Text, version: Text, functions: List<Function> }
   where functions.all(function => function.calls.all(call => call.callee < functions.size))
 
 pub fn Release.title(self) -> Text { "{@library} {@version}" }
+
+// `only` is the one library that was asked about, or none for all of them.
+pub fn Release.is_asked_about(self, only: Str?) -> Bool { only is none or only == @library[..] }

@@ -36,30 +36,42 @@ spec fn are_holders_of(holders: [List<Size>], survey: Survey) -> Bool {
   }
 }
 
+pub spec fn is_in_scope(release: Release, only: Str?) -> Bool {
+  if only is some(library) { release.library == library } else { true }
+}
+
 // Releases of one library that have exactly the same evidence.
 pub data Finding { listing: Listing, members: List<Size> }
 
 // The part of the report that a candidate is in.
 pub type Standing = listed(Listing) | ruled_out | not_found | not_searched
 
-pub fn identify(releases: [Release], image: Image, min_bytes: MinBytes) -> Report {
+// `only` limits what's shown, and not the search, since other libraries' matches bear on a verdict.
+pub fn identify(
+  releases: [Release],
+  image: Image,
+  min_bytes: MinBytes,
+  only: Str? = none,
+) -> Report {
   claim any Survey.new(candidates, searched, shortest) returned surveyed {
     identical(candidates, releases)
       and identical(searched, image)
       and shortest == min_bytes
       and result.has_fit == any index in 0..releases.size {
-        surveyed.verdict(index) is :listed(:identified | :ambiguous | :possible)
+        is_in_scope(releases[index], only)
+          and surveyed.verdict(index) is :listed(:identified | :ambiguous | :possible)
       }
   }
 
   case = Case.new(Survey.new(releases, image, min_bytes))
-  findings = case.findings()
+  findings = case.findings(only)
   has_fit = findings.any(finding => finding.listing is not :doubtful)
   var sections = findings.map(finding => case.describe(finding))
-  if not has_fit { sections.insert(0, "No release fits.\n") }
+  if not has_fit { sections.insert(0, "No release{of_library(only)} fits.\n") }
 
   var ruled_out = List<Text>(), not_found = List<Text>(), not_searched = List<Text>()
   for index, release in releases {
+    if not release.is_asked_about(only) { continue }
     match case.standing(index) {
       :listed(_) => {}
       :ruled_out => ruled_out.push("{release.title()}: {case.why_ruled_out(index)}")
@@ -76,6 +88,11 @@ pub fn identify(releases: [Release], image: Image, min_bytes: MinBytes) -> Repor
     not_searched,
   )
   Report { text: sections.join("\n"), has_fit }
+}
+
+// The words that follow "release", as in "No release of zpack fits."
+pub fn of_library(only: Str?) -> Text {
+  if only is some(library) { " of {library}" } else { "" }
 }
 
 pub fn Case.new(take survey: Survey) -> Case {
@@ -148,13 +165,13 @@ spec fn is_true_finding(finding: Finding, judged: [Verdict], footprints: [Footpr
 }
 
 // The surest come first.
-pub fn Case.findings(self) -> List<Finding> {
+pub fn Case.findings(self, only: Str?) -> List<Finding> {
   claim every finding in result {
     is_true_finding(finding, @verdicts, @survey.lineup.footprints)
   }
 
   claim every index, verdict in @verdicts {
-    if verdict is :listed(_) {
+    if verdict is :listed(_) and is_in_scope(@survey.releases[index], only) {
       any finding in result { finding.members.has(index) }
     }
   }
@@ -164,11 +181,12 @@ pub fn Case.findings(self) -> List<Finding> {
   for index, verdict in @verdicts {
     invariant every finding in findings { is_true_finding(finding, @verdicts, footprints) }
     invariant every done in 0..index {
-      if @verdicts[done] is :listed(_) {
+      if @verdicts[done] is :listed(_) and is_in_scope(@survey.releases[done], only) {
         any finding in findings { finding.members.has(done) }
       }
     }
 
+    if not @survey.releases[index].is_asked_about(only) { continue }
     :listed(listing) = verdict else continue
     match findings.find_where(finding => footprints[finding.members[0]] == footprints[index]) {
       some(twin) => {

@@ -6,15 +6,23 @@ import ./model
 import ./objects { Call, Function }
 import ./samples
 
-// Every report in this file is also compared with the plain model's, and so is its list.
+// Every report in this file is also compared with the plain model's. So are its list, and the
+// report and the list on each library alone.
 fn modeled_report(releases: [Release], image: [u8]) -> Report {
   report = identify(releases, Image { bytes: image, base: 0 }, 3)
   expected = model.expected_outline(releases, image, 0, 3)
   expect model.outline(report.text) == expected
   expect report.has_fit == not expected.has("No release fits.")
-  expect list.write(releases, Image { bytes: image, base: 0 }, 3) == Report {
-    text: model.expected_list(releases, image, 0, 3).join("\n") + "\n",
-    has_fit: report.has_fit,
+  rows = model.expected_list(releases, image, 0, 3).join("\n") + "\n"
+  expect list.write(releases, Image { bytes: image, base: 0 }, 3)
+    == Report { text: rows, has_fit: report.has_fit }
+  for library in Set.of(releases.map(release => release.library)) {
+    text = model.cut_report(report.text, library)
+    has_fit = not text.starts_with("No release of ")
+    expect identify(releases, Image { bytes: image, base: 0 }, 3, library)
+      == Report { text, has_fit }
+    expect list.write(releases, Image { bytes: image, base: 0 }, 3, library)
+      == Report { text: model.cut_list(rows, library), has_fit }
   }
 
   report
