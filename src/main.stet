@@ -21,14 +21,18 @@ data Options {
   min_bytes: MinBytes = 32,              // the unpatched bytes that a function needs to be evidence
   list: Bool,                            // print the listed releases as CSV, in place of the report
   declared: cli.File?,                   // check this filed list against the image (implies --list)
+  only: Text?,                           // show just this library's releases
 }
+  where only is none or declared is none,
+    "--only can't be used with --declared, which checks the whole product"
 
 Options is cli.Cli {
   image as "IMAGE",
   candidates as "CANDIDATE",
   base as "--base ADDRESS",
   min_bytes as "--min-bytes N",
-  declared as "--declared FILE"
+  declared as "--declared FILE",
+  only as "--only LIBRARY"
 }
 
 type Candidates = List<cli.File> where it.size > 0
@@ -44,7 +48,7 @@ Address is FromText {
   fn read(text: Str) -> Address? { Address { value: try lobj.parse_number(text) } }
 }
 
-data BadFile { message: Text }
+data BadInput { message: Text }
 
 // What to print. It's a success if a release fits, or with --declared, if the check passes.
 data Answer { text: Text, is_success: Bool }
@@ -59,12 +63,12 @@ fn read_candidates(files: [cli.File]) -> List<Release> {
   var releases = List<Release>(), sources = Map<Text, Text>()
   for file in files {
     release = lobj.parse(io.read(file.path())) catch lobj.Error(e) {
-      fail BadFile { message: "{file.text()}:{e.line}: {e.message}" }
+      fail BadInput { message: "{file.text()}:{e.line}: {e.message}" }
     }
 
     title = release.title()
     if sources.get(title) is some(earlier) {
-      fail BadFile { message: "{earlier} and {file.text()} both say that they are {title}" }
+      fail BadInput { message: "{earlier} and {file.text()} both say that they are {title}" }
     }
 
     sources[title] = file.text()
@@ -77,26 +81,28 @@ fn read_candidates(files: [cli.File]) -> List<Release> {
 
 fn read_declared(file: cli.File) -> Set<Name> {
   filing.parse(io.read(file.path())) catch filing.Error(e) {
-    fail BadFile { message: "{file.text()}:{e.line}: {e.message}" }
+    fail BadInput { message: "{file.text()}:{e.line}: {e.message}" }
   }
 }
 
 fn examine(options: Options) -> Answer {
   claim if succeeds and options.declared is none and not options.list {
-    any report.identify(releases, image, min_bytes, _) returned found {
+    any report.identify(releases, image, min_bytes, only) returned found {
       releases.size == options.candidates.size
         and image.base == options.base.value
         and min_bytes == options.min_bytes
+        and only == options.only
         and result.is_success == found.has_fit
         and result.text.ends_with(found.text)
     }
   }
 
   claim if succeeds and options.declared is none and options.list {
-    any list.write(releases, image, min_bytes, _) returned found {
+    any list.write(releases, image, min_bytes, only) returned found {
       releases.size == options.candidates.size
         and image.base == options.base.value
         and min_bytes == options.min_bytes
+        and only == options.only
         and result == Answer { text: found.text, is_success: found.has_fit }
     }
   }
@@ -111,6 +117,13 @@ fn examine(options: Options) -> Answer {
     }
   }
 
+  // A typing mistake never reads as "not in this product".
+  claim if succeeds and options.only is some(name) {
+    any read_candidates(_) returned releases {
+      any release in releases { release.library == name }
+    }
+  }
+
   // A candidate is never searched in place of the image.
   claim before survey.Survey.new(_, image, _) {
     any lobj.begins_as_candidate(file) returned false { file == image.bytes }
@@ -118,7 +131,7 @@ fn examine(options: Options) -> Answer {
 
   bytes = io.read(options.image.path())
   if lobj.begins_as_candidate(bytes) {
-    fail BadFile { message: "{options.image.text()} is a candidate, but the image comes first" }
+    fail BadInput { message: "{options.image.text()} is a candidate, but the image comes first" }
   }
 
   releases = read_candidates(options.candidates)
@@ -128,14 +141,20 @@ fn examine(options: Options) -> Answer {
     return Answer { text: checked.text, is_success: checked.passes }
   }
 
+  if options.only is some(name) and not releases.any(release => release.library == name) {
+    fail BadInput { message: "no candidate has the library \"{name}\"" }
+  }
+
   if options.list {
-    listed = list.write(releases, loaded, options.min_bytes)
+    listed = list.write(releases, loaded, options.min_bytes, options.only)
     return Answer { text: listed.text, is_success: listed.has_fit }
   }
 
-  found = report.identify(releases, loaded, options.min_bytes)
+  found = report.identify(releases, loaded, options.min_bytes, options.only)
+  count = releases.count(release => release.is_asked_about(options.only))
   heading = "Searched {bytes.size.with_noun("byte", "bytes")}, loaded at {options.base}, for "
-    + "{releases.size.with_noun("release", "releases")}. Ranges are offsets in the image.\n\n"
+    + "{count.with_noun("release", "releases")}{report.of_library(options.only)}. "
+    + "Ranges are offsets in the image.\n\n"
   Answer { text: heading + found.text, is_success: found.has_fit }
 }
 
@@ -161,7 +180,7 @@ fn main() -> u8 {
   found = examine(options) catch e {
     return match e {
       io.Error(problem) => io.report(2, "libid: {problem}")
-      BadFile(bad) => io.report(2, "libid: {system.unquoted_line(bad.message)}")
+      BadInput(bad) => io.report(2, "libid: {system.unquoted_line(bad.message)}")
     }
   }
 
