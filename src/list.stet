@@ -41,6 +41,9 @@ pub fn entries(case: Case, only: Str? = none) -> List<Entry> {
     }
   }
 
+  // No other library's release gets a row.
+  claim every entry in result { is_in_scope(case.survey.releases[entry.index], only) }
+
   findings = case.findings(only)
   var listed = List<Entry>()
   for at, finding in findings {

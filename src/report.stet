@@ -46,6 +46,14 @@ pub data Finding { listing: Listing, members: List<Size> }
 // The part of the report that a candidate is in.
 pub type Standing = listed(Listing) | ruled_out | not_found | not_searched
 
+// The releases in each part of the report.
+data Contents {
+  findings: List<Finding>,
+  ruled_out: List<Size> = [],
+  not_found: List<Size> = [],
+  not_searched: List<Size> = [],
+}
+
 // `only` limits what's shown, and not the search, since other libraries' matches bear on a verdict.
 pub fn identify(
   releases: [Release],
@@ -64,28 +72,21 @@ pub fn identify(
   }
 
   case = Case.new(Survey.new(releases, image, min_bytes))
-  findings = case.findings(only)
-  has_fit = findings.any(finding => finding.listing is not :doubtful)
-  var sections = findings.map(finding => case.describe(finding))
+  contents = case.contents(only)
+  has_fit = contents.findings.any(finding => finding.listing is not :doubtful)
+  var sections = contents.findings.map(finding => case.describe(finding))
   if not has_fit { sections.insert(0, "No release{of_library(only)} fits.\n") }
 
-  var ruled_out = List<Text>(), not_found = List<Text>(), not_searched = List<Text>()
-  for index, release in releases {
-    if not release.is_asked_about(only) { continue }
-    match case.standing(index) {
-      :listed(_) => {}
-      :ruled_out => ruled_out.push("{release.title()}: {case.why_ruled_out(index)}")
-      :not_found => not_found.push(release.title())
-      :not_searched => not_searched.push(release.title())
-    }
-  }
-
-  add_section(edit sections, "Ruled out", ruled_out)
-  add_section(edit sections, "Not found", not_found)
+  add_section(
+    edit sections,
+    "Ruled out",
+    contents.ruled_out.map(index => "{releases[index].title()}: {case.why_ruled_out(index)}"),
+  )
+  add_section(edit sections, "Not found", contents.not_found.map(index => releases[index].title()))
   add_section(
     edit sections,
     "Not searched for, since no function has {min_bytes} or more unpatched bytes",
-    not_searched,
+    contents.not_searched.map(index => releases[index].title()),
   )
   Report { text: sections.join("\n"), has_fit }
 }
@@ -101,6 +102,48 @@ pub fn Case.new(take survey: Survey) -> Case {
   holders = holders_of(survey)
   judged = List.filled_by(survey.releases.size, index => survey.verdict(index))
   Case { survey, verdicts: judged, holders }
+}
+
+spec fn times_in(indexes: [Size], index: Size) -> Int { indexes.count(other => other == index) }
+
+spec fn times_listed(findings: [Finding], index: Size) -> Int {
+  findings.sum(finding => times_in(finding.members, index))
+}
+
+spec fn times_shown(contents: Contents, index: Size) -> Int {
+  times_listed(contents.findings, index)
+    + times_in(contents.ruled_out, index)
+    + times_in(contents.not_found, index)
+    + times_in(contents.not_searched, index)
+}
+
+fn Case.contents(self, only: Str?) -> Contents {
+  // Each release that was asked about is there exactly once, and no other is.
+  claim every index, release in @survey.releases {
+    times_shown(result, index) == if is_in_scope(release, only) { 1 } else { 0 }
+  }
+
+  var contents = Contents { findings: @findings(only) }
+  for index, release in @survey.releases {
+    invariant every at, other in @survey.releases {
+      times_shown(contents, at)
+        == if is_in_scope(other, only) and (at < index or @verdicts[at] is :listed(_)) {
+          1
+        } else {
+          0
+        }
+    }
+
+    if not release.is_asked_about(only) { continue }
+    match @standing(index) {
+      :listed(_) => {}
+      :ruled_out => contents.ruled_out.push(index)
+      :not_found => contents.not_found.push(index)
+      :not_searched => contents.not_searched.push(index)
+    }
+  }
+
+  contents
 }
 
 pub fn Case.standing(self, index: Size) -> Standing {
@@ -176,6 +219,16 @@ pub fn Case.findings(self, only: Str?) -> List<Finding> {
     }
   }
 
+  // No release is in two sections, and no other library's release is in any.
+  claim every finding in result {
+    every member in finding.members { is_in_scope(@survey.releases[member], only) }
+  }
+
+  claim every index, release in @survey.releases {
+    times_listed(result, index)
+      == if @verdicts[index] is :listed(_) and is_in_scope(release, only) { 1 } else { 0 }
+  }
+
   footprints = @survey.lineup.footprints[..]
   var findings = List<Finding>()
   for index, verdict in @verdicts {
@@ -184,6 +237,19 @@ pub fn Case.findings(self, only: Str?) -> List<Finding> {
       if @verdicts[done] is :listed(_) and is_in_scope(@survey.releases[done], only) {
         any finding in findings { finding.members.has(done) }
       }
+    }
+
+    invariant every finding in findings {
+      every member in finding.members { is_in_scope(@survey.releases[member], only) }
+    }
+
+    invariant every at, release in @survey.releases {
+      times_listed(findings, at)
+        == if at < index and @verdicts[at] is :listed(_) and is_in_scope(release, only) {
+          1
+        } else {
+          0
+        }
     }
 
     if not @survey.releases[index].is_asked_about(only) { continue }
