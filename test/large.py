@@ -78,6 +78,17 @@ def many_releases():
     checked = run("their check", image, paths, 0, options=declare(rows))
     assert [row.rsplit(",", 2)[0] for row in checked] == rows
 
+    sections = "\n".join(lines).split("\n\n")
+    own = [section for section in sections if section.startswith("lib004 ")]
+    ruled_out = [line for line in lines if line.startswith("  lib004 ")]
+    alone = run("one library", image, paths, 0, options=["--only", "lib004"])
+    assert "for 10 releases of lib004." in alone[0] and len(ruled_out) == 4
+    assert alone[2:] == own[0].splitlines() + ["", "Ruled out"] + ruled_out
+    alone = run("its list", image, paths, 0, options=["--only", "lib004", "--list"])
+    assert [row.rsplit(",", 1)[0] for row in alone[1:]] == [
+        f"lib004,{version},ambiguous,1" for version in range(4, 10)
+    ]
+
 
 def long_filed_list():
     """One library has every function of another but the last, and most rows have no candidate."""

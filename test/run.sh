@@ -35,6 +35,12 @@ expect_text out 'ringlog,2.0,identified,1,35,confirmed,'
 expect_exit 1 "$PROGRAM" "$examples/pump.bin" "$examples"/*.lobj --declared="$examples/filed.csv"
 expect_text out 'ringlog,2.0,identified,1,35,undeclared,0x0060..0x0083'
 
+# One library is asked about.
+expect_exit 0 "$PROGRAM" "$examples/pump.bin" "$examples"/*.lobj --only zpack
+expect_text out 'for 3 releases of zpack.'
+expect_exit 2 "$PROGRAM" "$examples/pump.bin" "$examples"/*.lobj --only Zpack
+expect_text err 'no candidate has the library "Zpack"'
+
 # The image is forgotten.
 expect_exit 2 "$PROGRAM" "$examples"/*.lobj
 expect_text err 'ringlog-2.0.lobj is a candidate, but the image comes first'
