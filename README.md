@@ -33,6 +33,7 @@ stops just before its second offset.
 | `--min-bytes N` | The unpatched bytes that a function needs to be evidence, 32 by default. See "Chance matches". |
 | `--list` | Prints the listed releases as CSV, in place of the report. See "The list". |
 | `--declared FILE` | Checks a filed list against the image, and implies `--list`. See "Checking a filed list". |
+| `--only LIBRARY` | Shows just that library's releases, in the report or the list. See "One library alone". |
 
 The exit code is 0 if a release fits, 1 if none does, 2 for a bad argument or file, and 3 if the
 report couldn't be written. With `--declared`, 0 and 1 say whether the check passes.
@@ -81,6 +82,31 @@ report's order. The header is always printed, and the exit codes are the report'
 Lines end in LF. A field is quoted only if it holds a comma, a quote or a line break. Names are
 printed unchanged, so import them into a spreadsheet as text: it may otherwise save the release
 `1.10` as `1.1`, or run a name that begins with `=`.
+
+## One library alone
+    tmp/libid examples/pump.bin examples/*.lobj --only zpack
+
+```text
+Searched 160 bytes, loaded at 0x0, for 3 releases of zpack. Ranges are offsets in the image.
+
+zpack 1.1 or 1.2: ambiguous (the surviving functions don't single out one release)
+  0x0010..0x003c  pack      only in these releases
+  0x0040..0x0060  checksum  also in zpack 1.0
+
+Ruled out
+  zpack 1.0: zpack 1.1 explains the same bytes, and also pack at 0x0010..0x003c
+```
+
+Give all of your candidates, as usual. They're all still searched for, so the verdicts and rows are
+those of the whole report, and "also in" may name another library that has the same code. With
+`--list`, there are rows for just that library, and `finding` numbers its sections from 1.
+
+The exit code is 0 if a release of that library fits. Otherwise it's 1, and the report says
+"No release of zpack fits." Read on before you answer that the library is absent, since a release
+may be doubtful or not searched for.
+
+The name is compared exactly, including case. A library that no candidate has is refused, with exit
+code 2 and no report or list. So is `--only` together with `--declared`.
 
 ## Checking a filed list
 examples/filed.csv declares zpack 1.2 and ringlog 3.0.
@@ -240,18 +266,23 @@ These follow, and src/guarantees.stet proves each from the image and the candida
   that isn't a look-alike. Counterparts alone never make a library fit.
 - A release never fits if it has such a broken match, with a byte that no surviving function covers.
 
-Proved about the report:
-- Every listed release gets a section with its verdict, which it shares only with releases of its
-  library that have the same evidence and conflicts.
+Proved about the report, where `--only` asks about one library's releases, and otherwise all are
+asked about:
+- Each release that's asked about is put in exactly one place: a section, or one of the last three
+  headings. No other release is put in any.
+- Every listed release that's asked about gets a section with its verdict, which `--only` doesn't
+  change. It shares that only with releases of its library that have the same evidence and conflicts.
 - Each of its surviving functions gets a row with the right range. The row says "also in" if a
   release outside the section has a match within that piece of evidence, and "only in" if none has.
-- Once the arguments are accepted, the exit code is 0 if a release fits and 1 if none does, or with
-  `--declared`, 0 if every row passes and 1 if not. Output that can't be written gives 3. If reading
-  or parsing a file fails, nothing is reported, and the code is 2. A report or a list is on as many
-  releases as there are candidate files.
+- Once the arguments are accepted, the exit code is 0 if a release that's asked about fits and 1 if
+  none does, or with `--declared`, 0 if every row passes and 1 if not. Output that can't be written
+  gives 3. If reading or parsing a file fails, or no candidate has the library that `--only` names,
+  nothing is reported, and the code is 2.
+- As many releases are searched for as there are candidate files, even with `--only`.
 
 Proved about the list and the check, given the names that were read from the filed list:
-- The list has every listed release and no other, with the report's verdict, whatever is declared.
+- The list has every listed release that's asked about and no other, with the report's verdict,
+  whatever is declared.
 - A listed release's `check` is as the table says, and its `unexplained` is exactly the first run.
 - A declared release that isn't listed gets a row that fails the check. There are no other rows.
 - A check never passes while any candidate, even one that's ruled out, has a surviving function with
@@ -260,21 +291,23 @@ Proved about the list and the check, given the names that were read from the fil
   confirmed, and if one has a row as a listed release, so does the other.
 
 Only tested:
-- Reading the arguments, the .lobj files and the filed list, including which files are refused.
+- Reading the arguments, the .lobj files and the filed list, including which files are refused,
+  and that `--only` accepts any candidate's library and refuses `--declared`.
 - Telling that an image begins as a candidate does. It's proved that no image is searched without
   passing that check.
-- Turning the sections and rows into text, their order, and the names in them.
+- Turning the sections and rows into text, their order, the names in them, and the first line.
 - The rows of short functions, look-alikes and conflicts, and that there are no further rows.
-- The last three sections, and the reasons that are given.
+- Which of the last three headings a release is under, their lines, and the reasons that are given.
 - Turning the list into CSV, its order, `finding` and `bytes`, and that no release has two rows.
 - The verdict of a declared release that isn't listed, and whether it's disputed or unchecked.
 
 The tests compare reports, lists and checks with a plain model of the whole program, which tries
 every offset. Their images come from toy linkers and have known answers, with two libraries that
 share code, several releases in one image, several calls in a function and unrelated code. Others
-have matches that overlap, calls that lead anywhere, a changed byte or missing candidates.
+have matches that overlap, calls that lead anywhere, a changed byte or missing candidates. What
+`--only` prints is compared with the library's lines, cut from the whole report or list.
 
 Everything is held in memory. An 88 MB image and 1,000 releases of 1,000 functions each took 4
-seconds and 700 MB, for a report, a list or a check. Functions that differ only in their patched
-bytes all match one another's places, so their cost grows with the square of their number: ten
-releases with 2,000 such wrappers took 41 seconds and 3.2 GB.
+seconds and 700 MB, for a report, a list or a check, and `--only` takes as long. Functions that
+differ only in their patched bytes all match one another's places, so their cost grows with the
+square of their number: ten releases with 2,000 such wrappers took 41 seconds and 3.2 GB.
