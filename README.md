@@ -230,24 +230,24 @@ so a call that relies on wrapping there is taken to be broken.
 The proofs start from the image's bytes and the parsed candidates, and end at the verdicts, the rows
 and the exit code. They hold for every input, but don't say that a run finishes, or that it never
 panics. Below, a function *survives* if it matches, its calls hold, and it either has at least
-`--min-bytes` unpatched bytes or is a counterpart.
+`--min-bytes` unpatched bytes or is a counterpart. A match is *broken* if its calls don't hold.
 
 Proved about matches:
 - A match ignores exactly the marked bytes. Every match of every function that's long enough is
   found, and so is every counterpart. No other short function counts as a match.
-- A match is confirmed exactly when each of its calls leads to the function that it names, and the
-  same is true of that one.
+- A match's calls *hold* exactly when each leads to the function that it names, and the same is true
+  of that one.
 - In an image of at most 65,536 bytes, a `rel16` call whose field holds the low 16 bits of the
   distance plus the addend leads to its function, however far away that is.
-- Any other match is a look-alike exactly when it meets the three conditions above. If it isn't one,
-  it's a conflict, unless it lies within a confirmed match or several that overlap.
+- A broken match is a look-alike exactly when it meets the three conditions in "Chance matches".
+  Otherwise it's a conflict, unless it lies within a surviving function or several that overlap.
 - A release's evidence is exactly its surviving functions. Those that overlap are one piece of
   evidence, which their releases share, and those that only touch are separate.
 
 Proved about verdicts:
 - A release is listed exactly when it has evidence or a conflict, and no other release of its
-  library has all of its bytes and conflicts, and also evidence that both it and every other library
-  lack.
+  library beats it. To beat it, a release needs all of its evidence's bytes, all of its conflicts,
+  and a further piece of evidence that no other library has.
 - A listed release is doubtful exactly when it has a conflict. Otherwise it's identified if it has
   evidence that no other listed release has, possible if other libraries have all of its evidence,
   and ambiguous in the remaining case.
@@ -255,29 +255,31 @@ Proved about verdicts:
 These follow, and src/guarantees.stet proves each from the image and the candidates:
 - Against any other candidate, an identified release has a surviving function that overlaps none of
   that one's.
-- Two releases of a library whose functions survive in the same places, and are broken in the same
-  places apart from look-alikes, are listed with the same verdict or not at all. Neither is
-  identified.
-- A release isn't identified, and doesn't rule out another of its library, if that one has a
-  function in each of the same ranges whose calls hold, however much of it is patched.
+- Two releases of a library are *alike* if their functions survive in the same places, and are
+  broken in the same places once look-alikes are left out. Alike releases are listed with the same
+  verdict or not at all, and neither is identified.
+- Say that wherever release A has a surviving function, release B of the same library has one with
+  exactly that range, whose calls hold. Then A isn't identified and doesn't rule out B, however much
+  of B's function is patched.
 - A release with a surviving function is listed, or else a release of its library is listed whose
   surviving functions cover every byte that its own do.
 - A release only fits if it has a surviving function, and is only doubtful if it has a broken match
   that isn't a look-alike. Counterparts alone never make a library fit.
-- A release never fits if it has such a broken match, with a byte that no surviving function covers.
+- A release never fits if it has a broken match that isn't a look-alike, with a byte that no
+  candidate's surviving function covers.
 
-Proved about the report, where `--only` asks about one library's releases, and otherwise all are
-asked about:
+Proved about the report. Every release is *asked about*, or with `--only`, just that library's:
 - Each release that's asked about is put in exactly one place: a section, or one of the last three
   headings. No other release is put in any.
 - Every listed release that's asked about gets a section with its verdict, which `--only` doesn't
-  change. It shares that only with releases of its library that have the same evidence and conflicts.
-- Each of its surviving functions gets a row with the right range. The row says "also in" if a
+  change. Releases only share a section if they have the same library, evidence and conflicts.
+- In a section, each surviving function gets a row with the right range. The row says "also in" if a
   release outside the section has a match within that piece of evidence, and "only in" if none has.
-- Once the arguments are accepted, the exit code is 0 if a release that's asked about fits and 1 if
-  none does, or with `--declared`, 0 if every row passes and 1 if not. Output that can't be written
-  gives 3. If reading or parsing a file fails, or no candidate has the library that `--only` names,
-  nothing is reported, and the code is 2.
+- Unless an argument or a file is refused, the exit code is 0 if a release that's asked about fits,
+  and 1 if none does. With `--declared`, it's 0 if every row passes, and 1 if not. Output that can't
+  be written gives 3.
+- If reading or parsing a file fails, or no candidate has the library that `--only` names, nothing
+  is reported, and the exit code is 2.
 - As many releases are searched for as there are candidate files, even with `--only`.
 
 Proved about the list and the check, given the names that were read from the filed list:
@@ -287,12 +289,14 @@ Proved about the list and the check, given the names that were read from the fil
 - A declared release that isn't listed gets a row that fails the check. There are no other rows.
 - A check never passes while any candidate, even one that's ruled out, has a surviving function with
   a byte that no declared and listed release explains. Nor does it while any release is doubtful.
-- Of two releases of a library whose functions survive and are broken in the same places, neither is
-  confirmed, and if one has a row as a listed release, so does the other.
+- Of two alike releases, neither is `confirmed`, and if one is listed, so is the other.
 
 Only tested:
-- Reading the arguments, the .lobj files and the filed list, including which files are refused,
-  and that `--only` accepts any candidate's library and refuses `--declared`.
+- Reading the arguments, the image, the .lobj files and the filed list. That includes which bytes a
+  file marks for patching, which files are refused, and that `--only` accepts any candidate's
+  library and refuses `--declared`.
+- Each call encoding's width, and whether it's relative. Apart from the rule on `rel16`, the proofs
+  take those from the same table as the code.
 - Telling that an image begins as a candidate does. It's proved that no image is searched without
   passing that check.
 - Turning the sections and rows into text, their order, the names in them, and the first line.
