@@ -48,3 +48,47 @@ These were tried again, and are as README.md says. Each can still give a wrong f
   functions are all in 1.1. It's also `confirmed` if a function that nothing calls was modified.
 - Thirty releases with 2,000 wrappers that differ only in their calls took 149 s and 8.8 GB, on a
   152 KB image. One release whose 2,000 wrappers use `patch` gave a report of 4 million lines.
+
+## 2027-01-09, a second review
+**No bug was found.** There are four more things for the owner to decide, below.
+
+### What was tried
+- 30,000 small random images, against a separate model of README.md's rules, with the functions,
+  records and arguments shuffled. Every verdict and `bytes` agreed, and the 19,564 reasons under
+  "Ruled out" were true.
+- 40,000 damaged or oddly written candidates and filed lists, against separate parsers. They had
+  stray control characters, moved lines and the largest numbers. Both accepted the same files.
+- Nearly every Unicode character in a name, through the report, `--only`, the list and its check.
+- Two releases built by g++, and a made-up history of 300. Real code at full size: a 117 MB image
+  and 280 candidates from 14 real libraries (770 MB) took 8 s and 1.1 GB.
+- An image that's replaced and a candidate that's rewritten during the run, signals, a non-blocking
+  pipe, a closed output, a limit of 16 open files, and a file name that isn't UTF-8.
+
+### For the owner to decide
+Each of these follows the rules as they're written. The worst comes first.
+
+1. **The program's own C++ code can rule out the linked release, and confirm one that isn't there.**
+   zpack 1.0 has just `crc`. 1.1 has the same `crc`, and adds a function that calls `push_back` on a
+   `std::vector<int>`. The program is linked with 1.0, and calls that `push_back` in its own code.
+   All are built with `g++ -O2`, and the weak `_M_realloc_insert` (367 bytes) is in 1.1's candidate.
+   The report says "zpack 1.1: identified", and rules out 1.0. A filed 1.0, which is true, is
+   `disputed`, and a filed 1.1 is `confirmed`, with exit code 0. So a release with an advisory can
+   pass for the one that mends it, and `--min-bytes 256` doesn't help. If 1.1 also has a conflict
+   (tried with made-up bytes), `--only zpack` says "No release of zpack fits." and exits with 1,
+   though 1.0 is there unmodified. Should README.md say to leave templates and inline functions out
+   of candidates? Should a doubtful release be able to rule out one that isn't?
+2. **One candidate that bundles a library makes all of that library's releases fit.** q has 300
+   releases of 2,000 functions, and each changes ten. The image is exactly the newest, which is
+   identified in a report of 1.6 MB. Add a candidate `app` that has all of the newest, and 50
+   functions that aren't in the image. Now all 300 are `possible`, and the report is 349 MB, or 348
+   with `--only q`. A list that declares `app` and the oldest q passes, with both `consistent`,
+   though that q has under a quarter of the code. Should such releases be listed, and named in every
+   row after "also in"?
+3. **An empty or compressed image passes a check.** With a 0-byte image, as a failed copy leaves, or
+   examples/pump.bin after `gzip`, a filed list that declares nothing gives the header alone and
+   exit code 0. Only the report gives the image's size. Should an empty image be refused?
+4. **The heading of `possible` can say far too much.** zpack's 400-byte `f` is in the image. Another
+   library's only function is the last 32 bytes of `f`. zpack drops from identified to "possible
+   (other libraries have all of these functions too)", and `f` is "also in" that library. NOTES.md
+   counts overlapping matches as shared, but a reader of the report isn't told. Should the row say
+   that just a part is shared?
