@@ -43,7 +43,8 @@ line after any byte-order mark, blank lines and comments. The file's name doesn'
 
 ## Reading the report
 Every candidate appears once. The first three kinds are the releases that fit. The report can only
-choose among the candidates, so give it every release that you have.
+choose among the candidates, so give it every release that you have. It takes all of their code for
+the libraries' own (see "What to leave out of a candidate").
 
 | Verdict | Meaning |
 |-|-|
@@ -57,7 +58,8 @@ choose among the candidates, so give it every release that you have.
 
 A program may hold two releases of one library, and both are listed if each has evidence that the
 other lacks. But where one explains everything that the other does, and more, the other is ruled
-out, although a second copy that's stripped to its shared functions can't be disproved.
+out, although a second copy that's stripped to its shared functions can't be disproved. A doubtful
+release can rule out another too.
 
 Calls between libraries aren't checked, since the library that's called may not be a candidate.
 
@@ -184,6 +186,19 @@ in place of `CONFLICT:`. A release that has nothing but look-alikes is ruled out
 The bytes can't always tell a stranger from a modified library. So a modified release can pass as a
 fit, or be ruled out, when its only broken calls are in look-alikes. It also fits if no match calls
 the changed function, which then looks like one that the linker left out.
+
+## What to leave out of a candidate
+**Every function in a candidate counts as the library's own.** The bytes don't say who wrote them,
+and a compiler puts the same code in any program that needs it, such as that of `std::vector<int>`
+or a fragment that cleans up after an exception. If a candidate has such code, your program's own
+copy of it can do two kinds of harm:
+
+- It can identify a release that you didn't ship, and rule out the one that you did. A check then
+  confirms the wrong release, and disputes the right one.
+- It can identify a library that isn't there at all.
+
+So leave out templates, inline and other weak functions, and the compiler's fragments (such as
+`.cold`). Write calls to them as `patch`, and not as `call`.
 
 ## The .lobj format
 A candidate is a UTF-8 text file that describes one release. Indentation is free, and a name is one

@@ -231,7 +231,6 @@ test "a call that leads outside the image is a conflict" with scenarios {
 // Three small libraries. Only sum's function in the image has 32 unpatched bytes.
 fn search_small_functions(options: Str) -> (Int, Text) {
   get = code("get", 31)
-  crc = code("crc", 32)
   put = code("put", 31)
   candidates = [
     ("err 1", function("get", get) + function("free", free)),
@@ -939,4 +938,21 @@ test "--only finds a library by any name" with scenarios {
   candidates = [("{library} 1"[..], function("sha", sha)), ("z 1", function("put", log_put))]
   expect run_on(pump, candidates, "--list --only={library}")
     == listed(0, "{library},1,identified,1,32")
+}
+
+const crc = code("crc", 32)
+
+test "a template counts as the library's own, unless its candidate leaves it out" with scenarios {
+  // The program has zpack 1.0, and its own copy of a template that 1.1's `add` calls.
+  grow = code("vector_grow", 48)
+  shipped = ("zpack 1.0", function("crc", crc))
+  newer = function("crc", crc) + function("add", code("add", 32)) + "bytes 00000000\n"
+  with_template = newer + "call 32 rel32 vector_grow\n" + function("vector_grow", grow)
+  expect declare("{grow}{crc}", [shipped, ("zpack 1.1", with_template)], "zpack,1.0\n")
+    == failed("""
+      zpack,1.1,identified,1,80,undeclared,0x0000..0x0050
+      zpack,1.0,ruled out,,,disputed,
+      """)
+  expect declare("{grow}{crc}", [shipped, ("zpack 1.1", newer + "patch 32 4\n")], "zpack,1.0\n")
+    == passed("zpack,1.0,ambiguous,1,32,consistent,\nzpack,1.1,ambiguous,1,32,covered,")
 }

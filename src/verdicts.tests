@@ -67,6 +67,10 @@ test "a release with a conflict is only ruled out by one that has the same confl
   expect verdicts([("x", "aB"), ("x", "aBc")]) == "out for 1, doubtful"
 }
 
+test "a doubtful release can rule out one that has no conflict" {
+  expect verdicts([("x", "a"), ("x", "abC")]) == "out for 1, doubtful"
+}
+
 test "a release isn't ruled out by one that explains only part of its function" {
   var partial = footprint("x", "ab")
   partial.bytes = Coverage.new([Span { start: 9710, end: 9750 }, Span { start: 9800, end: 9850 }])
