@@ -3,6 +3,7 @@
 import ./calls { Image }
 import ./check
 import ./filing
+import ./list
 import ./model
 import ./objects { Call, Encoding, Function, Release }
 import ./report { Report }
@@ -221,6 +222,33 @@ test "a report on one library has each of its candidates once, and says what the
       named = entries.flat_map(entry => entry[2..].split_text(" or "))
       expect named.sorted().join(" ") == versions
     }
+  }
+}
+
+// The releases of p that are on the list.
+fn Program.listed_of_p(self, image: [u8], releases: [Release]) -> List<Text> {
+  rows = list.write(releases, Image { bytes: image, base: @base }, 3, "p").text.lines()
+  rows[1..].map(row => copy row.split(',').list()[1]).sorted()
+}
+
+test "candidates that bundle the linked release don't change which of its library's are listed" (
+  programs: [(Program, Unit); 8],
+) {
+  for (drawn, unit) in programs {
+    linked = unit.release % 3
+    program = Program { ..drawn, units: [Unit { ..unit, release: linked }] }
+    image = program.link().0
+    own = every_release[..3].map(release => program.candidate(release))
+
+    // Only sdk 2 has the code that's added to the image, so sdk 1 is ruled out.
+    boot = Function { name: "boot", pattern: "boot".bytes.map(byte => some(byte)), calls: [] }
+    sdk = [
+      Release { library: "sdk", version: "1", functions: own[linked].functions },
+      Release { library: "sdk", version: "2", functions: own[linked].functions + [boot] },
+    ]
+    expect program.listed_of_p(image, own + sdk[..1]) == program.listed_of_p(image, own)
+    expect program.listed_of_p(concat([image, "boot"]), own + sdk)
+      == program.listed_of_p(image, own)
   }
 }
 

@@ -147,10 +147,13 @@ fn is_foreign(all: [Share], own: Share, piece: Size) -> Bool {
 
 fn is_listed(all: [Share], own: Share) -> Bool {
   own.pieces.size + own.conflicts.size > 0 and not all.any(other => {
+    non_bundles = all.filter(third => not third.bytes.has_all(other.bytes))
     other.library == own.library
       and other.bytes.has_all(own.bytes)
       and other.conflicts.has_all(own.conflicts)
-      and other.pieces.any(piece => not own.pieces.has(piece) and not is_foreign(all, own, piece))
+      and other.pieces.any(
+        piece => not own.pieces.has(piece) and not is_foreign(non_bundles, own, piece)
+      )
   })
 }
 

@@ -117,11 +117,23 @@ spec fn is_foreign(all: [Footprint], library: Text, region: Region) -> Bool {
   any other in all { other.library != library and other.evidence.has(region) }
 }
 
-// The region that decides can't be another library's too, since that library may have put it there.
-spec fn outranks(all: [Footprint], a: Footprint, b: Footprint) -> Bool {
-  a.library == b.library and explains_all(a, b) and any region in a.evidence {
-    not b.evidence.has(region) and not is_foreign(all, a.library, region)
+spec fn bundles(outer: Footprint, inner: Footprint) -> Bool {
+  outer.library != inner.library and covers_all(outer.bytes, inner.bytes)
+}
+
+// Another library that has the region may have put it there, unless it bundles this release.
+spec fn is_decisive(all: [Footprint], footprint: Footprint, region: Region) -> Bool {
+  footprint.evidence.has(region) and every other in all {
+    if other.library != footprint.library and other.evidence.has(region) {
+      bundles(other, footprint)
+    }
   }
+}
+
+spec fn outranks(all: [Footprint], a: Footprint, b: Footprint) -> Bool {
+  a.library == b.library
+    and explains_all(a, b)
+    and any region in a.evidence { not b.evidence.has(region) and is_decisive(all, a, region) }
 }
 
 spec fn is_blank(footprint: Footprint) -> Bool {
