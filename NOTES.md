@@ -39,7 +39,8 @@ None.
 - A function is shared if another release's function is found in the same place, whatever its name.
 - Matches that overlap count as one shared piece of evidence, so a function that's found inside a
   longer one doesn't tell their releases apart.
-- A function that another library has too doesn't choose between the releases of this one.
+- A function that another library has too doesn't choose between the releases of this one, unless
+  each of the other libraries' releases that has it bundles the release that wins.
 - Where a call leads can tell two releases apart, even if all their functions' bytes are shared.
 - A combination of shared functions identifies a release if it rules out the others that have them.
   If each is also in a release that stays listed, it doesn't, even if no other has them all.

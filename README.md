@@ -61,6 +61,16 @@ other lacks. But where one explains everything that the other does, and more, th
 out, although a second copy that's stripped to its shared functions can't be disproved. A doubtful
 release can rule out another too.
 
+To rule out another release, a release needs a further piece of evidence that no other library has.
+The exception is a bundle, such as an SDK that contains the library. A release of another library,
+whatever its verdict, *bundles* a release if its evidence has every byte of that one's, and it then
+doesn't count against that piece. So a bundled release can rule out others, although it's only
+`possible` itself. That has two limits:
+
+- A partial bundle can leave several releases listed. Any other library's release that has the
+  piece, and isn't a whole bundle, still counts against it.
+- A separate copy of another release is ruled out, if the bundled release wholly explains it.
+
 Calls between libraries aren't checked, since the library that's called may not be a candidate.
 
 ## The list
@@ -262,7 +272,7 @@ Proved about matches:
 Proved about verdicts:
 - A release is listed exactly when it has evidence or a conflict, and no other release of its
   library beats it. To beat it, a release needs all of its evidence's bytes, all of its conflicts,
-  and a further piece of evidence that no other library has.
+  and a further piece of evidence that no other library has, apart from releases that bundle it.
 - A listed release is doubtful exactly when it has a conflict. Otherwise it's identified if it has
   evidence that no other listed release has, possible if other libraries have all of its evidence,
   and ambiguous in the remaining case.

@@ -71,8 +71,14 @@ pub spec fn covers_all(a: Coverage, b: Coverage) -> Bool {
 pub fn Coverage.includes(self, other: Coverage) -> Bool {
   claim result == covers_all(self, other)
 
+  // Related releases have nearly the same spans, so the next one is tried before any search.
+  var next = 0
   for span in other.spans {
-    if find_containing(@spans, span) is none { return false }
+    if not (@spans.get(next) is some(own) and own.contains(span)) {
+      next = find_containing(@spans, span) else return false
+    }
+
+    next += 1
   }
 
   true

@@ -16,8 +16,14 @@ pub type Listing =
 // A release that's ruled out names a listed one, by its index.
 pub type Verdict = listed(Listing) | ruled_out(Size) | no_evidence
 
-// Every candidate's footprint. For each, `exclusive` is the evidence that no other library has.
-pub type Lineup { pub readonly footprints: List<Footprint>, exclusive: List<Set<Region>> }
+// Every candidate's footprint. For each, `exclusive` is the evidence that no other library has, and
+// `decisive` is the evidence that can rule out another release, which then has a lower rank.
+pub type Lineup {
+  pub readonly footprints: List<Footprint>,
+  exclusive: List<Set<Region>>,
+  decisive: List<Set<Region>>,
+  ranks: List<Size>,
+}
   claim @exclusive.size == @footprints.size
   claim every i, footprint in @footprints {
     every region: Region {
@@ -26,13 +32,134 @@ pub type Lineup { pub readonly footprints: List<Footprint>, exclusive: List<Set<
           and not is_foreign(@footprints, footprint.library, region))
     }
   }
+  claim are_decisive_of(@decisive, @footprints)
+  claim are_ranks_of(@ranks, @footprints)
 
 pub fn Lineup.new(take footprints: List<Footprint>) -> Lineup {
   claim identical(result.footprints, old footprints)
 
   common = common_regions(footprints)
   exclusive = footprints.map(footprint => footprint.evidence.difference(common))
-  Lineup { footprints, exclusive }
+  holders = holders_by_region(footprints)
+  decisive = footprints.map(footprint => decisive_regions(footprints, common, holders, footprint))
+  ranks = ranks_of(footprints, decisive)
+  Lineup { footprints, exclusive, decisive, ranks }
+}
+
+spec fn are_decisive_of(decisive: [Set<Region>], all: [Footprint]) -> Bool {
+  decisive.size == all.size and every i, footprint in all {
+    every region: Region {
+      decisive[i].has(region) == is_decisive(all, footprint, region)
+    }
+  }
+}
+
+spec fn are_ranks_of(ranks: [Size], all: [Footprint]) -> Bool {
+  ranks.size == all.size and every a in 0..all.size {
+    every b in 0..all.size {
+      if outranks(all, all[a], all[b]) { ranks[a] > ranks[b] }
+    }
+  }
+}
+
+// A release's rank counts its regions that are decisive for any release of its library.
+fn ranks_of(footprints: [Footprint], decisive: [Set<Region>]) -> List<Size> {
+  proved require are_decisive_of(decisive, footprints)
+  claim are_ranks_of(result, footprints)
+
+  var by_library = Map<Text, Set<Region>>()
+  for i, footprint in footprints {
+    invariant every done in 0..i {
+      by_library.get(footprints[done].library) is some(regions)
+        and every region in decisive[done] { regions.has(region) }
+    }
+
+    by_library.get_or_insert(footprint.library, Set()).add_all(decisive[i])
+  }
+
+  counted =
+    footprints.map(footprint => footprint.evidence.intersection(by_library[footprint.library]))
+  prove every a in 0..footprints.size {
+    every b in 0..footprints.size {
+      if outranks(footprints, footprints[a], footprints[b]) { counted[a].size > counted[b].size }
+    }
+  } by {
+    if counted[a].size <= counted[b].size {
+      no_larger_superset_adds_nothing(counted[a], counted[b])
+    }
+  }
+
+  counted.map(regions => regions.size)
+}
+
+spec fn are_holders_of(holders: Map<Region, List<Size>>, all: [Footprint]) -> Bool {
+  every region: Region {
+    every index: Size {
+      (holders.get(region) is some(listed) and listed.has(index))
+        == (index < all.size and all[index].evidence.has(region))
+    }
+  }
+}
+
+// For each region, returns the releases that have it as evidence.
+fn holders_by_region(footprints: [Footprint]) -> Map<Region, List<Size>> {
+  claim are_holders_of(result, footprints)
+
+  var holders = Map<Region, List<Size>>()
+  for index, footprint in footprints {
+    invariant are_holders_of(holders, footprints[..index])
+
+    for own in footprint.evidence {
+      invariant every region: Region {
+        every at: Size {
+          (holders.get(region) is some(listed) and listed.has(at))
+            == (at <= index
+              and footprints[at].evidence.has(region)
+              and (at < index or not _rest.has(region)))
+        }
+      }
+
+      holders.get_or_insert(own, []).push(index)
+    }
+  }
+
+  holders
+}
+
+// Returns the evidence that no other library has, apart from releases that bundle this one.
+fn decisive_regions(
+  footprints: [Footprint],
+  common: Set<Region>,
+  holders: Map<Region, List<Size>>,
+  own: Footprint,
+) -> Set<Region> {
+  proved require are_holders_of(holders, footprints)
+  proved require every region in own.evidence {
+    common.has(region) == is_foreign(footprints, own.library, region)
+  }
+
+  claim every region: Region { result.has(region) == is_decisive(footprints, own, region) }
+
+  if not own.evidence.has_any(common) { return own.evidence }
+  counts_against = footprints.map(other => {
+    other.library != own.library and not other.bytes.includes(own.bytes)
+  })
+
+  prove every at, other in footprints {
+    counts_against[at] == (other.library != own.library and not bundles(other, own))
+  }
+
+  var decisive = Set<Region>()
+  for next in own.evidence {
+    invariant every region: Region {
+      decisive.has(region) == (not _rest.has(region) and is_decisive(footprints, own, region))
+    }
+
+    if common.has(next) and holders[next].any(holder => counts_against[holder]) { continue }
+    _ = decisive.add(next)
+  }
+
+  decisive
 }
 
 // Returns the regions that are evidence for more than one library.
@@ -248,11 +375,7 @@ pub fn Lineup.deciding_region(self, a: Size, b: Size) -> Region? {
   loser = @footprints[b]
 
   // This settles most pairs without reading their evidence, which is often nearly the same.
-  if @exclusive[a].size <= @exclusive[b].size {
-    proof no_larger_superset_adds_nothing(@exclusive[a], @exclusive[b])
-
-    return none
-  }
+  if @ranks[a] <= @ranks[b] { return none }
 
   if winner.library != loser.library or not winner.conflicts.has_all(loser.conflicts) {
     return none
@@ -262,7 +385,7 @@ pub fn Lineup.deciding_region(self, a: Size, b: Size) -> Region? {
     return none
   }
 
-  for region in @exclusive[a] {
+  for region in @decisive[a] {
     if not loser.evidence.has(region) { return region }
   }
 

@@ -57,6 +57,30 @@ test "a function that another library has too doesn't choose between releases" {
   expect verdicts([("x", "a"), ("x", "am"), ("libc", "mn")]) == "ambiguous, ambiguous, identified"
 }
 
+test "a bundle, whatever its verdict, doesn't count against the release that it bundles" {
+  expect verdicts([("x", "a"), ("x", "ab"), ("sdk", "abs")]) == "out for 1, possible, identified"
+  expect verdicts([("x", "a"), ("x", "ab"), ("sdk", "abS")]) == "out for 1, possible, doubtful"
+  expect verdicts([("x", "a"), ("x", "ab"), ("sdk", "ab"), ("sdk", "abs")])
+    == "out for 1, possible, out for 3, identified"
+}
+
+test "a partial bundle counts against a release, even if it's ruled out" {
+  expect verdicts([("x", "a"), ("x", "ab"), ("sdk", "b"), ("sdk", "abs")])
+    == "possible, possible, out for 3, identified"
+}
+
+test "a library that has only part of a function doesn't bundle its release" {
+  var partial = footprint("sdk", "ab")
+  partial.bytes = Coverage.new([Span { start: 9710, end: 9750 }, Span { start: 9800, end: 9850 }])
+  expect verdicts_on([footprint("x", "a"), footprint("x", "ab"), partial])
+    == "possible, possible, possible"
+}
+
+test "a bundled release can rule out one that more libraries bundle" {
+  expect verdicts([("x", "a"), ("x", "ab"), ("sdk", "abs"), ("y", "a")])
+    == "out for 1, possible, identified, possible"
+}
+
 test "a conflict makes a release doubtful, and rules nothing out" {
   expect verdicts([("x", "aB"), ("x", "a")]) == "doubtful, ambiguous"
   expect verdicts([("x", "B")]) == "doubtful"

@@ -148,6 +148,18 @@ def bundled_library():
     assert verdicts == ["ambiguous", "ambiguous", "possible"]
 
 
+def bundled_history():
+    """An sdk has all of the newest release, and each older one has ten functions fewer."""
+    functions = [(rng.randbytes(40), []) for _ in range(2050)]
+    paths = [write_release("zpack", n, functions[: 1010 + 10 * n]) for n in range(100)]
+    paths.append(write_release("sdk", 1, functions))
+    image = b"".join(code + b"\0" for code, _ in functions)
+    lines = run("a bundled history", image, paths, 0, timeout=60)
+    headings = [line.split(" (")[0] for line in lines if line.startswith(("sdk", "zpack"))]
+    assert headings == ["sdk 1: identified", "zpack 99: possible"]
+    assert sum("zpack 99 explains the same bytes" in line for line in lines) == 99
+
+
 def cpu_seconds(name, image, paths, exit_code):
     before = os.times().children_user
     run(name, image, paths, exit_code, timeout=60)
@@ -167,9 +179,11 @@ def related_releases():
         paths = [write_release("app", n, functions[:size]) for n, size in enumerate(sizes)]
         # A fork of many more would time the report's size, with a section for each growing release.
         fork = write_release("fork", 1, functions[980:])
+        sdk = write_release("sdk", 1, functions)
         limit = 5 + 20 * cpu_seconds(f"{name}, only read", b"", paths, 1)
         assert cpu_seconds(name, image, paths, 0) < limit
         assert cpu_seconds(f"{name}, with a fork", image, paths + [fork], 0) < limit
+        assert cpu_seconds(f"{name}, bundled", image, paths + [fork, sdk], 0) < limit
 
 
 many_releases()
@@ -178,4 +192,5 @@ long_chain()
 many_look_alikes()
 blank_function()
 bundled_library()
+bundled_history()
 related_releases()
