@@ -10,6 +10,7 @@ None.
    same is true of that one.
 4. A function that several releases share never counts as evidence for just one of them. A
    function under `--min-bytes` shares only the exact range of a long one in its own library.
+   Code that another library shares never identifies a release, even if that library bundles it.
 5. Releases that the surviving functions can't tell apart are all listed. Under `--only`, those of
    other libraries are just named after "also in".
 6. No library that's asked about drops out of the list: a release that has evidence is only ruled

@@ -279,7 +279,7 @@ Proved about verdicts:
 
 These follow, and src/guarantees.stet proves each from the image and the candidates:
 - Against any other candidate, an identified release has a surviving function that overlaps none of
-  that one's.
+  that one's. It also has one that overlaps none of any other library's, bundle or not.
 - Two releases of a library are *alike* if their functions survive in the same places, and are
   broken in the same places once look-alikes are left out. Alike releases are listed with the same
   verdict or not at all, and neither is identified.

@@ -9,7 +9,7 @@ import ./patterns { Span }
 import ./report { Case }
 import ./stretches { covers, covers_all, lies_in }
 import ./survey { Survey, is_at, is_counterpart, is_inside, is_match, looks_alike, stands_alone }
-import ./verdicts { explains_all }
+import ./verdicts { explains_all, is_foreign }
 
 // The function's bytes are at that place, its calls hold, and it's long enough or a counterpart.
 spec fn survives(survey: Survey, index: Size, found: Placement) -> Bool {
@@ -57,6 +57,31 @@ pub proof fn shared_code_identifies_nothing(survey: Survey, index: Size, other: 
     }
   } by {
     region_has_a_survivor_of_its_own(survey, index, other, region)
+  }
+}
+
+// The release has a surviving function of which no other library's release explains any byte.
+spec fn has_unshared_function(survey: Survey, index: Size) -> Bool {
+  survey.releases.get(index) is some(own) and any found: Placement {
+    survives(survey, index, found) and every other, release in survey.releases {
+      release.library == own.library or every at: Size {
+        if found.start <= at < end(survey, index, found) { not explains(survey, other, at) }
+      }
+    }
+  }
+}
+
+// Code that another library shares never identifies a release, even one that rules out others.
+pub proof fn other_libraries_identify_nothing(survey: Survey, index: Size) {
+  require index < survey.releases.size
+  claim if survey.verdict(index) is :listed(:identified) { has_unshared_function(survey, index) }
+
+  prove every region in survey.lineup.footprints[index].evidence {
+    if not is_foreign(survey.lineup.footprints, survey.releases[index].library, region) {
+      has_unshared_function(survey, index)
+    }
+  } by {
+    exclusive_region_is_unshared(survey, index, region)
   }
 }
 

@@ -240,7 +240,7 @@ pub spec fn explains_all(a: Footprint, b: Footprint) -> Bool {
     and every span in b.conflicts { a.conflicts.has(span) }
 }
 
-spec fn is_foreign(all: [Footprint], library: Text, region: Region) -> Bool {
+pub spec fn is_foreign(all: [Footprint], library: Text, region: Region) -> Bool {
   any other in all { other.library != library and other.evidence.has(region) }
 }
 
@@ -308,6 +308,12 @@ pub fn Lineup.judge(self, index: Size) -> Verdict {
     every other in 0..@footprints.size {
       other == index
         or any region in @footprints[index].evidence { not @footprints[other].evidence.has(region) }
+    }
+  }
+
+  claim if result is :listed(:identified) {
+    any region in @footprints[index].evidence {
+      not is_foreign(@footprints, @footprints[index].library, region)
     }
   }
 
@@ -408,6 +414,12 @@ fn Lineup.listing(self, index: Size) -> Listing {
     every other in 0..@footprints.size {
       other == index
         or any region in @footprints[index].evidence { not @footprints[other].evidence.has(region) }
+    }
+  }
+
+  claim if result is :identified {
+    any region in @footprints[index].evidence {
+      not is_foreign(@footprints, @footprints[index].library, region)
     }
   }
 

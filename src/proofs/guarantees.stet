@@ -64,6 +64,32 @@ proof fn region_has_a_survivor_of_its_own(survey: Survey, index: Size, other: Si
   }
 }
 
+proof fn exclusive_region_is_unshared(survey: Survey, index: Size, region: Size) {
+  require index < survey.releases.size, survey.lineup.footprints[index].evidence.has(region)
+  require not is_foreign(survey.lineup.footprints, survey.releases[index].library, region)
+  claim has_unshared_function(survey, index)
+
+  read_evidence(survey, index, region)
+  prove every other, release in survey.releases {
+    if release.library != survey.releases[index].library {
+      every at: Size {
+        if survey.regions.spans[region].start <= at < survey.regions.spans[region].end {
+          not explains(survey, other, at)
+        }
+      }
+    }
+  } by {
+    prove not survey.lineup.footprints[other].evidence.has(region)
+    prove every at: Size {
+      if survey.regions.spans[region].start <= at < survey.regions.spans[region].end {
+        not explains(survey, other, at)
+      }
+    } by {
+      explained_byte_is_evidence(survey, other, region, at)
+    }
+  }
+}
+
 proof fn matches_explain_all(survey: Survey, a: Size, b: Size) {
   require a < survey.releases.size, b < survey.releases.size, has_match_for_each(survey, a, b)
   claim explains_all(survey.lineup.footprints[b], survey.lineup.footprints[a])
