@@ -1004,3 +1004,21 @@ test "a library that has the deciding function, and isn't a bundle, keeps both r
     zpack,1.1,possible,4,80
     """)
 }
+
+test "a list or a check warns of a library that a forgotten --base rules out" with scenarios {
+  // ringlog is linked at 0x10, so both calls hold 0x54.
+  (put, get, stub) = (code("put", 32), code("get", 32), code("lock", 12))
+  calls_lock = "bytes 0000\ncall 32 abs16 lock 0\n"
+  library =
+    function("put", put) + calls_lock + function("get", get) + calls_lock + function("lock", stub)
+  candidates = [("ringlog 2.0", library), ("ringlog 2.1", library)]
+  image = "{put}T\u{0}{get}T\u{0}{stub}{code("app", 32)}"
+  stderr = "libid: warning: not listed: ringlog 2.0: put at 0x0000..0x0022 matches, but its call "
+    + "to lock leads to other code at 0x0054 (is --base right?)\n"
+  expect declare(image, candidates, "") == CommandResult { stdout: check_header, stderr }
+  expect declare(image, candidates, "ringlog,2.1\n")
+    == CommandResult { ..failed("ringlog,2.1,ruled out,,,disputed,"), stderr }
+  expect run_on(image, candidates, "--list")
+    == CommandResult { exit_code: 1, stdout: "library,release,verdict,finding,bytes\n", stderr }
+  expect run_on(image, candidates, each("", "--list --base 0x10")).stderr == ""
+}
