@@ -2,6 +2,7 @@
 import codec
 import csv
 import server/scenarios { CommandResult, run_command, start_command, write_file }
+import ./model
 
 const examples = embed "../examples/"
 
@@ -1021,4 +1022,35 @@ test "a list or a check warns of a library that a forgotten --base rules out" wi
   expect run_on(image, candidates, "--list")
     == CommandResult { exit_code: 1, stdout: "library,release,verdict,finding,bytes\n", stderr }
   expect run_on(image, candidates, each("", "--list --base 0x10")).stderr == ""
+}
+
+// What the image has of a release's one long function.
+type Trace = absent | linked | look_alike | also_look_alike | conflict
+
+test "a list or a check warns once of each library that's asked about and only ruled out" (
+  traces: [(Trace, Bool); 6],
+) with scenarios {
+  titles = ["b 2", "b 10", "ab 1", "ab 2", "a 1", "a 2"]
+  var image = "", filed = "library,release\n", candidates = List<(Str, Text)>()
+  for i, (kind, is_declared) in traces {
+    bytes = code("f{i}", 32)
+    candidates.push((titles[i], function("f", bytes, ["g"]) + function("g", "g")))
+    if is_declared { filed.add("{titles[i].replace(" ", ",")}\n") }
+    image.add(match kind {
+      :absent => ""
+      :linked => "{bytes}\u{1}g"
+      :look_alike | :also_look_alike => "{bytes}\u{1}x"
+      :conflict => "{code("h", 32)}\u{1}{bytes}\u{0}"
+    })
+
+    if kind is :conflict { candidates[i].1.add(function("h", code("h", 32), ["f"])) }
+  }
+
+  (scope, form) = each(("", "--list"), ("", "--declared filed.csv"), ("--only ab", "--list"))
+  whole = run_on(image + app, candidates, scope)
+  expect whole.stderr == ""
+  expect run_on(image + app, candidates, "{scope} {form}", filed).stderr
+    == model.expected_warnings(whole.stdout)
+      .map(line => "libid: warning: not listed: {line}\n")
+      .join("")
 }

@@ -311,6 +311,23 @@ pub fn cut_list(whole: Str, library: Str) -> Text {
   text
 }
 
+// What a list or a check has to warn of, given the report with the same options.
+pub fn expected_warnings(report: Str) -> List<Text> {
+  sections = report.split_text("\n\n").map(section => section.lines())
+  ruled_out = sections.first_where(lines => lines[0] == "Ruled out") else return []
+
+  // Only a listed release's heading has a colon.
+  headings = sections.map(lines => lines[0]).filter(heading => heading.contains(": "))
+  var mentioned = headings.map(heading => heading.cut(' ').0), warnings = List<Text>()
+  for line in ruled_out[1..] {
+    library = line[2..].cut(' ').0
+    if not mentioned.has(library) { warnings.push(line[2..]) }
+    mentioned.push(library)
+  }
+
+  warnings
+}
+
 // The text that --declared has to print, where no name needs quotes, and whether it passes.
 pub fn expected_check(
   releases: [Release],
