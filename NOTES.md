@@ -35,6 +35,7 @@ None.
 19. `--only` never changes a verdict or a row of evidence. Every candidate is still read and searched
     for, so code that another library shares never passes for this one's own.
 20. A library that no candidate has is refused. It never reads as "not in this product".
+21. A list or a check never silently omits a ruled-out library that's asked about.
 
 ## Other rules
 - A function is shared if another release's function is found in the same place, whatever its name.
@@ -68,3 +69,4 @@ None.
 - A declared release that's doubtful still explains its evidence. One that's ruled out explains none.
 - If `--declared` or `--only` is given twice, the last one counts, as with the other options. An
   earlier `--only` needn't name a candidate's library.
+- Warnings are written before the CSV, so they appear even if it can't be written.

@@ -91,7 +91,18 @@ report's order. The header is always printed, and the exit codes are the report'
   functions, with their patched bytes and any counterparts, but no look-alike, conflict or function
   that's "too short to count".
 
-Lines end in LF. A field is quoted only if it holds a comma, a quote or a line break. Names are
+A library that has a ruled-out release and no listed one may still be there, if `--base` is wrong
+or the code was modified. So a list or a check warns of it on standard error, declared or not:
+
+```text
+libid: warning: not listed: ringlog 2.0: put at 0x0000..0x0022 matches, but its call to lock leads to other code at 0x0054 (is --base right?)
+```
+
+There's one line for each such library that's asked about, in the report's order, and it ends with
+the library's first line under "Ruled out". The match may be there by chance, so a warning changes
+neither the CSV nor the exit code, even if it can't be written. The report itself has no warnings.
+
+CSV lines end in LF. A field is quoted only if it holds a comma, a quote or a line break. Names are
 printed unchanged, so import them into a spreadsheet as text: it may otherwise save the release
 `1.10` as `1.1`, or run a name that begins with `=`.
 
@@ -135,7 +146,7 @@ ringlog,3.0,not found,,,disputed,
 
 **A check can't see code that has no candidate.** If a library is neither declared nor given as a
 candidate, the check passes with it in the image. Nor does it see what the search misses (see
-"Chance matches").
+"Chance matches"). A check that passes may still have warnings (see "The list"), so read those too.
 
 The listed releases come first, with the verdicts that they have without `--declared`. Then comes
 each other declared release, by library and then release, as `ruled out`, `not found`,
@@ -315,6 +326,9 @@ Proved about the list and the check, given the names that were read from the fil
 - A check never passes while any candidate, even one that's ruled out, has a surviving function with
   a byte that no declared and listed release explains. Nor does it while any release is doubtful.
 - Of two alike releases, neither is `confirmed`, and if one is listed, so is the other.
+- A library has a warning exactly when it's asked about, and has a release with a match but none
+  that's listed. As many warnings are sent to standard error before the CSV is printed, and none
+  before a report.
 
 Only tested:
 - Reading the arguments, the image, the .lobj files and the filed list. That includes which bytes a
@@ -327,6 +341,7 @@ Only tested:
 - Turning the sections and rows into text, their order, the names in them, and the first line.
 - The rows of short functions, look-alikes and conflicts, and that there are no further rows.
 - Which of the last three headings a release is under, their lines, and the reasons that are given.
+- The words and the order of the warnings, and that one that can't be written changes nothing.
 - Turning the list into CSV, its order, `finding` and `bytes`, and that no release has two rows.
 - The verdict of a declared release that isn't listed, and whether it's disputed or unchecked.
 

@@ -4,11 +4,11 @@ import ./filing { Name }
 import ./list { Entry, csv_line, is_true_entry }
 import ./objects { Release }
 import ./patterns { Span }
-import ./report { Case, Standing }
+import ./report { Case, Standing, Warnings, are_warnings_of }
 import ./stretches { Coverage, covers }
 import ./survey { MinBytes, Survey }
 
-pub data Outcome { text: Text, passes: Bool }
+pub data Outcome { text: Text, passes: Bool, warnings: Warnings }
 
 pub table Check | passes: Bool {
   confirmed     | true
@@ -49,6 +49,7 @@ pub fn write(
     identical(candidates, releases)
       and identical(searched, image)
       and shortest == min_bytes
+      and are_warnings_of(result.warnings, surveyed, none)
       and any compare(compared, names) returned found {
         identical(compared.survey, surveyed)
           and names == declared
@@ -69,7 +70,7 @@ pub fn write(
     text.add(csv_line([row.name.library, row.name.release, verdict, "", "", row.check.name, ""]))
   }
 
-  Outcome { text, passes: comparison.passes() }
+  Outcome { text, passes: comparison.passes(), warnings: case.warnings() }
 }
 
 pub fn Comparison.passes(self) -> Bool {

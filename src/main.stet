@@ -10,7 +10,7 @@ import ./filing { Name }
 import ./list
 import ./lobj
 import ./objects { Release }
-import ./report
+import ./report { Warnings }
 import ./survey { MinBytes }
 
 // Lists the library releases whose functions are in a linked image.
@@ -51,7 +51,7 @@ Address is FromText {
 data BadInput { message: Text }
 
 // What to print. It's a success if a release fits, or with --declared, if the check passes.
-data Answer { text: Text, is_success: Bool }
+data Answer { text: Text, is_success: Bool, warnings: Warnings = Map() }
 
 // Returns the releases in order, so that the report doesn't depend on the order of the arguments.
 fn read_candidates(files: [cli.File]) -> List<Release> {
@@ -93,6 +93,7 @@ fn examine(options: Options) -> Answer {
         and min_bytes == options.min_bytes
         and only == options.only
         and result.is_success == found.has_fit
+        and result.warnings.size == 0
         and result.text.ends_with(found.text)
     }
   }
@@ -103,7 +104,8 @@ fn examine(options: Options) -> Answer {
         and image.base == options.base.value
         and min_bytes == options.min_bytes
         and only == options.only
-        and result == Answer { text: found.text, is_success: found.has_fit }
+        and result
+          == Answer { text: found.text, is_success: found.has_fit, warnings: found.warnings }
     }
   }
 
@@ -113,7 +115,8 @@ fn examine(options: Options) -> Answer {
         and image.base == options.base.value
         and min_bytes == options.min_bytes
         and (any filing.parse(_) returned names { names == declared })
-        and result == Answer { text: checked.text, is_success: checked.passes }
+        and result
+          == Answer { text: checked.text, is_success: checked.passes, warnings: checked.warnings }
     }
   }
 
@@ -138,7 +141,7 @@ fn examine(options: Options) -> Answer {
   loaded = Image { bytes, base: options.base.value }
   if options.declared is some(file) {
     checked = check.write(releases, loaded, options.min_bytes, read_declared(file))
-    return Answer { text: checked.text, is_success: checked.passes }
+    return Answer { text: checked.text, is_success: checked.passes, warnings: checked.warnings }
   }
 
   if options.only is some(name) and not releases.any(release => release.library == name) {
@@ -147,7 +150,7 @@ fn examine(options: Options) -> Answer {
 
   if options.list {
     listed = list.write(releases, loaded, options.min_bytes, options.only)
-    return Answer { text: listed.text, is_success: listed.has_fit }
+    return Answer { text: listed.text, is_success: listed.has_fit, warnings: listed.warnings }
   }
 
   found = report.identify(releases, loaded, options.min_bytes, options.only)
@@ -168,6 +171,11 @@ fn main() -> u8 {
       and text == found.text.bytes
   }
 
+  // A list is never printed without its warnings.
+  claim before io.write_stdout(_) {
+    last examine returned found and io.print_error.calls.size == found.warnings.size
+  }
+
   // Once the arguments are accepted, the exit code is as README.md says.
   claim after cli.read<Options>(_, _, _, _, _) returned _ { examine called }
   claim after examine(_) returned _ { io.write_stdout called }
@@ -183,6 +191,9 @@ fn main() -> u8 {
       BadInput(bad) => io.report(2, "libid: {system.unquoted_line(bad.message)}")
     }
   }
+
+  // A warning that can't be written changes neither the list nor the exit code.
+  for _, line in found.warnings { io.print_error("libid: warning: not listed: {line}") }
 
   io.write_stdout(found.text) catch e {
     return io.report(3, "libid: the report is incomplete: {e}")

@@ -4,10 +4,13 @@ import ./calls { BrokenMatch, Image, Placement, end_of }
 import ./objects { Release }
 import ./patterns { Span }
 import ./stretches { Region }
-import ./survey { MinBytes, Survey, is_counterpart, is_inside, is_match }
+import ./survey { MinBytes, Survey, has_match, is_counterpart, is_inside, is_match }
 import ./verdicts { Footprint, Listing, Verdict }
 
 pub data Report { text: Text, has_fit: Bool }
+
+// The libraries that a list has to warn of, each with its first line under "Ruled out".
+pub type Warnings = Map<Text, Text>
 
 // All that a report is written from. Releases are named by their indexes.
 pub type Case {
@@ -80,7 +83,7 @@ pub fn identify(
   add_section(
     edit sections,
     "Ruled out",
-    contents.ruled_out.map(index => "{releases[index].title()}: {case.why_ruled_out(index)}"),
+    contents.ruled_out.map(index => case.ruled_out_line(index)),
   )
   add_section(edit sections, "Not found", contents.not_found.map(index => releases[index].title()))
   add_section(
@@ -152,6 +155,10 @@ pub fn Case.standing(self, index: Size) -> Standing {
     (result == :listed(listing)) == (@survey.verdict(index) == :listed(listing))
   }
 
+  claim (result is :ruled_out) == is_ruled_out(@survey, index)
+
+  proof survey.verdicts_rest_on_matches(@survey, index)
+
   functions = @survey.releases[index].functions
   match @verdicts[index] {
     :listed(listing) => :listed(listing)
@@ -164,6 +171,58 @@ pub fn Case.standing(self, index: Size) -> Standing {
       :not_searched
     }
   }
+}
+
+// The release has a function that matches, and still isn't listed.
+spec fn is_ruled_out(survey: Survey, index: Size) -> Bool {
+  has_match(survey, index) and survey.verdict(index) is not :listed(_)
+}
+
+spec fn is_on_list(survey: Survey, library: Text) -> Bool {
+  any index, release in survey.releases {
+    release.library == library and survey.verdict(index) is :listed(_)
+  }
+}
+
+// A library is warned of exactly when it's asked about, and has a ruled-out release but no listed
+// one.
+pub spec fn are_warnings_of(warnings: Warnings, survey: Survey, only: Str?) -> Bool {
+  every library: Text {
+    warnings.has(library)
+      == (not is_on_list(survey, library) and any index, release in survey.releases {
+        release.library == library and is_in_scope(release, only) and is_ruled_out(survey, index)
+      })
+  }
+}
+
+pub fn Case.warnings(self, only: Str? = none) -> Warnings {
+  claim are_warnings_of(result, @survey, only)
+
+  var listed = Set<Text>()
+  for index, release in @survey.releases {
+    if @verdicts[index] is :listed(_) { _ = listed.add(release.library) }
+  }
+
+  prove every library: Text { listed.has(library) == is_on_list(@survey, library) }
+
+  var warnings = Map<Text, Text>()
+  for index, release in @survey.releases {
+    invariant every library: Text {
+      warnings.has(library)
+        == (not listed.has(library) and any done in 0..index {
+          @survey.releases[done].library == library
+            and is_in_scope(@survey.releases[done], only)
+            and is_ruled_out(@survey, done)
+        })
+    }
+
+    if listed.has(release.library) or warnings.has(release.library) { continue }
+    if release.is_asked_about(only) and @standing(index) is :ruled_out {
+      warnings[release.library] = @ruled_out_line(index)
+    }
+  }
+
+  warnings
 }
 
 fn holders_of(survey: Survey) -> List<List<Size>> {
@@ -432,6 +491,10 @@ fn Case.titles(self, indexes: [Size], separator: Str) -> Text {
   }
 
   titles
+}
+
+fn Case.ruled_out_line(self, index: Size) -> Text {
+  "{@survey.releases[index].title()}: {@why_ruled_out(index)}"
 }
 
 fn Case.why_ruled_out(self, index: Size) -> Text {

@@ -14,15 +14,17 @@ fn modeled_report(releases: [Release], image: [u8]) -> Report {
   expect model.outline(report.text) == expected
   expect report.has_fit == not expected.has("No release fits.")
   rows = model.expected_list(releases, image, 0, 3).join("\n") + "\n"
-  expect list.write(releases, Image { bytes: image, base: 0 }, 3)
-    == Report { text: rows, has_fit: report.has_fit }
+  whole = list.write(releases, Image { bytes: image, base: 0 }, 3)
+  expect whole.text == rows and whole.has_fit == report.has_fit
+  expect whole.warnings.values() == model.expected_warnings(report.text)
   for library in Set.of(releases.map(release => release.library)) {
     text = model.cut_report(report.text, library)
     has_fit = not text.starts_with("No release of ")
     expect identify(releases, Image { bytes: image, base: 0 }, 3, library)
       == Report { text, has_fit }
-    expect list.write(releases, Image { bytes: image, base: 0 }, 3, library)
-      == Report { text: model.cut_list(rows, library), has_fit }
+    alone = list.write(releases, Image { bytes: image, base: 0 }, 3, library)
+    expect alone.text == model.cut_list(rows, library) and alone.has_fit == has_fit
+    expect alone.warnings.values() == model.expected_warnings(text)
   }
 
   report

@@ -210,6 +210,34 @@ pub fn Survey.verdict(self, index: Size) -> Verdict {
   @lineup.judge(index)
 }
 
+pub spec fn has_match(survey: Survey, index: Size) -> Bool {
+  survey.releases.get(index) is some(release) and any found: Placement {
+    is_match(release, survey.image, survey.min_bytes, found)
+      or is_counterpart(survey.releases, release, survey.image, survey.min_bytes, found)
+  }
+}
+
+pub proof fn verdicts_rest_on_matches(survey: Survey, index: Size) {
+  require index < survey.releases.size
+  claim has_match(survey, index)
+    == (survey.verdict(index) is not :no_evidence or survey.checked[index].broken.size > 0)
+
+  footprint = survey.lineup.footprints[index]
+  prove if footprint.evidence.size > 0 { has_match(survey, index) } by {
+    prove footprint.evidence.has(footprint.evidence.keys()[0])
+    prove survey.checked[index].confirmed.size > 0
+    prove survey.checked[index].confirmed.has(survey.checked[index].confirmed[0])
+  }
+
+  prove if footprint.conflicts.size > 0 { survey.checked[index].broken.size > 0 } by {
+    prove footprint.conflicts.has(footprint.conflicts.keys()[0])
+  }
+
+  if survey.checked[index].broken.first() is some(broken) {
+    prove is_match(survey.releases[index], survey.image, survey.min_bytes, broken.placement)
+  }
+}
+
 fn check_all(releases: [Release], image: Image, min_bytes: MinBytes) -> List<Checked> {
   claim result.size == releases.size
   claim every i, release in releases { is_check_of(result[i], release, image, min_bytes) }

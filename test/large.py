@@ -129,6 +129,30 @@ def many_look_alikes():
     assert sum("look-alike:" in line for line in lines) == count
 
 
+def many_warnings():
+    """Each library has just a look-alike. Warnings that are lost change nothing else."""
+    count = 2000
+    wrappers = [rng.randbytes(32) for _ in range(count)]
+    paths = [
+        write_release(f"w{n:04}", 1, [(wrapper, [1]), (b"gone", [])])
+        for n, wrapper in enumerate(wrappers)
+    ]
+    image = b"".join(wrapper + b"\xe8" + bytes(4) + b"\xc3" for wrapper in wrappers)
+    ruled_out = run("many ruled out", image, paths, 1)[-count:]
+    command = [os.environ["PROGRAM"], "image", *paths, *declare(["library,release"])]
+    done = subprocess.run(command, capture_output=True, text=True)
+    warnings = [f"libid: warning: not listed: {line[2:]}" for line in ruled_out]
+    assert done.stderr.splitlines() == warnings
+    assert (done.returncode, done.stdout.count("\n")) == (0, 1)
+
+    reader, broken_pipe = os.pipe()
+    os.close(reader)
+    for stderr, redirection in [(broken_pipe, ""), (None, "2>/dev/full"), (None, "2>&-")]:
+        shell = ["sh", "-c", f'exec "$@" {redirection}', "sh", *command]
+        lost = subprocess.run(shell, stdout=subprocess.PIPE, stderr=stderr, text=True)
+        assert (lost.returncode, lost.stdout) == (0, done.stdout), redirection
+
+
 def blank_function():
     """A function that looks like erased flash matches at every offset of it."""
     paths = [write_release("blank", version, [(b"\xff" * 32, [])]) for version in (1, 2)]
@@ -190,6 +214,7 @@ many_releases()
 long_filed_list()
 long_chain()
 many_look_alikes()
+many_warnings()
 blank_function()
 bundled_library()
 bundled_history()
