@@ -44,12 +44,22 @@ test "the README's example, whatever the order of the candidates" with scenarios
   })
 }
 
-test "an empty image holds nothing" with scenarios {
+test "an empty image is refused, whatever is asked" with scenarios {
+  options = each("", "--list", "--only zpack", "--declared nothing.csv")
   with_examples(() => {
-    write_file("empty", "")
-    expect run_command("empty zpack-1.0.lobj") == CommandResult {
+    write_file("pump.bin", "")
+    write_file("nothing.csv", "library,release\n")
+    expect run_command("pump.bin zpack-1.0.lobj {options}")
+      == refusal("the image pump.bin is empty")
+  })
+}
+
+test "an image of one byte is searched, and holds nothing" with scenarios {
+  with_examples(() => {
+    write_file("blank", "\n")
+    expect run_command("blank zpack-1.0.lobj") == CommandResult {
       exit_code: 1,
-      stdout: "Searched 0 bytes, loaded at 0x0, for 1 release. Ranges are offsets in the image.\n\n"
+      stdout: "Searched 1 byte, loaded at 0x0, for 1 release. Ranges are offsets in the image.\n\n"
         + "No release fits.\n\nNot found\n  zpack 1.0\n",
     }
   })
