@@ -132,6 +132,9 @@ fn examine(options: Options) -> Answer {
     any lobj.begins_as_candidate(file) returned false { file == image.bytes }
   }
 
+  // An empty image, as a failed copy leaves, never reads as "no outside code".
+  claim before survey.Survey.new(_, image, _) { image.bytes.size > 0 }
+
   bytes = io.read(options.image.path())
   if lobj.begins_as_candidate(bytes) {
     fail BadInput { message: "{options.image.text()} is a candidate, but the image comes first" }
