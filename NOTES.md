@@ -21,7 +21,7 @@ None.
    whose calls hold.
 10. A function with fewer unpatched bytes than `--min-bytes` is never evidence by itself. It only
     counts as a counterpart, so it never puts a library on the list.
-11. A candidate given in place of the image never produces a report or a list.
+11. An empty image, or a candidate given in place of the image, never produces a report or a list.
 12. In an image of at most 65,536 bytes, a `rel16` call that the linker filled in correctly leads to
     its function, however far apart the two are.
 13. A library, release or function is reported by its whole name, as its file gives it.

@@ -38,8 +38,11 @@ stops just before its second offset.
 The exit code is 0 if a release fits, 1 if none does, 2 for a bad argument or file, and 3 if the
 report couldn't be written. With `--declared`, 0 and 1 say whether the check passes.
 
-The image comes first. It's refused if it begins as a candidate does, with `lobj 1` as its first
-line after any byte-order mark, blank lines and comments. The file's name doesn't matter.
+The image comes first. It's refused if it's empty, or if it begins as a candidate does, with `lobj 1`
+as its first line after any byte-order mark, blank lines and comments. The file's name doesn't matter.
+
+**A compressed or hex-text image isn't decoded, so its libraries are missed,** and a check may pass
+without them. Turn it into the plain binary first.
 
 ## Reading the report
 Every candidate appears once. The first three kinds are the releases that fit. The report can only
@@ -316,6 +319,7 @@ Proved about the report. Every release is *asked about*, or with `--only`, just 
   be written gives 3.
 - If reading or parsing a file fails, or no candidate has the library that `--only` names, nothing
   is reported, and the exit code is 2.
+- An empty image is never searched, so it never gets a report, a list or a check.
 - As many releases are searched for as there are candidate files, even with `--only`.
 
 Proved about the list and the check, given the names that were read from the filed list:

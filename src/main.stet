@@ -136,6 +136,10 @@ fn examine(options: Options) -> Answer {
   claim before survey.Survey.new(_, image, _) { image.bytes.size > 0 }
 
   bytes = io.read(options.image.path())
+  if bytes.is_empty() {
+    fail BadInput { message: "the image {options.image.text()} is empty" }
+  }
+
   if lobj.begins_as_candidate(bytes) {
     fail BadInput { message: "{options.image.text()} is a candidate, but the image comes first" }
   }

@@ -204,7 +204,7 @@ def related_releases():
         # A fork of many more would time the report's size, with a section for each growing release.
         fork = write_release("fork", 1, functions[980:])
         sdk = write_release("sdk", 1, functions)
-        limit = 5 + 20 * cpu_seconds(f"{name}, only read", b"", paths, 1)
+        limit = 5 + 20 * cpu_seconds(f"{name}, only read", b"\0", paths, 1)
         assert cpu_seconds(name, image, paths, 0) < limit
         assert cpu_seconds(f"{name}, with a fork", image, paths + [fork], 0) < limit
         assert cpu_seconds(f"{name}, bundled", image, paths + [fork, sdk], 0) < limit

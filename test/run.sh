@@ -45,6 +45,12 @@ expect_text err 'no candidate has the library "Zpack"'
 expect_exit 2 "$PROGRAM" "$examples"/*.lobj
 expect_text err 'ringlog-2.0.lobj is a candidate, but the image comes first'
 
+# The image is empty, and nothing is declared.
+: > empty.bin
+echo library,release > nothing.csv
+expect_exit 2 "$PROGRAM" empty.bin "$examples"/*.lobj --declared nothing.csv
+expect_text err 'the image empty.bin is empty'
+
 # The operands are the wrong way around.
 expect_exit 2 "$PROGRAM" "$examples/ringlog-3.0.lobj" "$examples/pump.bin"
 expect_text err 'ringlog-3.0.lobj is a candidate, but the image comes first'
