@@ -1064,3 +1064,32 @@ test "a list or a check warns once of each library that's asked about and only r
       .map(line => "libid: warning: not listed: {line}\n")
       .join("")
 }
+
+// Writes a function whose calls have an addend of 80, so that ASCII bytes can lead backwards.
+fn recursive(name: Str, callees: [Str]) -> Text {
+  var text = function(name, code(name, 32))
+  for i, callee in callees { text.add("bytes 00\ncall {32 + i} rel8 {callee} 80\n") }
+  text
+}
+
+const modified_visit = "<VISIT-visit-visit-visit-visit->"
+
+test "the call that goes astray is blamed, and not a correct one before it" with scenarios {
+  tree = recursive("walk", ["walk", "visit"]) + recursive("visit", [])
+  expect search("{code("walk", 32)}0Q{modified_visit}", [("tree 1", tree)]) == no_fit("""
+    Ruled out
+      tree 1: walk at 0x0000..0x0022 matches, but its call to visit leads to other code at 0x0022
+    """)
+}
+
+test "in a cycle, the blamed calls lead to the one that goes astray" with scenarios {
+  tree = recursive("even", ["even", "odd"])
+    + recursive("odd", ["even", "visit"])
+    + recursive("visit", [])
+  image = "{code("even", 32)}0Q{code("odd", 32)}\u{e}Q{modified_visit}"
+  expect search(image, [("tree 1", tree)]) == no_fit("""
+    tree 1: doubtful (some calls don't fit, as with a modified release or unrelated code)
+      0x0000..0x0022  even  CONFLICT: its call to odd leads to 0x0022, whose own calls don't fit
+      0x0022..0x0044  odd   CONFLICT: its call to visit leads to other code at 0x0044
+    """)
+}
