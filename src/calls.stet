@@ -123,6 +123,51 @@ pub spec fn calls_hold(release: Release, image: Image, placement: Placement) -> 
   any group: Set<Placement> { group.has(placement) and is_closed(release, image, group) }
 }
 
+// The call goes astray, or reaches one that does through at most that many further calls. A call
+// goes astray if it leads outside the image or to other code.
+spec fn strays_within(
+  release: Release,
+  image: Image,
+  caller: Placement,
+  call: Call,
+  further: Int,
+) -> Bool {
+  further >= 0 and every callee: Placement {
+    if leads_to(image, caller, call, callee) and is_in_image(release, image, callee) {
+      any next in calls_of(release, callee) {
+        strays_within(release, image, callee, next, further - 1)
+      }
+    }
+  }
+}
+
+spec fn breaks_within(release: Release, image: Image, caller: Placement, further: Int) -> Bool {
+  any call in calls_of(release, caller) { strays_within(release, image, caller, call, further) }
+}
+
+// The call is that many further calls from going astray. None of the caller's others is nearer, and
+// no earlier one is as near.
+spec fn is_nearest(
+  release: Release,
+  image: Image,
+  caller: Placement,
+  call: Call,
+  further: Int,
+) -> Bool {
+  strays_within(release, image, caller, call, further)
+    and not breaks_within(release, image, caller, further - 1)
+    and any i, own in calls_of(release, caller) {
+      own == call and every j in 0..i {
+        not strays_within(release, image, caller, calls_of(release, caller)[j], further)
+      }
+    }
+}
+
+pub spec fn is_blamed(release: Release, image: Image, caller: Placement, call: Call) -> Bool {
+  opaque
+  any further: Int { is_nearest(release, image, caller, call, further) }
+}
+
 spec fn joins(release: Release, image: Image, caller: Placement, callee: Placement) -> Bool {
   caller != callee
     and any call in calls_of(release, caller) { leads_to(image, caller, call, callee) }
@@ -170,6 +215,8 @@ pub fn check(release: Release, image: Image, matches: [Placement]) -> Checked {
   claim every broken in result.broken {
     broken.is_look_alike == looks_alike(release, image, matches, broken.placement)
   }
+
+  claim every broken in result.broken { is_blamed(release, image, broken.placement, broken.call) }
 
   sound = sound_placements(release, image, matches)
   joined = joined_matches(release, image, matches, sound)

@@ -101,6 +101,29 @@ fn Model.is_look_alike(self, found: Found) -> Bool {
     })
 }
 
+// Whether the call goes astray, or reaches one that does through at most that many further calls.
+fn Model.strays(self, caller: Found, call: Call, further: Size) -> Bool {
+  callee = @present.first_where(other => @leads(caller, call, other)) else return true
+  further > 0 and @calls(callee).any(next => @strays(callee, next, further - 1))
+}
+
+fn Model.blame(self, found: Found) -> Text {
+  var further = 0
+  while not @calls(found).any(call => @strays(found, call, further)) { further += 1 }
+  call = @calls(found).filter(call => @strays(found, call, further))[0]
+  target = @target(found, call)
+  outcome = if further > 0 {
+    "to 0x{target.hex(4)}, whose own calls don't fit"
+  } else if 0 <= target < @image.size {
+    "to other code at 0x{target.hex(4)}"
+  } else {
+    "outside the image"
+  }
+
+  hint = if call.encoding.is_relative { "" } else { " (is --base right?)" }
+  "its call to {@releases[found.release].functions[call.callee].name} leads {outcome}{hint}"
+}
+
 // The piece of evidence that a byte is in: a confirmed match, with all that overlap it, and so on.
 fn Model.piece_at(self, at: Size) -> Found? {
   var piece = copy try @confirmed.first_where(found => found.start <= at < found.end)
@@ -198,7 +221,8 @@ fn Model.rows(self, members: [Size]) -> List<Text> {
   var noted = reached.map(found => (found, @note(found, members)))
   for found in @broken {
     if members.has(found.release) and @piece_of(found) is none {
-      noted.push((found, if @is_look_alike(found) { "look-alike" } else { "CONFLICT" }))
+      mark = if @is_look_alike(found) { "look-alike" } else { "CONFLICT" }
+      noted.push((found, "{mark}: {@blame(found)}"))
     }
   }
 
@@ -383,16 +407,18 @@ fn first_run(bytes: Set<Size>) -> Text {
   "0x{start.hex(4)}..0x{end.hex(4)}"
 }
 
-// A report without its spacing, and without the reasons that follow a colon or a verdict.
+// A report without its spacing, and without the reasons that follow a verdict or a release that's
+// ruled out.
 pub fn outline(report: Str) -> List<Text> {
-  var lines = List<Text>()
-  for line in report.lines().filter(line => not line.is_empty()) {
-    kept = if line.starts_with(" ") { line.cut(':').0 } else { line.cut('(').0 }
-    words = kept.words().list().join(" ")
+  report.lines().filter(line => not line.is_empty()).map(line => {
+    kept = if line.starts_with("  0x") {
+      line
+    } else if line.starts_with(" ") {
+      line.cut(':').0
+    } else {
+      line.cut('(').0
+    }
 
-    // Twins' rows may differ in just their reasons.
-    if lines.last() != words { lines.push(words) }
-  }
-
-  lines
+    kept.words().list().join(" ")
+  })
 }
