@@ -74,6 +74,11 @@ doesn't count against that piece. So a bundled release can rule out others, alth
   piece, and isn't a whole bundle, still counts against it.
 - A separate copy of another release is ruled out, if the bundled release wholly explains it.
 
+A call goes *astray* if it leads outside the image or to other code. The report blames a broken match
+on its call that goes astray, or if none does, on the one that reaches such a call through the fewest
+further calls. On a tie, it takes the first in the candidate. So following the blamed calls always
+ends at one that goes astray, although a function that's too short to be searched for has no row.
+
 Calls between libraries aren't checked, since the library that's called may not be a candidate.
 
 ## The list

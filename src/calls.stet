@@ -1,4 +1,6 @@
 // Checks that the functions of one release, as found in an image, call one another.
+part proofs/calls
+
 import ./objects { Call, Release }
 import ./patterns { Span, appears }
 
@@ -21,8 +23,8 @@ pub fn Placement.span(self, release: Release) -> Span {
 // Where a call leads, if that's not to its callee in good order. The numbers are image offsets.
 pub type Fault = outside_image | other_bytes(Size) | broken_callee(Size)
 
-// A look-alike is taken for unrelated code that has the function's bytes by chance. `call` is just
-// the first of the calls that are broken.
+// A look-alike is taken for unrelated code that has the function's bytes by chance. `call` is the
+// one that's blamed, which is the nearest to going astray.
 pub data BrokenMatch { placement: Placement, call: Call, fault: Fault, is_look_alike: Bool }
 
 // A function with this many unpatched bytes isn't taken to match by chance.
@@ -163,9 +165,11 @@ spec fn is_nearest(
     }
 }
 
+spec data Distance { calls: Int }
+
 pub spec fn is_blamed(release: Release, image: Image, caller: Placement, call: Call) -> Bool {
   opaque
-  any further: Int { is_nearest(release, image, caller, call, further) }
+  any further: Distance { is_nearest(release, image, caller, call, further.calls) }
 }
 
 spec fn joins(release: Release, image: Image, caller: Placement, callee: Placement) -> Bool {
@@ -218,7 +222,7 @@ pub fn check(release: Release, image: Image, matches: [Placement]) -> Checked {
 
   claim every broken in result.broken { is_blamed(release, image, broken.placement, broken.call) }
 
-  sound = sound_placements(release, image, matches)
+  Sifted { sound, blamed } = sift(release, image, matches)
   joined = joined_matches(release, image, matches, sound)
   var confirmed = List<Placement>(), broken = List<BrokenMatch>()
   for placement in matches {
@@ -226,11 +230,12 @@ pub fn check(release: Release, image: Image, matches: [Placement]) -> Checked {
       done.is_look_alike == looks_alike(release, image, matches, done.placement)
     }
 
+    invariant every done in broken { is_blamed(release, image, done.placement, done.call) }
+
     if sound.has(placement) {
       confirmed.push(placement)
     } else {
-      call = first_stray_call(release, image, placement, sound)
-        else panic("a match is only dropped for one of its calls")
+      call = blamed.get(placement) else panic("a match is only dropped for one of its calls")
       prove joined.has(placement) == is_joined(release, image, matches, placement)
       broken.push(BrokenMatch {
         placement,
@@ -256,7 +261,7 @@ pub fn Checked.confirm_more(edit self, release: Release, image: Image, further: 
   claim identical(@broken, old @broken)
 
   if further.is_empty() { return }
-  sound = sound_placements(release, image, further)
+  sound = sift(release, image, further).sound
   @confirmed.append(further.filter(placement => sound.has(placement)))
   @helpers = helpers_of(release, image, @confirmed)
 }
@@ -325,13 +330,18 @@ fn may_be_chance(release: Release, image: Image, placement: Placement) -> Bool {
     and function.calls.all(call => destination(image, placement.start, call) is not none)
 }
 
-// Of the matches and the functions that they lead to, returns those whose calls all hold.
-fn sound_placements(release: Release, image: Image, matches: [Placement]) -> Set<Placement> {
+// `sound` has the functions whose calls all hold, and `blamed` has a call for each of the others.
+data Sifted { sound: Set<Placement>, blamed: Map<Placement, Call> }
+
+// Sorts out the matches and the functions that they lead to.
+fn sift(release: Release, image: Image, matches: [Placement]) -> Sifted {
   proved require every placement in matches { is_in_image(release, image, placement) }
-  claim is_closed(release, image, result)
+  claim is_closed(release, image, result.sound)
   claim every placement in matches {
-    result.has(placement) == calls_hold(release, image, placement)
+    result.sound.has(placement) == calls_hold(release, image, placement)
   }
+
+  claim every caller, call in result.blamed { is_blamed(release, image, caller, call) }
 
   drop_broken(release, image, follow_calls(release, image, matches))
 }
@@ -442,37 +452,121 @@ fn follow_calls(release: Release, image: Image, matches: [Placement]) -> Set<Pla
   reached
 }
 
-// Drops the placements that have a stray call, then their callers, and so on. Working by
-// elimination lets functions that call each other in a cycle stand together.
-fn drop_broken(release: Release, image: Image, take sound: Set<Placement>) -> Set<Placement> {
-  proved require every placement in sound { is_followed(release, image, placement, sound) }
-  claim every placement in result { (old sound).has(placement) }
-  claim every placement in result { calls_stay_in(release, image, placement, result) }
-  claim every placement in old sound {
-    if calls_hold(release, image, placement) { result.has(placement) }
+// Drops the placements that have a call that goes astray, then their callers, and so on. Working by
+// elimination lets functions that call each other in a cycle stand together. A round's calls are
+// all blamed before any of its placements is dropped, so blame only leads to an earlier round.
+fn drop_broken(release: Release, image: Image, reached: Set<Placement>) -> Sifted {
+  proved require every placement in reached {
+    is_in_image(release, image, placement) and is_followed(release, image, placement, reached)
   }
 
-  callers = callers_of(release, image, sound)
-  var pending = sound.keys()
-  while pending.pop() is some(placement) {
-    invariant every kept in sound { (old sound).has(kept) }
+  claim every placement in result.sound { reached.has(placement) }
+  claim every placement in result.sound { calls_stay_in(release, image, placement, result.sound) }
+  claim every placement in reached {
+    if calls_hold(release, image, placement) { result.sound.has(placement) }
+  }
+
+  claim every caller, call in result.blamed { is_blamed(release, image, caller, call) }
+
+  callers = callers_of(release, image, reached)
+  var sound = copy reached, suspects = copy reached, blamed = Map<Placement, Call>()
+  spec var round = 0
+  while not suspects.is_empty() {
+    invariant round >= 0 and are_left(release, image, reached, sound, round)
     invariant every kept in sound {
-      pending.has(kept) or calls_stay_in(release, image, kept, sound)
+      suspects.has(kept) or calls_stay_in(release, image, kept, sound)
     }
 
-    invariant every reached in old sound {
-      if calls_hold(release, image, reached) { sound.has(reached) }
+    invariant every placement in reached {
+      if calls_hold(release, image, placement) { sound.has(placement) }
     }
 
-    if sound.has(placement) and first_stray_call(release, image, placement, sound) is not none {
-      proof holding_calls_stay(release, image, placement, old sound, sound)
+    invariant every caller, call in blamed { is_blamed(release, image, caller, call) }
+
+    dropped = first_stray_calls(release, image, suspects, sound)
+    prove every caller, call in dropped {
+      is_blamed(release, image, caller, call) and not calls_hold(release, image, caller)
+    } by {
+      first_stray_is_blamed(release, image, reached, sound, round, caller, call)
+      holding_calls_stay(release, image, caller, reached, sound)
+    }
+
+    prove every caller in reached {
+      (sound.has(caller) and not dropped.has(caller))
+        == not breaks_within(release, image, caller, round)
+    } by {
+      next_round(release, image, reached, sound, round, caller)
+    }
+
+    prove every kept in sound {
+      dropped.has(kept) or calls_stay_in(release, image, kept, sound)
+    }
+
+    spec before = sound
+    suspects = Set()
+    for placement, call in dropped {
+      invariant every other: Placement {
+        sound.has(other) == (before.has(other) and (not dropped.has(other) or _rest.has(other)))
+      }
+
+      invariant every callee, listed in callers {
+        if dropped.has(callee) and not _rest.has(callee) {
+          every caller in listed { suspects.has(caller) }
+        }
+      }
+
+      invariant every caller, done in blamed { is_blamed(release, image, caller, done) }
 
       _ = sound.swap_remove(placement)
-      if callers.get(placement) is some(affected) { pending.extend(affected) }
+      blamed[placement] = call
+      if callers.get(placement) is some(affected) { suspects.extend(affected) }
     }
+
+    prove every kept in sound {
+      suspects.has(kept) or calls_stay_in(release, image, kept, sound)
+    } by {
+      prove calls_stay_in(release, image, kept, before)
+      prove every call in calls_of(release, kept) {
+        every callee in before {
+          if leads_to(image, kept, call, callee) { sound.has(callee) or suspects.has(kept) }
+        }
+      }
+    }
+
+    spec round += 1
   }
 
-  sound
+  Sifted { sound, blamed }
+}
+
+// These are the placements that are left after that many rounds.
+spec fn are_left(
+  release: Release,
+  image: Image,
+  reached: Set<Placement>,
+  sound: Set<Placement>,
+  rounds: Int,
+) -> Bool {
+  every placement: Placement {
+    sound.has(placement)
+      == (reached.has(placement) and not breaks_within(release, image, placement, rounds - 1))
+  }
+}
+
+spec fn stays_in(image: Image, caller: Placement, call: Call, sound: Set<Placement>) -> Bool {
+  any callee in sound { leads_to(image, caller, call, callee) }
+}
+
+spec fn is_first_stray(
+  release: Release,
+  image: Image,
+  caller: Placement,
+  call: Call,
+  sound: Set<Placement>,
+) -> Bool {
+  not stays_in(image, caller, call, sound) and any i, own in calls_of(release, caller) {
+    own == call and every j in 0..i { stays_in(image, caller, calls_of(release, caller)[j], sound) }
+  }
 }
 
 // A function whose calls hold is never the first such one to be dropped.
@@ -517,6 +611,31 @@ fn callers_of(
   callers
 }
 
+// For each suspect that's still sound, returns its first call that leads to nothing sound, if any.
+fn first_stray_calls(
+  release: Release,
+  image: Image,
+  suspects: Set<Placement>,
+  sound: Set<Placement>,
+) -> Map<Placement, Call> {
+  claim every caller, call in result { is_first_stray(release, image, caller, call, sound) }
+  claim every caller: Placement {
+    result.has(caller)
+      == (suspects.has(caller)
+        and sound.has(caller)
+        and not calls_stay_in(release, image, caller, sound))
+  }
+
+  var strays = Map<Placement, Call>()
+  for caller in suspects {
+    if sound.has(caller) and first_stray_call(release, image, caller, sound) is some(call) {
+      strays[caller] = call
+    }
+  }
+
+  strays
+}
+
 fn first_stray_call(
   release: Release,
   image: Image,
@@ -524,6 +643,7 @@ fn first_stray_call(
   sound: Set<Placement>,
 ) -> Call? {
   claim (result is none) == calls_stay_in(release, image, caller, sound)
+  claim if result is some(call) { is_first_stray(release, image, caller, call, sound) }
 
   for call in release.functions[caller.function].calls {
     callee = destination(image, caller.start, call) else return call

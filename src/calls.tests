@@ -77,6 +77,14 @@ test "a match isn't a look-alike if a later call leads outside the image" {
   expect look_alikes(forked, [0xaa, 2, 0], [at(0, 0)]) == [false]
 }
 
+test "of calls that are equally near, the first in the file is blamed, whatever its offset" {
+  forked = chain.replace("aa 00", "aa 00 00\ncall 2 rel8 c")
+  expect checked(forked, [0xaa, 0, 0], [at(0, 0)]).broken[0].call.offset == 2
+
+  twice = chain.replace("aa 00", "aa 00 00\ncall 2 rel8 b")
+  expect checked(twice, [0xaa, 2, 3, 0xbb, 0, 0xbb, 0], [at(0, 0)]).broken[0].call.offset == 2
+}
+
 test "each encoding leads back to the address that a linker stored" (
   caller: u8,
   callee: u8,

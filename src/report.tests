@@ -114,6 +114,17 @@ test "a modified release is doubtful, and isn't a fit" {
     """
 }
 
+test "the call that's nearest to going astray is blamed, even through short functions" {
+  // g is two calls from the changed function, and h is one.
+  report = report_on("top\u{2}\u{3}g\u{1}h\u{1}EDIT", [("x 1", "f=top>g>h g=g>h h=h>l l=leaf")])
+  expect report.text.ends_with("its call to h leads to 0x0007, whose own calls don't fit\n")
+}
+
+test "a call that leaves the image is blamed before one whose callee is broken" {
+  report = report_on("top\u{2}~g\u{1}EDIT", [("x 1", "f=top>g>l g=g>l l=leaf")])
+  expect report.text.contains("f  CONFLICT: its call to l leads outside the image\n")
+}
+
 test "a look-alike and a conflict may have the same bytes" {
   report = report_on("top\u{1}mid\u{1}EDIT", [("x 1", "f=top>g g=mid>h h=leaf alias=mid>h")])
   expect report.text == """

@@ -116,6 +116,22 @@ def long_chain():
     assert sum("CONFLICT" in line for line in run("a broken chain", image, paths, 1)) == count - 1
 
 
+def broken_cycles():
+    """Each function calls the one before it and then the next, and the first calls them all."""
+    count = 100_000
+    functions = [(rng.randbytes(32), [i - 1, i + 1]) for i in range(count)]
+    functions[0] = (rng.randbytes(32), range(count))
+    functions.append((rng.randbytes(32), []))
+    image, paths = bytearray(), [write_release("cycles", 1, functions)]
+    link(image, functions, range(count + 1))
+    image[-1] ^= 1
+    rows = [line.split() for line in run("broken cycles", image, paths, 1, timeout=60)[5:]]
+    blamed = {row[1]: row[6] for row in rows}
+    # f1 is nearer by way of f0, and so on up to the middle.
+    expected = {f"f{i}": f"f{i - 1 if i < count // 2 else i + 1}" for i in range(count)}
+    assert blamed == expected | {"f0": f"f{count - 1}"}
+
+
 def many_look_alikes():
     """A wrapper's bytes are all over the program's own code, and don't hide its library."""
     count = 100_000
@@ -213,6 +229,7 @@ def related_releases():
 many_releases()
 long_filed_list()
 long_chain()
+broken_cycles()
 many_look_alikes()
 many_warnings()
 blank_function()
