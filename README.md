@@ -285,6 +285,8 @@ Proved about matches:
   distance plus the addend leads to its function, however far away that is.
 - A broken match is a look-alike exactly when it meets the three conditions in "Chance matches".
   Otherwise it's a conflict, unless it lies within a surviving function or several that overlap.
+- Each broken match is blamed on the call that "Reading the report" describes. Unless that call goes
+  astray, the same rule picks a call of the function that it leads to, which is one call nearer.
 - A release's evidence is exactly its surviving functions. Those that overlap are one piece of
   evidence, which their releases share, and those that only touch are separate.
 
@@ -348,7 +350,8 @@ Only tested:
 - Telling that an image begins as a candidate does. It's proved that no image is searched without
   passing that check.
 - Turning the sections and rows into text, their order, the names in them, and the first line.
-- The rows of short functions, look-alikes and conflicts, and that there are no further rows.
+- The rows of short functions, look-alikes and conflicts, including the words for a blamed call, and
+  that there are no further rows.
 - Which of the last three headings a release is under, their lines, and the reasons that are given.
 - The words and the order of the warnings, and that one that can't be written changes nothing.
 - Turning the list into CSV, its order, `finding` and `bytes`, and that no release has two rows.

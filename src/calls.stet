@@ -165,11 +165,56 @@ spec fn is_nearest(
     }
 }
 
-spec data Distance { calls: Int }
+// A count of calls, with no limit on its size.
+pub spec data Distance { calls: Int }
 
 pub spec fn is_blamed(release: Release, image: Image, caller: Placement, call: Call) -> Bool {
   opaque
   any further: Distance { is_nearest(release, image, caller, call, further.calls) }
+}
+
+// A blamed call either goes astray, or leads to a function that has a blamed call too. That one is
+// nearer to going astray, so following them always ends.
+pub proof fn blame_leads_nearer(
+  release: Release,
+  image: Image,
+  caller: Placement,
+  call: Call,
+  callee: Placement,
+  further: Distance,
+) {
+  require is_nearest(release, image, caller, call, further.calls)
+  require leads_to(image, caller, call, callee), is_in_image(release, image, callee)
+  claim further.calls > 0
+  claim any next in calls_of(release, callee) {
+    is_nearest(release, image, callee, next, further.calls - 1)
+  }
+
+  claim every next in calls_of(release, callee) {
+    every other: Distance {
+      if is_nearest(release, image, callee, next, other.calls) { other.calls == further.calls - 1 }
+    }
+  }
+
+  prove breaks_within(release, image, callee, further.calls - 1)
+  prove not strays_within(release, image, caller, call, further.calls - 1)
+  prove not breaks_within(release, image, callee, further.calls - 2)
+
+  nearest_exists(release, image, callee, further.calls - 1, calls_of(release, callee).size)
+  prove every other: Distance {
+    if breaks_within(release, image, callee, other.calls)
+        and not breaks_within(release, image, callee, other.calls - 1) {
+      other.calls == further.calls - 1
+    }
+  } by {
+    if other.calls < further.calls - 1 {
+      stays_broken(release, image, callee, other.calls, further.calls - 2)
+    }
+
+    if other.calls > further.calls - 1 {
+      stays_broken(release, image, callee, further.calls - 1, other.calls - 1)
+    }
+  }
 }
 
 spec fn joins(release: Release, image: Image, caller: Placement, callee: Placement) -> Bool {

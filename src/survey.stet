@@ -1,6 +1,6 @@
 // Runs the search and the call check for every candidate, and gathers the matches into evidence.
 import ./calls {
-  BrokenMatch, Checked, Image, Placement, are_joined, calls_hold, end_of, is_in_image,
+  BrokenMatch, Checked, Image, Placement, are_joined, calls_hold, end_of, is_blamed, is_in_image,
   is_small_and_local,
 }
 import ./objects { Function, Release }
@@ -76,7 +76,7 @@ pub spec fn is_counterpart(
     }
 }
 
-// Every match whose calls don't hold is there, and no other.
+// Every match whose calls don't hold is there with the right call blamed, and no other match is.
 spec fn are_broken_of(all: [BrokenMatch], release: Release, image: Image, min_bytes: Int) -> Bool {
   (every found: Placement {
     (any broken in all { broken.placement == found })
@@ -84,6 +84,7 @@ spec fn are_broken_of(all: [BrokenMatch], release: Release, image: Image, min_by
   })
     and every broken in all {
       broken.is_look_alike == looks_alike(release, image, min_bytes, broken.placement)
+        and is_blamed(release, image, broken.placement, broken.call)
     }
 }
 

@@ -73,3 +73,21 @@ proof fn stays_broken(release: Release, image: Image, caller: Placement, near: I
     }
   }
 }
+
+proof fn nearest_exists(
+  release: Release,
+  image: Image,
+  caller: Placement,
+  further: Int,
+  count: Int,
+) {
+  spec all = calls_of(release, caller)
+
+  require 0 <= count <= all.size, not breaks_within(release, image, caller, further - 1)
+  decreases count
+
+  claim (every j in 0..count { not strays_within(release, image, caller, all[j], further) })
+    or any call in all { is_nearest(release, image, caller, call, further) }
+
+  if count > 0 { nearest_exists(release, image, caller, further, count - 1) }
+}
