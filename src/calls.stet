@@ -197,8 +197,6 @@ pub proof fn blame_leads_nearer(
   }
 
   prove breaks_within(release, image, callee, further.calls - 1)
-  prove not strays_within(release, image, caller, call, further.calls - 1)
-  prove not breaks_within(release, image, callee, further.calls - 2)
 
   nearest_exists(release, image, callee, further.calls - 1, calls_of(release, callee).size)
   prove every other: Distance {
@@ -211,6 +209,7 @@ pub proof fn blame_leads_nearer(
       stays_broken(release, image, callee, other.calls, further.calls - 2)
     }
 
+    // Nor can it be farther, since the callee already breaks at this distance.
     if other.calls > further.calls - 1 {
       stays_broken(release, image, callee, further.calls - 1, other.calls - 1)
     }

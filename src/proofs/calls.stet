@@ -34,8 +34,6 @@ proof fn first_stray_is_blamed(
   claim is_blamed(release, image, caller, call)
 
   leaving_is_straying(release, image, reached, sound, round, caller)
-  further = Distance { calls: round }
-  prove is_nearest(release, image, caller, call, further.calls)
 }
 
 proof fn next_round(
@@ -52,7 +50,6 @@ proof fn next_round(
   claim (sound.has(caller) and calls_stay_in(release, image, caller, sound))
     != breaks_within(release, image, caller, round)
 
-  leaving_is_straying(release, image, reached, sound, round, caller)
   stays_broken(release, image, caller, round - 1, round)
 }
 

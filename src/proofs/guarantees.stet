@@ -79,7 +79,6 @@ proof fn exclusive_region_is_unshared(survey: Survey, index: Size, region: Size)
       }
     }
   } by {
-    prove not survey.lineup.footprints[other].evidence.has(region)
     prove every at: Size {
       if survey.regions.spans[region].start <= at < survey.regions.spans[region].end {
         not explains(survey, other, at)
@@ -135,7 +134,6 @@ proof fn unexplained_damage_is_a_conflict(survey: Survey, index: Size, found: Pl
 
   span = Span { start: found.start, end: end(survey, index, found) }
   read_conflict(survey, index, span)
-  prove survey.lineup.footprints[index].conflicts.has(span)
 }
 
 // A function in the range of a surviving one of its library is a counterpart, or else its release
