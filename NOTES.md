@@ -53,7 +53,7 @@ None.
   two that only touch, or that reaches past them, keeps its row and isn't named after "also in".
 - A release with a conflict is only ruled out by one that has the same conflict.
 - A short function whose calls don't hold is never a counterpart, a conflict or a look-alike.
-- Of two calls, the "first in the candidate" is the one whose `call` line is first, whatever its offset.
+- The call that's "first in the candidate" is the one whose line comes first, whatever its offset.
 - A function may be in the image more than once, and a call may lead to any copy.
 - A candidate file has no checksum, so "damaged" means cut short or not in the format.
 - Only ASCII white space separates words, so a no-break space and a `#` after it stay in a name. A

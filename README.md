@@ -38,8 +38,9 @@ stops just before its second offset.
 The exit code is 0 if a release fits, 1 if none does, 2 for a bad argument or file, and 3 if the
 report couldn't be written. With `--declared`, 0 and 1 say whether the check passes.
 
-The image comes first. It's refused if it's empty, or if it begins as a candidate does, with `lobj 1`
-as its first line after any byte-order mark, blank lines and comments. The file's name doesn't matter.
+The image comes first. It's refused if it's empty, or if it begins as a candidate does, with `lobj
+1` as its first line after any byte-order mark, blank lines and comments. The file's name doesn't
+matter.
 
 **A compressed or hex-text image isn't decoded, so its libraries are missed,** and a check may pass
 without them. Turn it into the plain binary first.
@@ -67,17 +68,18 @@ release can rule out another too.
 To rule out another release, a release needs a further piece of evidence that no other library has.
 The exception is a bundle, such as an SDK that contains the library. A release of another library,
 whatever its verdict, *bundles* a release if its evidence has every byte of that one's, and it then
-doesn't count against that piece. So a bundled release can rule out others, although it's only
-`possible` itself. That has two limits:
+doesn't count against that piece. So a bundled release can rule out others, although its evidence
+only makes it `possible`. That has two limits:
 
 - A partial bundle can leave several releases listed. Any other library's release that has the
   piece, and isn't a whole bundle, still counts against it.
 - A separate copy of another release is ruled out, if the bundled release wholly explains it.
 
-A call goes *astray* if it leads outside the image or to other code. The report blames a broken match
-on its call that goes astray, or if none does, on the one that reaches such a call through the fewest
-further calls. On a tie, it takes the first in the candidate. So following the blamed calls always
-ends at one that goes astray, although a function that's too short to be searched for has no row.
+A call goes *astray* if it leads outside the image or to other code. The report blames a broken
+match on its call that goes astray, or if none does, on the one that reaches such a call through the
+fewest further calls. On a tie, it takes the first in the candidate. So following the blamed calls
+always ends at one that goes astray, although a function that's too short to be searched for has no
+row.
 
 Calls between libraries aren't checked, since the library that's called may not be a candidate.
 
@@ -293,7 +295,7 @@ Proved about matches:
 Proved about verdicts:
 - A release is listed exactly when it has evidence or a conflict, and no other release of its
   library beats it. To beat it, a release needs all of its evidence's bytes, all of its conflicts,
-  and a further piece of evidence that no other library has, apart from releases that bundle it.
+  and a further piece of evidence that no other library has, apart from the winner's bundles.
 - A listed release is doubtful exactly when it has a conflict. Otherwise it's identified if it has
   evidence that no other listed release has, possible if other libraries have all of its evidence,
   and ambiguous in the remaining case.
