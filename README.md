@@ -73,7 +73,8 @@ only makes it `possible`. That has two limits:
 
 - A partial bundle can leave several releases listed. Any other library's release that has the
   piece, and isn't a whole bundle, still counts against it.
-- A separate copy of another release is ruled out, if the bundled release wholly explains it.
+- A separate copy of another release is ruled out, if the bundled release wholly explains it. A
+  check then disputes that copy, although it was shipped.
 
 A call goes *astray* if it leads outside the image or to other code. The report blames a broken
 match on its call that goes astray, or if none does, on the one that reaches such a call through the

@@ -147,6 +147,29 @@ fn row_of(section: Str, function: Placed) -> Str? {
 
 const every_release: [ReleaseIndex; 6] = [0, 1, 2, 3, 4, 5]
 
+fn evidence_ranges(section: Str) -> Set<Text> {
+  rows = section.lines().filter(line => line.contains("  only in ") or line.contains("  also in "))
+  Set.of(rows.map(row => copy row.trim().cut(' ').0))
+}
+
+// Returns the release, unless it's ruled out as a separate copy that a bundled release wholly
+// explains. Then it returns the bundled one.
+fn stand_in(found: Report, placed: [Placed], release: ReleaseIndex) -> ReleaseIndex {
+  if not section_of(found, release).is_empty() { return release }
+  own = placed.filter(function => function.release == release)
+  bundled = every_release.first_where(rival => {
+    section = section_of(found, rival)
+    rival / 3 == release / 3
+      and own.all(function => row_of(section, function) is not none)
+      and every_release.any(bundle => {
+        bundle / 3 != release / 3
+          and evidence_ranges(section_of(found, bundle)).has_all(evidence_ranges(section))
+      })
+  })
+
+  bundled else release
+}
+
 test "what was linked is listed, and shared code is never one release's own" (
   programs: [Program; 4],
 ) {
@@ -159,8 +182,9 @@ test "what was linked is listed, and shared code is never one release's own" (
       library = every_release.filter(release => release / 3 == function.release / 3)
       expect library.any(release => row_of(section_of(found, release), function) is not none)
 
-      // Only another copy of its library in the program can hide a release that was linked.
-      section = section_of(found, function.release)
+      // Only another copy of its library in the program, or a bundled release of it, can hide a
+      // release that was linked.
+      section = section_of(found, stand_in(found, placed, function.release))
       if program.units.count(unit => library.has(unit.release)) == 1 {
         expect row_of(section, function) is not none
       }
@@ -280,7 +304,9 @@ test "what was linked passes, and nothing passes that lacks a function that was 
     units = drawn.units.sorted_by(unit => unit.release).chunks_by(unit => unit.release / 3)
     program = Program { ..drawn, units: units.map(copies => copies[0]) }
     (image, placed) = program.link()
-    expect program.passes(image, every_release, placed.map(function => function.release))
+    found = program.report(image, every_release)
+    linked = placed.map(function => stand_in(found, placed, function.release))
+    expect program.passes(image, every_release, linked)
     if program.passes(image, every_release, declared) {
       expect placed.all(function => declared.any(release => {
         program.source(release).any(body => body.fixed_code() == function.body.fixed_code())

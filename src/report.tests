@@ -74,6 +74,17 @@ test "releases that differ only in functions that were stripped are listed toget
     """)
 }
 
+test "a separate copy that a bundled release wholly explains is ruled out" {
+  // The program has sdk 1 and then x 1, but sdk 1 with two copies of `sum` has the same bytes.
+  candidates = [("sdk 1", "b=boot f=new g=sum"), ("x 1", "f=old g=sum"), ("x 2", "f=new g=sum")]
+  report = report_on("bootnewsum.sum", candidates)
+  expect report.text.contains("x 2: possible")
+  expect report.text.ends_with("x 1: x 2 explains the same bytes, and also f at 0x0004..0x0007\n")
+
+  // With a function of its own, the copy is listed.
+  expect report_on("bootnewsum.sumold", candidates).text.contains("x 1: identified")
+}
+
 test "a shared function is shown as shared, even if only one release's calls hold" {
   expect report_on("top\u{1}2", [("x 1", "f=top>v v=1"), ("x 2", "f=top>v v=2")]) == fits("""
     x 2: identified
