@@ -1093,3 +1093,106 @@ test "in a cycle, the blamed calls lead to the one that goes astray" with scenar
       0x0022..0x0044  odd   CONFLICT: its call to visit leads to other code at 0x0044
     """)
 }
+
+test "abs32 and abs64 calls reach a short function, with --base and an addend" with scenarios {
+  (put, get, stub) = (code("put", 32), code("get", 32), code("lock", 12))
+  library = function("put", put)
+    + "bytes 00000000\ncall 32 abs32 lock\n"
+    + function("get", get)
+    + "bytes 0000000000000000\ncall 32 abs64 lock 2\n"
+    + function("lock", stub)
+  image = "{put}\u{5c}{"\u{0}".repeat(3)}{get}\u{5e}{"\u{0}".repeat(7)}{stub}"
+  expected = """
+    Searched 88 bytes, loaded at 0x10, for 1 release. Ranges are offsets in the image.
+
+    ringlog 2.0: identified
+      0x0000..0x0024  put   only in this release
+      0x0024..0x004c  get   only in this release
+      0x004c..0x0058  lock  called, but too short to count
+
+    """
+  expect run_on(image, [("ringlog 2.0", library)], "--base 16")
+    == CommandResult { stdout: expected }
+}
+
+test "where a call leads can identify a release whose bytes are all shared" with scenarios {
+  (run, fast, safe) = (code("run", 32), code("fast", 32), code("safe", 32))
+  callees = function("fast", fast) + function("safe", safe)
+  candidates = [
+    ("db 1", function("run", run, ["fast"]) + callees),
+    ("db 2", function("run", run, ["safe"]) + callees),
+  ]
+  expect search("{run}\u{21}{fast}{safe}", candidates) == fit("""
+    db 2: identified
+      0x0000..0x0021  run   also in db 1
+      0x0021..0x0041  fast  also in db 1
+      0x0041..0x0061  safe  also in db 1
+
+    Ruled out
+      db 1: run at 0x0000..0x0021 matches, but its call to fast leads to other code at 0x0041
+    """)
+}
+
+test "with --only, code is shared whatever another library calls it" with scenarios {
+  put = code("put", 32)
+  candidates = [
+    ("hash 1", function("sha", sha) + function("md5", code("md5", 32))),
+    ("ringlog 2.0", function("put", put) + function("digest", sha)),
+  ]
+  expect search("{put}{sha}", candidates, "--only hash") == fit("""
+    hash 1: possible (other libraries have all of these functions too)
+      0x0020..0x0040  sha  also in ringlog 2.0
+    """)
+}
+
+test "a doubtful release can get a declared one disputed" with scenarios {
+  (short_pack, stop) = (code("pack", 32), code("stop", 32))
+  newer = function("crc", crc)
+    + function("pack", short_pack)
+    + function("stop", stop, ["close"])
+    + function("close", close, ["free"])
+    + function("free", free)
+  candidates = [("zpack 1.0", function("crc", crc)), ("zpack 1.1", newer)]
+  expect declare("{crc}{short_pack}{stop}\u{1}{close}\u{1}{app}", candidates, "zpack,1.0\n")
+    == failed("""
+      zpack,1.1,doubtful,1,64,undeclared,0x0000..0x0040
+      zpack,1.0,ruled out,,,disputed,
+      """)
+}
+
+test "the blamed call may be just the first step, and on a tie it's the first line's"
+    with scenarios {
+  walk = code("walk", 32)
+  tree = function("walk", walk)
+    + "bytes 0000\ncall 33 rel8 right\ncall 32 rel8 left\n"
+    + function("left", "<l", ["free"])
+    + function("right", "<r", ["free"])
+    + function("free", free)
+  expect search("{walk}\u{2}\u{4}<l\u{4}<r\u{1}{app}", [("tree 1", tree)]) == no_fit("""
+    Ruled out
+      tree 1: walk at 0x0000..0x0022 matches, but its call to right leads to 0x0025, whose own calls don't fit
+    """)
+}
+
+test "a true filing is disputed if another library's bundled release explains it" with scenarios {
+  // The program has sdk 1, and then its own copy of zpack 1.0's crc.
+  (boot, short_pack) = (code("boot", 32), code("pack", 32))
+  bundled = function("crc", crc) + function("pack", short_pack)
+  candidates = [
+    ("sdk 1", function("boot", boot) + bundled),
+    ("zpack 1.0", function("crc", crc) + function("pack", code("oldpack", 32))),
+    ("zpack 1.1", bundled),
+  ]
+  expect declare("{boot}{crc}{short_pack}{app}{crc}", candidates, "sdk,1\nzpack,1.0\n")
+    == failed("""
+      sdk,1,identified,1,128,confirmed,
+      zpack,1.1,possible,2,96,covered,
+      zpack,1.0,ruled out,,,disputed,
+      """)
+}
+
+test "two files for one release are refused before the filed list is read" with scenarios {
+  release = ("zpack 1.0", function("crc", crc))
+  expect run_on(crc, [release, release], "--declared filed.csv", "library\nzpack\n")
+    == refusal("0.lobj and 1.lobj both say that they are zpack 1.0")
+}
