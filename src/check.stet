@@ -1,14 +1,11 @@
 // Checks the releases that were declared against those that the image has.
-import ./calls { Image }
 import ./filing { Name }
 import ./list { Entry, csv_line, is_true_entry }
 import ./objects { Release }
 import ./patterns { Span }
-import ./report { Case, Standing, Warnings, are_warnings_of }
+import ./report { Case, Standing }
 import ./stretches { Coverage, covers }
-import ./survey { MinBytes, Survey }
-
-pub data Outcome { text: Text, passes: Bool, warnings: Warnings }
+import ./survey { Survey }
 
 pub table Check | passes: Bool {
   confirmed     | true
@@ -39,30 +36,11 @@ pub data ListedRow { entry: Entry, check: Check, unexplained: Span? }
 pub data UnlistedRow { name: Name, standing: Standing?, check: Check }
 pub data Comparison { listed: List<ListedRow>, unlisted: List<UnlistedRow> }
 
-pub fn write(
-  releases: [Release],
-  image: Image,
-  min_bytes: MinBytes,
-  declared: Set<Name>,
-) -> Outcome {
-  claim any Survey.new(candidates, searched, shortest) returned surveyed {
-    identical(candidates, releases)
-      and identical(searched, image)
-      and shortest == min_bytes
-      and are_warnings_of(result.warnings, surveyed, none)
-      and any compare(compared, names) returned found {
-        identical(compared.survey, surveyed)
-          and names == declared
-          and result.passes == found.passes()
-      }
-  }
-
-  case = Case.new(Survey.new(releases, image, min_bytes))
-  comparison = compare(case, declared)
+pub fn write(comparison: Comparison, surveyed: Survey) -> Text {
   var text = csv_line(list.header + ["check", "unexplained"])
   for row in comparison.listed {
     unexplained = row.unexplained.map(run => report.range(run)) else ""
-    text.add(csv_line(row.entry.fields(case.survey) + [row.check.name, unexplained]))
+    text.add(csv_line(row.entry.fields(surveyed) + [row.check.name, unexplained]))
   }
 
   for row in comparison.unlisted {
@@ -70,7 +48,7 @@ pub fn write(
     text.add(csv_line([row.name.library, row.name.release, verdict, "", "", row.check.name, ""]))
   }
 
-  Outcome { text, passes: comparison.passes(), warnings: case.warnings() }
+  text
 }
 
 pub fn Comparison.passes(self) -> Bool {

@@ -1,12 +1,10 @@
 // A toy linker for whole programs. Its two libraries share code, their functions make several
 // calls, and a program may hold any of their releases, even two of one library.
+import ./answers { Answer, answer }
 import ./calls { Image }
-import ./check
 import ./filing
-import ./list
 import ./model
 import ./objects { Call, Encoding, Function, Release }
-import ./report { Report }
 
 type Name = Int where 0 <= it < 4
 
@@ -114,12 +112,18 @@ fn Program.link(self) -> (List<u8>, List<Placed>) {
   (image, placed.filter(function => function.body.code is not :stub))
 }
 
-fn Program.report(self, image: [u8], given: [ReleaseIndex]) -> Report {
+// The report without its first line.
+fn report_of(releases: [Release], image: Image, only: Text?) -> Answer {
+  whole = answer(:report(only), releases, image, 3)
+  Answer { ..whole, text: whole.text.cut_text("\n\n").1 else panic("a report has a first line") }
+}
+
+fn Program.report(self, image: [u8], given: [ReleaseIndex]) -> Answer {
   releases = given.map(release => @candidate(release))
-  found = report.identify(releases, Image { bytes: image, base: @base }, 3)
+  found = report_of(releases, Image { bytes: image, base: @base }, none)
   expected = model.expected_outline(releases, image, @base, 3)
   expect model.outline(found.text) == expected
-  expect found.has_fit == not expected.has("No release fits.")
+  expect found.is_success == not expected.has("No release fits.")
 
   // A reason such as "p 0: p 1 explains the same bytes" names a listed release of that library.
   for line in found.text.lines().filter(line => line.contains(" explains the same bytes")) {
@@ -132,7 +136,7 @@ fn Program.report(self, image: [u8], given: [ReleaseIndex]) -> Report {
 }
 
 // The heading and the rows that a release is listed with. Versions are single digits.
-fn section_of(found: Report, release: ReleaseIndex) -> Text {
+fn section_of(found: Answer, release: ReleaseIndex) -> Text {
   sections = found.text.split_text("\n\n").filter(section => {
     section[0] is 'p' | 'q' and section.cut(':').0.contains(" {release}")
   })
@@ -154,7 +158,7 @@ fn evidence_ranges(section: Str) -> Set<Text> {
 
 // Returns the release, unless it's ruled out as a separate copy that a bundled release wholly
 // explains. Then it returns the bundled one.
-fn stand_in(found: Report, placed: [Placed], release: ReleaseIndex) -> ReleaseIndex {
+fn stand_in(found: Answer, placed: [Placed], release: ReleaseIndex) -> ReleaseIndex {
   if not section_of(found, release).is_empty() { return release }
   own = placed.filter(function => function.release == release)
   bundled = every_release.first_where(rival => {
@@ -176,7 +180,7 @@ test "what was linked is listed, and shared code is never one release's own" (
   for program in programs {
     (image, placed) = program.link()
     found = program.report(image, every_release)
-    expect found.has_fit == not placed.is_empty()
+    expect found.is_success == not placed.is_empty()
     expect not found.text.contains("doubtful")
     for function in placed {
       library = every_release.filter(release => release / 3 == function.release / 3)
@@ -236,7 +240,7 @@ test "a report on one library has each of its candidates once, and says what the
     whole = program.report(bytes, every_release)
     releases = every_release.map(release => program.candidate(release))
     for (library, versions) in [("p", "0 1 2"), ("q", "3 4 5")] {
-      alone = report.identify(releases, Image { bytes, base: program.base }, 3, library)
+      alone = report_of(releases, Image { bytes, base: program.base }, library)
       expect alone.text == model.cut_report(whole.text, library)
 
       // A heading or a line begins with its releases, as in "p 0 or 1: ambiguous".
@@ -251,7 +255,7 @@ test "a report on one library has each of its candidates once, and says what the
 
 // The releases of p that are on the list.
 fn Program.listed_of_p(self, image: [u8], releases: [Release]) -> List<Text> {
-  rows = list.write(releases, Image { bytes: image, base: @base }, 3, "p").text.lines()
+  rows = answer(:list("p"), releases, Image { bytes: image, base: @base }, 3).text.lines()
   rows[1..].map(row => copy row.split(',').list()[1]).sorted()
 }
 
@@ -281,9 +285,10 @@ fn Program.passes(self, image: [u8], given: [ReleaseIndex], declared: [ReleaseIn
   releases = given.map(release => @candidate(release))
   names = declared.map(release => (@candidate(release).library, "{release}"))
   filed = Set.of(names.map(((library, release)) => filing.Name { library, release }))
-  outcome = check.write(releases, Image { bytes: image, base: @base }, 3, filed)
-  expect (outcome.text, outcome.passes) == model.expected_check(releases, image, @base, 3, names)
-  outcome.passes
+  outcome = answer(:check(filed), releases, Image { bytes: image, base: @base }, 3)
+  expect (outcome.text, outcome.is_success)
+    == model.expected_check(releases, image, @base, 3, names)
+  outcome.is_success
 }
 
 test "a check agrees with the model, whatever is declared, missing or modified" (

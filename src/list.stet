@@ -1,35 +1,17 @@
 // Writes the report's listed releases as CSV.
-import ./calls { Image }
-import ./objects { Release }
-import ./report { Case, Warnings, are_warnings_of, is_in_scope }
-import ./survey { MinBytes, Survey }
+import ./report { Case, is_in_scope }
+import ./survey { Survey }
 import ./verdicts { Listing }
 
 // A listed release, by its index. `finding` is the number of its section in the report.
 pub data Entry { index: Size, listing: Listing, finding: Size }
 
-pub data Outcome { text: Text, has_fit: Bool, warnings: Warnings }
-
 pub const header: List<Text> = ["library", "release", "verdict", "finding", "bytes"]
 
-pub fn write(releases: [Release], image: Image, min_bytes: MinBytes, only: Str? = none) -> Outcome {
-  claim any Survey.new(candidates, searched, shortest) returned surveyed {
-    identical(candidates, releases)
-      and identical(searched, image)
-      and shortest == min_bytes
-      and are_warnings_of(result.warnings, surveyed, only)
-      and result.has_fit == any index in 0..releases.size {
-        is_in_scope(releases[index], only)
-          and surveyed.verdict(index) is :listed(:identified | :ambiguous | :possible)
-      }
-  }
-
-  case = Case.new(Survey.new(releases, image, min_bytes))
-  listed = entries(case, only)
+pub fn write(case: Case, only: Str?) -> Text {
   var text = csv_line(header)
-  for entry in listed { text.add(csv_line(entry.fields(case.survey))) }
-  has_fit = listed.any(entry => entry.listing is not :doubtful)
-  Outcome { text, has_fit, warnings: case.warnings(only) }
+  for entry in entries(case, only) { text.add(csv_line(entry.fields(case.survey))) }
+  text
 }
 
 pub spec fn is_true_entry(entry: Entry, surveyed: Survey) -> Bool {

@@ -1,16 +1,14 @@
 // libid IMAGE CANDIDATE...
 //
-// Reads the files and prints the report or the list. No other module uses a port.
+// Reads the files and prints the answer. No other module uses a port.
 import cli
 import io
 import system
+import ./answers { Answer, Question }
 import ./calls { Image }
-import ./check
 import ./filing { Name }
-import ./list
 import ./lobj
 import ./objects { Release }
-import ./report { Warnings }
 import ./survey { MinBytes }
 
 // Lists the library releases whose functions are in a linked image.
@@ -50,8 +48,18 @@ Address is FromText {
 
 data BadInput { message: Text }
 
-// What to print. It's a success if a release fits, or with --declared, if the check passes.
-data Answer { text: Text, is_success: Bool, warnings: Warnings = Map() }
+fn read_image(file: cli.File) -> List<u8> {
+  bytes = io.read(file.path())
+  if bytes.is_empty() {
+    fail BadInput { message: "the image {file.text()} is empty" }
+  }
+
+  if lobj.begins_as_candidate(bytes) {
+    fail BadInput { message: "{file.text()} is a candidate, but the image comes first" }
+  }
+
+  bytes
+}
 
 // Returns the releases in order, so that the report doesn't depend on the order of the arguments.
 fn read_candidates(files: [cli.File]) -> List<Release> {
@@ -85,38 +93,34 @@ fn read_declared(file: cli.File) -> Set<Name> {
   }
 }
 
+fn read_question(options: Options, releases: [Release]) -> Question {
+  claim if succeeds {
+    match result {
+      :report(only) => options.declared is none and not options.list and only == options.only
+      :list(only) => options.declared is none and options.list and only == options.only
+      :check(declared) => options.declared is not none
+        and any filing.parse(_) returned names { names == declared }
+    }
+  }
+
+  if options.declared is some(file) { return :check(read_declared(file)) }
+  if options.only is some(name) and not releases.any(release => release.library == name) {
+    fail BadInput { message: "no candidate has the library \"{name}\"" }
+  }
+
+  if options.list { :list(options.only) } else { :report(options.only) }
+}
+
 fn examine(options: Options) -> Answer {
-  claim if succeeds and options.declared is none and not options.list {
-    any report.identify(releases, image, min_bytes, only) returned found {
-      releases.size == options.candidates.size
+  claim if succeeds {
+    any answers.answer(question, releases, image, min_bytes) returned answer {
+      (any read_question(given, _) returned asked {
+        identical(given, options) and asked == question
+      })
+        and releases.size == options.candidates.size
         and image.base == options.base.value
         and min_bytes == options.min_bytes
-        and only == options.only
-        and result.is_success == found.has_fit
-        and result.warnings.size == 0
-        and result.text.ends_with(found.text)
-    }
-  }
-
-  claim if succeeds and options.declared is none and options.list {
-    any list.write(releases, image, min_bytes, only) returned found {
-      releases.size == options.candidates.size
-        and image.base == options.base.value
-        and min_bytes == options.min_bytes
-        and only == options.only
-        and result
-          == Answer { text: found.text, is_success: found.has_fit, warnings: found.warnings }
-    }
-  }
-
-  claim if succeeds and options.declared is not none {
-    any check.write(releases, image, min_bytes, declared) returned checked {
-      releases.size == options.candidates.size
-        and image.base == options.base.value
-        and min_bytes == options.min_bytes
-        and (any filing.parse(_) returned names { names == declared })
-        and result
-          == Answer { text: checked.text, is_success: checked.passes, warnings: checked.warnings }
+        and result == answer
     }
   }
 
@@ -135,37 +139,10 @@ fn examine(options: Options) -> Answer {
   // An empty image, as a failed copy leaves, never reads as "no outside code".
   claim before survey.Survey.new(_, image, _) { image.bytes.size > 0 }
 
-  bytes = io.read(options.image.path())
-  if bytes.is_empty() {
-    fail BadInput { message: "the image {options.image.text()} is empty" }
-  }
-
-  if lobj.begins_as_candidate(bytes) {
-    fail BadInput { message: "{options.image.text()} is a candidate, but the image comes first" }
-  }
-
+  bytes = read_image(options.image)
   releases = read_candidates(options.candidates)
-  loaded = Image { bytes, base: options.base.value }
-  if options.declared is some(file) {
-    checked = check.write(releases, loaded, options.min_bytes, read_declared(file))
-    return Answer { text: checked.text, is_success: checked.passes, warnings: checked.warnings }
-  }
-
-  if options.only is some(name) and not releases.any(release => release.library == name) {
-    fail BadInput { message: "no candidate has the library \"{name}\"" }
-  }
-
-  if options.list {
-    listed = list.write(releases, loaded, options.min_bytes, options.only)
-    return Answer { text: listed.text, is_success: listed.has_fit, warnings: listed.warnings }
-  }
-
-  found = report.identify(releases, loaded, options.min_bytes, options.only)
-  count = releases.count(release => release.is_asked_about(options.only))
-  heading = "Searched {bytes.size.with_noun("byte", "bytes")}, loaded at {options.base}, for "
-    + "{count.with_noun("release", "releases")}{report.of_library(options.only)}. "
-    + "Ranges are offsets in the image.\n\n"
-  Answer { text: heading + found.text, is_success: found.has_fit }
+  question = read_question(options, releases)
+  answers.answer(question, releases, Image { bytes, base: options.base.value }, options.min_bytes)
 }
 
 fn main() -> u8 {
@@ -174,13 +151,13 @@ fn main() -> u8 {
     io.read never failed
       and lobj.parse never failed
       and filing.parse never failed
-      and last examine returned found
-      and text == found.text.bytes
+      and last examine returned answer
+      and text == answer.text.bytes
   }
 
   // A list is never printed without its warnings.
   claim before io.write_stdout(_) {
-    last examine returned found and io.print_error.calls.size == found.warnings.size
+    last examine returned answer and io.print_error.calls.size == answer.warnings.size
   }
 
   // Once the arguments are accepted, the exit code is as README.md says.
@@ -189,10 +166,10 @@ fn main() -> u8 {
   claim if examine failed _ { result == 2 }
   claim if io.write_stdout failed _ { result == 3 }
   claim (not io.write_stdout returned _)
-    or (last examine returned found and result == if found.is_success { 0 } else { 1 })
+    or (last examine returned answer and result == if answer.is_success { 0 } else { 1 })
 
   options = cli.read<Options>("libid") catch e { return cli.report(e) }
-  found = examine(options) catch e {
+  answer = examine(options) catch e {
     return match e {
       io.Error(problem) => io.report(2, "libid: {problem}")
       BadInput(bad) => io.report(2, "libid: {system.unquoted_line(bad.message)}")
@@ -200,11 +177,11 @@ fn main() -> u8 {
   }
 
   // A warning that can't be written changes neither the list nor the exit code.
-  for _, line in found.warnings { io.print_error("libid: warning: not listed: {line}") }
+  for _, line in answer.warnings { io.print_error("libid: warning: not listed: {line}") }
 
-  io.write_stdout(found.text) catch e {
+  io.write_stdout(answer.text) catch e {
     return io.report(3, "libid: the report is incomplete: {e}")
   }
 
-  if found.is_success { 0 } else { 1 }
+  if answer.is_success { 0 } else { 1 }
 }

@@ -1,13 +1,11 @@
 // Words the verdicts, with the byte ranges that they rest on.
 import unicode
-import ./calls { BrokenMatch, Image, Placement, end_of }
+import ./calls { BrokenMatch, Placement, end_of }
 import ./objects { Release }
 import ./patterns { Span }
 import ./stretches { Region }
-import ./survey { MinBytes, Survey, has_match, is_counterpart, is_inside, is_match }
+import ./survey { Survey, has_match, is_counterpart, is_inside, is_match }
 import ./verdicts { Footprint, Listing, Verdict }
-
-pub data Report { text: Text, has_fit: Bool }
 
 // The libraries that a list has to warn of, each with its first line under "Ruled out".
 pub type Warnings = Map<Text, Text>
@@ -57,29 +55,12 @@ data Contents {
   not_searched: List<Size> = [],
 }
 
-// `only` limits what's shown, and not the search, since other libraries' matches bear on a verdict.
-pub fn identify(
-  releases: [Release],
-  image: Image,
-  min_bytes: MinBytes,
-  only: Str? = none,
-) -> Report {
-  claim any Survey.new(candidates, searched, shortest) returned surveyed {
-    identical(candidates, releases)
-      and identical(searched, image)
-      and shortest == min_bytes
-      and result.has_fit == any index in 0..releases.size {
-        is_in_scope(releases[index], only)
-          and surveyed.verdict(index) is :listed(:identified | :ambiguous | :possible)
-      }
-  }
-
-  case = Case.new(Survey.new(releases, image, min_bytes))
+pub fn write(case: Case, only: Str?) -> Text {
+  releases = case.survey.releases
   contents = case.contents(only)
-  has_fit = contents.findings.any(finding => finding.listing is not :doubtful)
-  var sections = contents.findings.map(finding => case.describe(finding))
-  if not has_fit { sections.insert(0, "No release{of_library(only)} fits.\n") }
-
+  var sections: List<Text> = [first_line(case.survey, only)]
+  if not case.has_fit(only) { sections.push("No release{of_library(only)} fits.\n") }
+  sections.append(contents.findings.map(finding => case.describe(finding)))
   add_section(
     edit sections,
     "Ruled out",
@@ -88,14 +69,22 @@ pub fn identify(
   add_section(edit sections, "Not found", contents.not_found.map(index => releases[index].title()))
   add_section(
     edit sections,
-    "Not searched for, since no function has {min_bytes} or more unpatched bytes",
+    "Not searched for, since no function has {case.survey.min_bytes} or more unpatched bytes",
     contents.not_searched.map(index => releases[index].title()),
   )
-  Report { text: sections.join("\n"), has_fit }
+  sections.join("\n")
+}
+
+fn first_line(survey: Survey, only: Str?) -> Text {
+  size = survey.image.bytes.size.with_noun("byte", "bytes")
+  count = survey.releases.count(release => release.is_asked_about(only))
+  "Searched {size}, loaded at 0x{survey.image.base.hex(1)}, for "
+    + "{count.with_noun("release", "releases")}{of_library(only)}. "
+    + "Ranges are offsets in the image.\n"
 }
 
 // The words that follow "release", as in "No release of zpack fits."
-pub fn of_library(only: Str?) -> Text {
+fn of_library(only: Str?) -> Text {
   if only is some(library) { " of {library}" } else { "" }
 }
 
@@ -105,6 +94,28 @@ pub fn Case.new(take survey: Survey) -> Case {
   holders = holders_of(survey)
   judged = List.filled_by(survey.releases.size, index => survey.verdict(index))
   Case { survey, verdicts: judged, holders }
+}
+
+pub spec fn has_fit_in(survey: Survey, only: Str?) -> Bool {
+  any index, release in survey.releases {
+    is_in_scope(release, only)
+      and survey.verdict(index) is :listed(:identified | :ambiguous | :possible)
+  }
+}
+
+// Whether a release that's asked about fits.
+pub fn Case.has_fit(self, only: Str?) -> Bool {
+  claim result == has_fit_in(@survey, only)
+
+  for index, release in @survey.releases {
+    if @verdicts[index] is :listed(listing)
+        and listing is not :doubtful
+        and release.is_asked_about(only) {
+      return true
+    }
+  }
+
+  false
 }
 
 spec fn times_in(indexes: [Size], index: Size) -> Int { indexes.count(other => other == index) }
@@ -195,7 +206,7 @@ pub spec fn are_warnings_of(warnings: Warnings, survey: Survey, only: Str?) -> B
   }
 }
 
-pub fn Case.warnings(self, only: Str? = none) -> Warnings {
+pub fn Case.warnings(self, only: Str?) -> Warnings {
   claim are_warnings_of(result, @survey, only)
 
   var listed = Set<Text>()

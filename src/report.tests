@@ -1,41 +1,47 @@
-import ./check
+import ./answers { Answer, answer }
+import ./calls { Image }
 import ./filing
-import ./list
 import ./lobj
 import ./model
 import ./objects { Call, Function }
 import ./samples
 
+// The report without its first line.
+fn report_of(releases: [Release], image: Image, only: Text?) -> Answer {
+  whole = answer(:report(only), releases, image, 3)
+  Answer { ..whole, text: whole.text.cut_text("\n\n").1 else panic("a report has a first line") }
+}
+
 // Every report in this file is also compared with the plain model's. So are its list, and the
 // report and the list on each library alone.
-fn modeled_report(releases: [Release], image: [u8]) -> Report {
-  report = identify(releases, Image { bytes: image, base: 0 }, 3)
-  expected = model.expected_outline(releases, image, 0, 3)
+fn modeled_report(releases: [Release], bytes: [u8]) -> Answer {
+  image = Image { bytes, base: 0 }
+  report = report_of(releases, image, none)
+  expected = model.expected_outline(releases, bytes, 0, 3)
   expect model.outline(report.text) == expected
-  expect report.has_fit == not expected.has("No release fits.")
-  rows = model.expected_list(releases, image, 0, 3).join("\n") + "\n"
-  whole = list.write(releases, Image { bytes: image, base: 0 }, 3)
-  expect whole.text == rows and whole.has_fit == report.has_fit
+  expect report.is_success == not expected.has("No release fits.")
+  rows = model.expected_list(releases, bytes, 0, 3).join("\n") + "\n"
+  whole = answer(:list(none), releases, image, 3)
+  expect whole.text == rows and whole.is_success == report.is_success
   expect whole.warnings.values() == model.expected_warnings(report.text)
   for library in Set.of(releases.map(release => release.library)) {
     text = model.cut_report(report.text, library)
-    has_fit = not text.starts_with("No release of ")
-    expect identify(releases, Image { bytes: image, base: 0 }, 3, library)
-      == Report { text, has_fit }
-    alone = list.write(releases, Image { bytes: image, base: 0 }, 3, library)
-    expect alone.text == model.cut_list(rows, library) and alone.has_fit == has_fit
+    is_success = not text.starts_with("No release of ")
+    expect report_of(releases, image, library) == Answer { text, is_success }
+    alone = answer(:list(library), releases, image, 3)
+    expect alone.text == model.cut_list(rows, library) and alone.is_success == is_success
     expect alone.warnings.values() == model.expected_warnings(text)
   }
 
   report
 }
 
-fn report_on(image: Str, candidates: [(Str, Str)]) -> Report {
+fn report_on(image: Str, candidates: [(Str, Str)]) -> Answer {
   releases = candidates.map(((title, functions)) => lobj.parse(samples.candidate(title, functions)))
   modeled_report(releases, image)
 }
 
-fn fits(text: Str) -> Report { Report { text: "{text}\n", has_fit: true } }
+fn fits(text: Str) -> Answer { Answer { text: "{text}\n", is_success: true } }
 
 test "one release is identified, and every other candidate is accounted for" {
   candidates = [
@@ -112,7 +118,7 @@ test "where a call leads can be all that tells two releases apart" {
 test "a modified release is doubtful, and isn't a fit" {
   report =
     report_on("top\u{1}mid\u{1}EDITsumfar~", [("x 1", "f=top>g g=mid>h h=leaf s=sum o=far>s")])
-  expect not report.has_fit
+  expect not report.is_success
   expect report.text == """
     No release fits.
 
@@ -240,7 +246,7 @@ test "the releases listed are those whose surviving functions are the linked rel
   releases = as_releases(sources)
   kept = survivors(linked, used)
   report = modeled_report(releases, link(linked, kept, filler))
-  expect report.has_fit == (kept.size > 0)
+  expect report.is_success == (kept.size > 0)
   if kept.is_empty() { return }
 
   var alike = List<Text>()
@@ -264,7 +270,7 @@ test "the releases listed are those whose surviving functions are the linked rel
 }
 
 // The listed releases and their rows, apart from the look-alikes.
-fn listed_lines(report: Report) -> List<Str> {
+fn listed_lines(report: Answer) -> List<Str> {
   report.text.lines().filter(line => {
     line.starts_with("x ") or line.starts_with("  0x") and not line.contains("  look-alike: ")
   })
@@ -286,7 +292,7 @@ test "a program's own small wrappers change neither the list nor the evidence" (
   }
 
   with_wrappers = modeled_report(releases, bytes)
-  expect with_wrappers.has_fit == alone.has_fit
+  expect with_wrappers.is_success == alone.is_success
   expect listed_lines(with_wrappers) == listed_lines(alone)
 }
 
@@ -381,7 +387,7 @@ test "each match is evidence, a conflict or a look-alike, as a plain model says"
     marks = List.filled_by(tangle.slots.size, at => tangle.mark(at))
     has_evidence = marks.has("only in this release")
     has_conflict = marks.has("CONFLICT:")
-    expect report.has_fit == (has_evidence and not has_conflict)
+    expect report.is_success == (has_evidence and not has_conflict)
     expect report.text.contains("x 1: doubtful") == has_conflict
     if not has_evidence and not has_conflict {
       expect report.text.contains("Ruled out\n  x 1: f") == marks.has("look-alike:")
@@ -510,8 +516,8 @@ test "matches that overlap are checked as the model says" (cases: [[([Cut?; 3], 
     }
 
     filed = Set.of(declared.map(((library, release)) => filing.Name { library, release }))
-    outcome = check.write(releases, Image { bytes: alphabet, base: 0 }, 3, filed)
-    expect (outcome.text, outcome.passes)
+    outcome = answer(:check(filed), releases, Image { bytes: alphabet, base: 0 }, 3)
+    expect (outcome.text, outcome.is_success)
       == model.expected_check(releases, alphabet, 0, 3, declared)
   }
 }
@@ -546,7 +552,7 @@ test "releases that differ only in what they mark for patching are listed togeth
       release.any(function => function.count(is_patched => not is_patched) >= 3)
     })
 
-    expect report.has_fit == has_long_function
+    expect report.is_success == has_long_function
     expect report.text.starts_with("x 1 or 2 or 3: ambiguous") == has_long_function
   }
 }
