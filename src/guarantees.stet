@@ -5,11 +5,13 @@ part proofs/guarantees
 import ./calls { Placement, calls_hold, end_of, is_in_image }
 import ./check { is_declared, is_named }
 import ./filing { Name }
+import ./footprints { explains_all }
 import ./patterns { Span }
 import ./report { Case }
+import ./sharing { is_foreign }
 import ./stretches { covers, covers_all, lies_in }
 import ./survey { Survey, is_at, is_counterpart, is_inside, is_match, looks_alike, stands_alone }
-import ./verdicts { explains_all, is_foreign }
+import ./verdicts
 
 // The function's bytes are at that place, its calls hold, and it's long enough or a counterpart.
 spec fn survives(survey: Survey, index: Size, found: Placement) -> Bool {

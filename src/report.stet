@@ -1,11 +1,12 @@
 // Words the verdicts, with the byte ranges that they rest on.
 import unicode
 import ./calls { BrokenMatch, Placement, end_of }
+import ./footprints { Footprint }
 import ./objects { Release }
 import ./patterns { Span }
 import ./stretches { Region }
 import ./survey { Survey, has_match, is_counterpart, is_inside, is_match }
-import ./verdicts { Footprint, Listing, Verdict }
+import ./verdicts { Listing, Verdict }
 
 // The libraries that a list has to warn of, each with its first line under "Ruled out".
 pub type Warnings = Map<Text, Text>
@@ -15,11 +16,11 @@ pub type Case {
   pub readonly survey: Survey,
   verdicts: List<Verdict>,
   // For each region, the releases whose bytes match there, whether or not their calls hold.
-  holders: List<List<Size>>,
+  matching: List<List<Size>>,
 }
   claim @verdicts.size == @survey.releases.size
   claim every index, verdict in @verdicts { verdict == @survey.verdict(index) }
-  claim are_holders_of(@holders, @survey)
+  claim are_matching_of(@matching, @survey)
 
 spec fn has_match_in(survey: Survey, index: Size, extent: Span) -> Bool {
   survey.releases.get(index) is some(release) and any found: Placement {
@@ -29,10 +30,10 @@ spec fn has_match_in(survey: Survey, index: Size, extent: Span) -> Bool {
   }
 }
 
-spec fn are_holders_of(holders: [List<Size>], survey: Survey) -> Bool {
-  holders.size == survey.regions.spans.size and every region, extent in survey.regions.spans {
+spec fn are_matching_of(matching: [List<Size>], survey: Survey) -> Bool {
+  matching.size == survey.regions.spans.size and every region, extent in survey.regions.spans {
     every index: Size {
-      holders[region].has(index) == has_match_in(survey, index, extent)
+      matching[region].has(index) == has_match_in(survey, index, extent)
     }
   }
 }
@@ -91,9 +92,9 @@ fn of_library(only: Str?) -> Text {
 pub fn Case.new(take survey: Survey) -> Case {
   claim identical(result.survey, old survey)
 
-  holders = holders_of(survey)
+  matching = matching_releases(survey)
   judged = List.filled_by(survey.releases.size, index => survey.verdict(index))
-  Case { survey, verdicts: judged, holders }
+  Case { survey, verdicts: judged, matching }
 }
 
 pub spec fn has_fit_in(survey: Survey, only: Str?) -> Bool {
@@ -236,25 +237,25 @@ pub fn Case.warnings(self, only: Str?) -> Warnings {
   warnings
 }
 
-fn holders_of(survey: Survey) -> List<List<Size>> {
-  claim are_holders_of(result, survey)
+fn matching_releases(survey: Survey) -> List<List<Size>> {
+  claim are_matching_of(result, survey)
 
-  var holders = List.filled(survey.regions.spans.size, List<Size>())
+  var matching = List.filled(survey.regions.spans.size, List<Size>())
   for index, release in survey.releases {
-    // This is why each region can index `holders` below.
-    invariant holders.size == survey.regions.spans.size
+    // This is why each region can index `matching` below.
+    invariant matching.size == survey.regions.spans.size
     invariant every region, extent in survey.regions.spans {
       every other: Size {
-        holders[region].has(other) == (other < index and has_match_in(survey, other, extent))
+        matching[region].has(other) == (other < index and has_match_in(survey, other, extent))
       }
     }
 
-    spec before = holders
+    spec before = matching
     matches = survey.matches(index)
     for i, placement in matches {
       invariant every region, extent in survey.regions.spans {
         every other: Size {
-          holders[region].has(other)
+          matching[region].has(other)
             == (before[region].has(other)
               or (other == index
                 and any found in matches[..i] { is_inside(release, found, extent) }))
@@ -262,11 +263,11 @@ fn holders_of(survey: Survey) -> List<List<Size>> {
       }
 
       region = survey.regions.containing(placement.span(release)) else continue
-      if holders[region].last() != index { holders[region].push(index) }
+      if matching[region].last() != index { matching[region].push(index) }
     }
   }
 
-  holders
+  matching
 }
 
 // Each member has the finding's verdict, and all have the same footprint.
@@ -484,7 +485,7 @@ fn Case.sharers(self, region: Region, finding: Finding) -> List<Size> {
         and not finding.members.has(other))
   }
 
-  @holders[region].filter(holder => not finding.members.has(holder))
+  @matching[region].filter(other => not finding.members.has(other))
 }
 
 // Names a library once for a run of its releases, as in "zpack 1.0, 1.1; zlog 2".

@@ -3,11 +3,12 @@ import ./calls {
   BrokenMatch, Checked, Image, Placement, are_joined, calls_hold, end_of, is_blamed, is_in_image,
   is_small_and_local,
 }
+import ./footprints { Footprint }
 import ./objects { Function, Release }
 import ./patterns { Span }
 import ./search
 import ./stretches { Coverage, Region, Regions, bridges, covers, lies_in }
-import ./verdicts { Footprint, Lineup, Verdict }
+import ./verdicts { Lineup, Verdict }
 
 // How many unpatched bytes a function needs to be evidence by itself.
 pub type MinBytes = Int where it >= 1, "has to be at least 1"

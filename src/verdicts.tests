@@ -1,3 +1,6 @@
+import ./patterns { Span }
+import ./stretches { Coverage }
+
 // Each letter is a function in the image. A capital one has broken calls.
 fn footprint(library: Str, functions: Str) -> Footprint {
   var evidence = Set<Region>(), spans = List<Span>(), conflicts = Set<Span>()
