@@ -4,7 +4,8 @@ import ./check
 import ./filing { Name }
 import ./list
 import ./objects { Release }
-import ./report { Case, Warnings, are_warnings_of, has_fit_in }
+import ./report { Warnings, are_warnings_of }
+import ./standings { Standings, has_fit_in }
 import ./survey { MinBytes, Survey }
 
 // `only` limits what's shown, and not the search, since other libraries' matches bear on a verdict.
@@ -26,17 +27,17 @@ pub fn answer(
       and match question {
         :report(only) => result.is_success == has_fit_in(surveyed, only)
           and result.warnings.size == 0
-          and any report.write(case, asked) returned text {
-            identical(case.survey, surveyed) and asked == only and result.text == text
+          and any report.write(given, asked) returned text {
+            identical(given.survey, surveyed) and asked == only and result.text == text
           }
         :list(only) => result.is_success == has_fit_in(surveyed, only)
           and are_warnings_of(result.warnings, surveyed, only)
-          and any list.write(case, asked) returned text {
-            identical(case.survey, surveyed) and asked == only and result.text == text
+          and any list.write(given, asked) returned text {
+            identical(given.survey, surveyed) and asked == only and result.text == text
           }
         :check(declared) => are_warnings_of(result.warnings, surveyed, none)
-          and any check.compare(case, names) returned comparison {
-            identical(case.survey, surveyed)
+          and any check.compare(given, names) returned comparison {
+            identical(given.survey, surveyed)
               and names == declared
               and result.is_success == comparison.passes()
               and any check.write(written, _) returned text {
@@ -46,20 +47,23 @@ pub fn answer(
       }
   }
 
-  case = Case.new(Survey.new(releases, image, min_bytes))
+  standings = Standings.new(Survey.new(releases, image, min_bytes))
   match question {
-    :report(only) => Answer { text: report.write(case, only), is_success: case.has_fit(only) }
+    :report(only) => Answer {
+      text: report.write(standings, only),
+      is_success: standings.has_fit(only),
+    }
     :list(only) => Answer {
-      text: list.write(case, only),
-      is_success: case.has_fit(only),
-      warnings: case.warnings(only),
+      text: list.write(standings, only),
+      is_success: standings.has_fit(only),
+      warnings: report.warnings(standings, only),
     }
     :check(declared) => {
-      comparison = check.compare(case, declared)
+      comparison = check.compare(standings, declared)
       Answer {
-        text: check.write(comparison, case.survey),
+        text: check.write(comparison, standings.survey),
         is_success: comparison.passes(),
-        warnings: case.warnings(none),
+        warnings: report.warnings(standings, none),
       }
     }
   }

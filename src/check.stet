@@ -3,7 +3,7 @@ import ./filing { Name }
 import ./list { Entry, csv_line, is_true_entry }
 import ./objects { Release }
 import ./patterns { Span }
-import ./report { Case, Standing }
+import ./standings { Standings, Standing }
 import ./stretches { Coverage, covers }
 import ./survey { Survey }
 
@@ -18,15 +18,15 @@ pub table Check | passes: Bool {
 
 // A declared release with no candidate has no standing.
 table check_of_declared(standing: Standing?) -> Check {
-  some(:listed(:identified))                         => :confirmed
-  some(:listed(:ambiguous | :possible))              => :consistent
-  some(:listed(:doubtful) | :ruled_out | :not_found) => :disputed
-  some(:not_searched) or none                        => :unchecked
+  some(:listed(:identified))                            => :confirmed
+  some(:listed(:ambiguous | :possible))                 => :consistent
+  some(:listed(:doubtful) | :ruled_out(_) | :not_found) => :disputed
+  some(:not_searched) or none                           => :unchecked
 }
 
 table verdict_words(standing: Standing?) -> Str {
   some(:listed(listing)) => listing.name
-  some(:ruled_out)       => "ruled out"
+  some(:ruled_out(_))    => "ruled out"
   some(:not_found)       => "not found"
   some(:not_searched)    => "not searched for"
   none                   => "no candidate"
@@ -39,7 +39,7 @@ pub data Comparison { listed: List<ListedRow>, unlisted: List<UnlistedRow> }
 pub fn write(comparison: Comparison, surveyed: Survey) -> Text {
   var text = csv_line(list.header + ["check", "unexplained"])
   for row in comparison.listed {
-    unexplained = row.unexplained.map(run => report.range(run)) else ""
+    unexplained = row.unexplained.map(run => run.range_text()) else ""
     text.add(csv_line(row.entry.fields(surveyed) + [row.check.name, unexplained]))
   }
 
@@ -122,46 +122,49 @@ spec fn has_listed(surveyed: Survey, name: Name) -> Bool {
   }
 }
 
-pub fn compare(case: Case, declared: Set<Name>) -> Comparison {
+pub fn compare(standings: Standings, declared: Set<Name>) -> Comparison {
   // What's declared changes neither which releases are listed nor their verdicts.
-  claim every row in result.listed { is_true_entry(row.entry, case.survey) }
-  claim every index in 0..case.survey.releases.size {
-    if case.survey.verdict(index) is :listed(_) {
+  claim every row in result.listed { is_true_entry(row.entry, standings.survey) }
+  claim every index in 0..standings.survey.releases.size {
+    if standings.survey.verdict(index) is :listed(_) {
       any row in result.listed { row.entry.index == index }
     }
   }
 
-  claim every row in result.listed { is_true_row(row, case.survey, declared) }
+  claim every row in result.listed { is_true_row(row, standings.survey, declared) }
 
   // No declared release goes without a row.
   claim every name in declared {
-    has_listed(case.survey, name) or any row in result.unlisted { row.name == name }
+    has_listed(standings.survey, name) or any row in result.unlisted { row.name == name }
   }
 
   claim every row in result.unlisted {
-    declared.has(row.name) and is_true_absence(row, case.survey)
+    declared.has(row.name) and is_true_absence(row, standings.survey)
   }
 
-  Comparison { listed: listed_rows(case, declared), unlisted: unlisted_rows(case, declared) }
+  Comparison {
+    listed: listed_rows(standings, declared),
+    unlisted: unlisted_rows(standings, declared),
+  }
 }
 
 fn name_of(release: Release) -> Name { Name { library: release.library, release: release.version } }
 
-fn listed_rows(case: Case, declared: Set<Name>) -> List<ListedRow> {
-  explained = explained_bytes(case, declared)
-  list.entries(case).map(entry => listed_row(case.survey, entry, declared, explained))
+fn listed_rows(standings: Standings, declared: Set<Name>) -> List<ListedRow> {
+  explained = explained_bytes(standings, declared)
+  list.entries(standings).map(entry => listed_row(standings.survey, entry, declared, explained))
 }
 
 // The evidence of the releases that are both declared and listed.
-fn explained_bytes(case: Case, declared: Set<Name>) -> Coverage {
+fn explained_bytes(standings: Standings, declared: Set<Name>) -> Coverage {
   claim every at: Size {
-    covers(result.spans, at) == is_explained(case.survey, declared, at)
+    covers(result.spans, at) == is_explained(standings.survey, declared, at)
   }
 
   var spans = List<Span>()
-  for index, release in case.survey.releases {
-    if declared.has(name_of(release)) and case.standing(index) is :listed(_) {
-      spans.extend(case.survey.lineup.footprints[index].bytes.spans)
+  for index, release in standings.survey.releases {
+    if declared.has(name_of(release)) and standings.standing(index) is :listed(_) {
+      spans.extend(standings.survey.lineup.footprints[index].bytes.spans)
     }
   }
 
@@ -183,24 +186,28 @@ fn listed_row(
   ListedRow { entry, check: if is_covered { :covered } else { :undeclared }, unexplained }
 }
 
-fn unlisted_rows(case: Case, declared: Set<Name>) -> List<UnlistedRow> {
+fn unlisted_rows(standings: Standings, declared: Set<Name>) -> List<UnlistedRow> {
   claim every name in declared {
-    has_listed(case.survey, name) or any row in result { row.name == name }
+    has_listed(standings.survey, name) or any row in result { row.name == name }
   }
 
-  claim every row in result { declared.has(row.name) and is_true_absence(row, case.survey) }
+  claim every row in result {
+    declared.has(row.name) and is_true_absence(row, standings.survey)
+  }
 
-  standings = standings_by_name(case)
+  by_name = standings_by_name(standings)
   names = declared.keys().sorted()
   var rows = List<UnlistedRow>()
   for at, name in names {
     invariant every done in names[..at] {
-      has_listed(case.survey, done) or any row in rows { row.name == done }
+      has_listed(standings.survey, done) or any row in rows { row.name == done }
     }
 
-    invariant every row in rows { declared.has(row.name) and is_true_absence(row, case.survey) }
+    invariant every row in rows {
+      declared.has(row.name) and is_true_absence(row, standings.survey)
+    }
 
-    standing = standings.get(name)
+    standing = by_name.get(name)
     if standing is not some(:listed(_)) {
       rows.push(UnlistedRow { name, standing, check: check_of_declared(standing) })
     }
@@ -209,16 +216,19 @@ fn unlisted_rows(case: Case, declared: Set<Name>) -> List<UnlistedRow> {
   rows
 }
 
-fn standings_by_name(case: Case) -> Map<Name, Standing> {
-  claim every release in case.survey.releases { result.has(name_of(release)) }
+fn standings_by_name(standings: Standings) -> Map<Name, Standing> {
+  claim every release in standings.survey.releases { result.has(name_of(release)) }
   claim every name, standing in result {
-    any index, release in case.survey.releases {
+    any index, release in standings.survey.releases {
       is_named(release, name)
-        and (standing is :listed(_)) == (case.survey.verdict(index) is :listed(_))
+        and (standing is :listed(_)) == (standings.survey.verdict(index) is :listed(_))
     }
   }
 
-  var standings = Map<Name, Standing>()
-  for index, release in case.survey.releases { standings[name_of(release)] = case.standing(index) }
-  standings
+  var by_name = Map<Name, Standing>()
+  for index, release in standings.survey.releases {
+    by_name[name_of(release)] = standings.standing(index)
+  }
+
+  by_name
 }

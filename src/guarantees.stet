@@ -7,8 +7,8 @@ import ./check { is_declared, is_named }
 import ./filing { Name }
 import ./footprints { explains_all }
 import ./patterns { Span }
-import ./report { Case }
 import ./sharing { is_foreign }
+import ./standings { Standings }
 import ./stretches { covers, covers_all, lies_in }
 import ./survey { Survey, is_at, is_counterpart, is_inside, is_match, looks_alike, stands_alone }
 import ./verdicts
@@ -142,7 +142,7 @@ pub proof fn patches_single_out_nothing(survey: Survey, a: Size, b: Size) {
   require survey.releases[a].library == survey.releases[b].library
   require has_function_for_each(survey, a, b)
   claim survey.verdict(a) is not :listed(:identified)
-  claim survey.verdict(b) != :ruled_out(a)
+  claim survey.verdict(b) != :outranked(a)
 
   prove every region in survey.lineup.footprints[a].evidence {
     survey.lineup.footprints[b].evidence.has(region)
@@ -159,7 +159,7 @@ pub proof fn no_library_drops_out(survey: Survey, index: Size) {
     survey.verdict(index) is not :no_evidence
   }
 
-  claim if survey.verdict(index) is :ruled_out(by) {
+  claim if survey.verdict(index) is :outranked(by) {
     by < survey.releases.size
       and survey.verdict(by) is :listed(_)
       and survey.releases[by].library == survey.releases[index].library
@@ -168,7 +168,7 @@ pub proof fn no_library_drops_out(survey: Survey, index: Size) {
       }
   }
 
-  if survey.verdict(index) is :ruled_out(by) {
+  if survey.verdict(index) is :outranked(by) {
     read_bytes(survey, index)
     read_bytes(survey, by)
   }
@@ -219,7 +219,7 @@ pub proof fn damage_is_never_passed_over(survey: Survey, index: Size, found: Pla
   require every other in 0..survey.releases.size { not explains(survey, other, at) }
   claim match survey.verdict(index) {
     :listed(kind) => kind is :doubtful
-    :ruled_out(by) => by < survey.releases.size and survey.verdict(by) is :listed(:doubtful)
+    :outranked(by) => by < survey.releases.size and survey.verdict(by) is :listed(:doubtful)
     :no_evidence => false
   }
 
@@ -229,50 +229,61 @@ pub proof fn damage_is_never_passed_over(survey: Survey, index: Size, found: Pla
 
 // A check never passes while any candidate, listed or not, has a surviving function with a byte
 // that no declared release explains.
-pub proof fn unexplained_code_never_passes(case: Case, declared: Set<Name>, index: Size, at: Size) {
-  require index < case.survey.releases.size, explains(case.survey, index, at)
-  claim if check.compare(case, declared).passes() {
-    any other, release in case.survey.releases {
+pub proof fn unexplained_code_never_passes(
+  standings: Standings,
+  declared: Set<Name>,
+  index: Size,
+  at: Size,
+) {
+  require index < standings.survey.releases.size, explains(standings.survey, index, at)
+  claim if check.compare(standings, declared).passes() {
+    any other, release in standings.survey.releases {
       is_declared(release, declared)
-        and case.survey.verdict(other) is :listed(_)
-        and explains(case.survey, other, at)
+        and standings.survey.verdict(other) is :listed(_)
+        and explains(standings.survey, other, at)
     }
   }
 
-  no_library_drops_out(case.survey, index)
-  prove every other in 0..case.survey.releases.size {
-    covers(case.survey.lineup.footprints[other].bytes.spans, at) == explains(case.survey, other, at)
+  no_library_drops_out(standings.survey, index)
+  prove every other in 0..standings.survey.releases.size {
+    covers(standings.survey.lineup.footprints[other].bytes.spans, at)
+      == explains(standings.survey, other, at)
   } by {
-    read_bytes(case.survey, other)
+    read_bytes(standings.survey, other)
   }
 }
 
 // A check only passes if every declared release fits, and no release is doubtful.
-pub proof fn doubt_never_passes(case: Case, declared: Set<Name>) {
-  claim if check.compare(case, declared).passes() {
+pub proof fn doubt_never_passes(standings: Standings, declared: Set<Name>) {
+  claim if check.compare(standings, declared).passes() {
     (every name in declared {
-      any index, release in case.survey.releases {
-        is_named(release, name) and case.survey.verdict(index) is :listed(_)
+      any index, release in standings.survey.releases {
+        is_named(release, name) and standings.survey.verdict(index) is :listed(_)
       }
     })
-      and every index in 0..case.survey.releases.size {
-        case.survey.verdict(index) is not :listed(:doubtful)
+      and every index in 0..standings.survey.releases.size {
+        standings.survey.verdict(index) is not :listed(:doubtful)
       }
   }
 }
 
 // Declaring one of two releases that can't be told apart neither confirms it nor hides the other.
-pub proof fn declaring_singles_out_nothing(case: Case, declared: Set<Name>, a: Size, b: Size) {
-  require a < case.survey.releases.size, b < case.survey.releases.size, a != b
-  require case.survey.releases[a].library == case.survey.releases[b].library
-  require has_match_for_each(case.survey, a, b), has_match_for_each(case.survey, b, a)
-  claim every row in check.compare(case, declared).listed {
+pub proof fn declaring_singles_out_nothing(
+  standings: Standings,
+  declared: Set<Name>,
+  a: Size,
+  b: Size,
+) {
+  require a < standings.survey.releases.size, b < standings.survey.releases.size, a != b
+  require standings.survey.releases[a].library == standings.survey.releases[b].library
+  require has_match_for_each(standings.survey, a, b), has_match_for_each(standings.survey, b, a)
+  claim every row in check.compare(standings, declared).listed {
     if row.entry.index == a {
-      row.check is not :confirmed and any twin in check.compare(case, declared).listed {
+      row.check is not :confirmed and any twin in check.compare(standings, declared).listed {
         twin.entry.index == b and twin.entry.listing == row.entry.listing
       }
     }
   }
 
-  alike_releases_are_listed_alike(case.survey, a, b)
+  alike_releases_are_listed_alike(standings.survey, a, b)
 }

@@ -1,5 +1,5 @@
 // Writes the report's listed releases as CSV.
-import ./report { Case, is_in_scope }
+import ./standings { Standings, is_in_scope }
 import ./survey { Survey }
 import ./verdicts { Listing }
 
@@ -8,9 +8,9 @@ pub data Entry { index: Size, listing: Listing, finding: Size }
 
 pub const header: List<Text> = ["library", "release", "verdict", "finding", "bytes"]
 
-pub fn write(case: Case, only: Str?) -> Text {
+pub fn write(standings: Standings, only: Str?) -> Text {
   var text = csv_line(header)
-  for entry in entries(case, only) { text.add(csv_line(entry.fields(case.survey))) }
+  for entry in entries(standings, only) { text.add(csv_line(entry.fields(standings.survey))) }
   text
 }
 
@@ -18,19 +18,20 @@ pub spec fn is_true_entry(entry: Entry, surveyed: Survey) -> Bool {
   entry.index < surveyed.releases.size and surveyed.verdict(entry.index) == :listed(entry.listing)
 }
 
-// These come from the report's own findings, so the two can't disagree.
-pub fn entries(case: Case, only: Str? = none) -> List<Entry> {
-  claim every entry in result { is_true_entry(entry, case.survey) }
-  claim every index in 0..case.survey.releases.size {
-    if case.survey.verdict(index) is :listed(_) and is_in_scope(case.survey.releases[index], only) {
+// The report has the same findings, in the same order.
+pub fn entries(standings: Standings, only: Str? = none) -> List<Entry> {
+  claim every entry in result { is_true_entry(entry, standings.survey) }
+  claim every index in 0..standings.survey.releases.size {
+    if standings.survey.verdict(index) is :listed(_)
+        and is_in_scope(standings.survey.releases[index], only) {
       any entry in result { entry.index == index }
     }
   }
 
   // No other library's release gets a row.
-  claim every entry in result { is_in_scope(case.survey.releases[entry.index], only) }
+  claim every entry in result { is_in_scope(standings.survey.releases[entry.index], only) }
 
-  findings = case.findings(only)
+  findings = standings.findings(only)
   var listed = List<Entry>()
   for at, finding in findings {
     invariant every done in findings[..at] {

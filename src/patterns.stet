@@ -13,6 +13,11 @@ pub fn Span.stretched_over(self, other: Span) -> Span {
   Span { start: min(@start, other.start), end: max(@end, other.end) }
 }
 
+// How a range of the image is printed, as in "0x0010..0x003c".
+pub fn Span.range_text(self) -> Text { "{offset_text(@start)}..{offset_text(@end)}" }
+
+pub fn offset_text(at: Size) -> Text { "0x{at.hex(4)}" }
+
 // A byte that's marked for patching is none.
 pub type Pattern = List<u8?>
 

@@ -396,7 +396,7 @@ test "each match is evidence, a conflict or a look-alike, as a plain model says"
 
     for at, mark in marks {
       expected = mark else continue
-      start = "  {offset(at * tangle_slot_size)}.."
+      start = "  0x{(at * tangle_slot_size).hex(4)}.."
       expect report.text.lines().any(line => line.starts_with(start) and line.contains(expected))
     }
   }

@@ -11,8 +11,9 @@ pub type Listing =
   | possible    // Other libraries have all of its evidence too.
   | doubtful    // It has conflicts.
 
-// A release that's ruled out names a listed one, by its index.
-pub type Verdict = listed(Listing) | ruled_out(Size) | no_evidence
+// A release that's outranked names a listed one, by its index. One with `no_evidence` has no
+// conflict either.
+pub type Verdict = listed(Listing) | outranked(Size) | no_evidence
 
 // Every candidate's footprint, ready to be compared with the others.
 //
@@ -69,8 +70,8 @@ pub fn Lineup.judge(self, index: Size) -> Verdict {
   claim (result is :no_evidence) == is_blank(@footprints[index])
   claim if result is :listed(kind) { kind == due_listing(@footprints, index) }
 
-  // A library never drops out: what's ruled out is explained by a listed release of it.
-  claim if result is :ruled_out(by) {
+  // A library never drops out: what's outranked is explained by a listed release of it.
+  claim if result is :outranked(by) {
     by < @footprints.size
       and outranks(@footprints, @footprints[by], @footprints[index])
       and deserves_listing(@footprints, @footprints[by])
@@ -103,7 +104,7 @@ pub fn Lineup.judge(self, index: Size) -> Verdict {
   footprint = @footprints[index]
   if footprint.evidence.is_empty() and footprint.conflicts.is_empty() { return :no_evidence }
   best = @best_explanation(index)
-  if best == index { :listed(@listing(index)) } else { :ruled_out(best) }
+  if best == index { :listed(@listing(index)) } else { :outranked(best) }
 }
 
 spec fn are_twins(a: Footprint, b: Footprint) -> Bool {

@@ -21,7 +21,7 @@ fn verdicts_on(all: [Footprint]) -> Text {
   lineup = Lineup.new(all)
   words = List.filled_by(all.size, index => match lineup.judge(index) {
     :listed(listing) => "{listing.name}"
-    :ruled_out(by) => "out for {by}"
+    :outranked(by) => "out for {by}"
     :no_evidence => "nothing"
   })
 

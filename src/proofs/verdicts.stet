@@ -10,7 +10,7 @@ proof fn no_larger_superset_adds_nothing(a: Set<Region>, b: Set<Region>) {
   if every region in b { a.has(region) } { pigeonhole(b.keys(), region => region, a.keys()) }
 }
 
-// A rival that's ruled out leaves its regions with a listed release, which isn't this one.
+// A rival that's outranked leaves its regions with a listed release, which isn't this one.
 proof fn rivals_stand_for_the_listed(lineup: Lineup, index: Size, region: Region) {
   require index < lineup.footprints.size
   claim is_own(lineup.footprints, index, region) == every at, other in lineup.footprints {
