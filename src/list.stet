@@ -1,5 +1,5 @@
 // Writes the report's listed releases as CSV.
-import ./standings { Standings, is_in_scope }
+import ./standings { Standings, counted_is_a_member, is_in_scope, times_listed }
 import ./survey { Survey }
 import ./verdicts { Listing }
 
@@ -32,6 +32,12 @@ pub fn entries(standings: Standings, only: Str? = none) -> List<Entry> {
   claim every entry in result { is_in_scope(standings.survey.releases[entry.index], only) }
 
   findings = standings.findings(only)
+  prove every index in 0..standings.survey.releases.size {
+    (times_listed(findings, index) > 0) == any finding in findings { finding.members.has(index) }
+  } by {
+    counted_is_a_member(findings, index)
+  }
+
   var listed = List<Entry>()
   for at, finding in findings {
     invariant every done in findings[..at] {

@@ -5,7 +5,7 @@ import ./footprints { Footprint }
 import ./objects { Release }
 import ./patterns { Span }
 import ./stretches { Region }
-import ./survey { Survey, has_match, is_counterpart, is_inside, is_match }
+import ./survey { Survey, counts_as_match, has_match, is_inside }
 import ./verdicts { Listing, Verdict }
 
 // A survey with every release judged. Releases are named by their indexes.
@@ -105,8 +105,13 @@ pub fn Standings.has_fit(self, only: Str?) -> Bool {
 
 spec fn times_in(indexes: [Size], index: Size) -> Int { indexes.count(other => other == index) }
 
-spec fn times_listed(findings: [Finding], index: Size) -> Int {
+pub spec fn times_listed(findings: [Finding], index: Size) -> Int {
   findings.sum(finding => times_in(finding.members, index))
+}
+
+pub proof fn counted_is_a_member(findings: [Finding], index: Size) {
+  claim (times_listed(findings, index) > 0)
+    == any finding in findings { finding.members.has(index) }
 }
 
 // Each member has the finding's verdict, and all have the same footprint.
@@ -123,17 +128,7 @@ pub fn Standings.findings(self, only: Str?) -> List<Finding> {
     is_true_finding(finding, @verdicts, @survey.lineup.footprints)
   }
 
-  claim every index, verdict in @verdicts {
-    if verdict is :listed(_) and is_in_scope(@survey.releases[index], only) {
-      any finding in result { finding.members.has(index) }
-    }
-  }
-
-  // No release is in two sections, and no other library's release is in any.
-  claim every finding in result {
-    every member in finding.members { is_in_scope(@survey.releases[member], only) }
-  }
-
+  // Each listed release that's asked about is in exactly one finding, and no other is in any.
   claim every index, release in @survey.releases {
     times_listed(result, index)
       == if @verdicts[index] is :listed(_) and is_in_scope(release, only) { 1 } else { 0 }
@@ -143,16 +138,6 @@ pub fn Standings.findings(self, only: Str?) -> List<Finding> {
   var findings = List<Finding>()
   for index, verdict in @verdicts {
     invariant every finding in findings { is_true_finding(finding, @verdicts, footprints) }
-    invariant every done in 0..index {
-      if @verdicts[done] is :listed(_) and is_in_scope(@survey.releases[done], only) {
-        any finding in findings { finding.members.has(done) }
-      }
-    }
-
-    invariant every finding in findings {
-      every member in finding.members { is_in_scope(@survey.releases[member], only) }
-    }
-
     invariant every at, release in @survey.releases {
       times_listed(findings, at)
         == if at < index and @verdicts[at] is :listed(_) and is_in_scope(release, only) {
@@ -261,9 +246,7 @@ pub fn Standings.unlisted_libraries(self, only: Str?) -> Map<Text, RuledOut> {
 
 pub spec fn has_match_in(survey: Survey, index: Size, extent: Span) -> Bool {
   survey.releases.get(index) is some(release) and any found: Placement {
-    (is_match(release, survey.image, survey.min_bytes, found)
-        or is_counterpart(survey.releases, release, survey.image, survey.min_bytes, found))
-      and is_inside(release, found, extent)
+    counts_as_match(survey, release, found) and is_inside(release, found, extent)
   }
 }
 
@@ -289,7 +272,7 @@ fn matching_releases(survey: Survey) -> List<List<Size>> {
     }
 
     spec before = matching
-    matches = survey.matches(index)
+    matches = survey.all_matches(index)
     for i, placement in matches {
       invariant every region, extent in survey.regions.spans {
         every other: Size {

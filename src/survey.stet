@@ -194,13 +194,16 @@ pub fn Survey.new(releases: [Release], image: Image, min_bytes: MinBytes) -> Sur
   Survey { releases, image, min_bytes, checked, regions, lineup: Lineup.new(footprints) }
 }
 
-// Returns a release's matches, whether or not their calls hold, and its counterparts.
-pub fn Survey.matches(self, index: Size) -> List<Placement> {
+// The function is a match, whether or not its calls hold, or else it's a counterpart.
+pub spec fn counts_as_match(survey: Survey, release: Release, found: Placement) -> Bool {
+  is_match(release, survey.image, survey.min_bytes, found)
+    or is_counterpart(survey.releases, release, survey.image, survey.min_bytes, found)
+}
+
+pub fn Survey.all_matches(self, index: Size) -> List<Placement> {
   require index < @releases.size
   claim every found: Placement {
-    result.has(found)
-      == (is_match(@releases[index], @image, @min_bytes, found)
-        or is_counterpart(@releases, @releases[index], @image, @min_bytes, found))
+    result.has(found) == counts_as_match(self, @releases[index], found)
   }
 
   @checked[index].confirmed + @checked[index].broken.map(broken => broken.placement)
@@ -213,10 +216,8 @@ pub fn Survey.verdict(self, index: Size) -> Verdict {
 }
 
 pub spec fn has_match(survey: Survey, index: Size) -> Bool {
-  survey.releases.get(index) is some(release) and any found: Placement {
-    is_match(release, survey.image, survey.min_bytes, found)
-      or is_counterpart(survey.releases, release, survey.image, survey.min_bytes, found)
-  }
+  survey.releases.get(index) is some(release)
+    and any found: Placement { counts_as_match(survey, release, found) }
 }
 
 pub proof fn verdicts_rest_on_matches(survey: Survey, index: Size) {
