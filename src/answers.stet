@@ -1,7 +1,7 @@
 // Runs the search once, and answers what was asked: a report, a list or a check.
-import ./calls { Image }
 import ./check
 import ./filing { Name }
+import ./images { Image }
 import ./list
 import ./objects { Release }
 import ./report { Warnings, are_warnings_of }

@@ -1,24 +1,10 @@
 // Checks that the functions of one release, as found in an image, call one another.
 part proofs/calls
 
+import ./fields { calls_of, destination, leads_to, named_offset }
+import ./images { Image, Placement, is_in_image, is_present }
 import ./objects { Call, Release }
-import ./patterns { Span, appears }
-
-// `base` is the address at which the first byte is loaded.
-pub data Image { bytes: [u8], base: u64 }
-
-// A release's function, by its index, at an offset in the image.
-pub data Placement { function: Size, start: Size }
-
-pub spec fn end_of(release: Release, placement: Placement) -> Int {
-  placement.start + (release.functions.get(placement.function)?.pattern.size else 0)
-}
-
-pub fn Placement.span(self, release: Release) -> Span {
-  claim result.start == @start and result.end == end_of(release, self)
-
-  Span { start: @start, end: @start + release.functions[@function].pattern.size }
-}
+import ./patterns
 
 // Where a call leads, if that's not to its callee in good order. The numbers are image offsets.
 pub type Fault = outside_image | other_bytes(Size) | broken_callee(Size)
@@ -30,69 +16,9 @@ pub data BrokenMatch { placement: Placement, call: Call, fault: Fault, is_look_a
 // A function with this many unpatched bytes isn't taken to match by chance.
 const too_long_for_chance = 256
 
-// An image that fits in this many bytes may be for a 16-bit processor, whose addresses wrap around.
-const address_space_16 = 65_536
-
 // Each match is either confirmed or broken. The helpers are the other functions that the confirmed
 // ones lead to, which were too short to search for.
 pub data Checked { confirmed: List<Placement>, helpers: List<Placement>, broken: List<BrokenMatch> }
-
-// The image offset that a call's field names, by the rule on Encoding.
-spec fn named_offset(image: Image, caller_start: Int, call: Call) -> Int {
-  field = caller_start + call.offset
-  end = field + call.encoding.width
-  if field < 0 or end > image.bytes.size { return -1 }
-  if call.encoding.is_relative {
-    named = signed_value(image.bytes[field..end]) + field - call.addend
-    if call.encoding is :rel16 and image.bytes.size <= 65_536 {
-      named.floor_mod(65_536)
-    } else {
-      named
-    }
-  } else {
-    unsigned_value(image.bytes[field..end]) - image.base - call.addend
-  }
-}
-
-spec fn unsigned_value(bytes: [u8]) -> Int {
-  if bytes.size == 0 { 0 } else { bytes[0] + 256 * unsigned_value(bytes[1..]) }
-}
-
-spec fn signed_value(bytes: [u8]) -> Int {
-  if bytes.size == 0 { return 0 }
-  if bytes.size == 1 {
-    return if bytes[0] >= 128 { bytes[0] - 256 } else { bytes[0] }
-  }
-
-  bytes[0] + 256 * signed_value(bytes[1..])
-}
-
-spec fn calls_of(release: Release, placement: Placement) -> [Call] {
-  if placement.function < release.functions.size {
-    release.functions[placement.function].calls
-  } else {
-    []
-  }
-}
-
-spec fn leads_to(image: Image, caller: Placement, call: Call, callee: Placement) -> Bool {
-  callee.function == call.callee
-    and callee.start == named_offset(image, caller.start, call)
-    and callee.start < image.bytes.size
-}
-
-// A linker for a 16-bit processor stores the low 16 bits of the distance. However far that is, the
-// call leads to its function.
-pub proof fn linked_rel16_call_arrives(image: Image, caller: Placement, call: Call, start: Size) {
-  spec field = caller.start + call.offset
-
-  require call.encoding is :rel16, image.bytes.size <= 65_536
-  require start < image.bytes.size, field + 2 <= image.bytes.size
-  require image.bytes[field] + 256 * image.bytes[field + 1]
-    == (start + call.addend - field).floor_mod(65_536)
-
-  claim leads_to(image, caller, call, Placement { function: call.callee, start })
-}
 
 // Every call of the caller leads to the function that it names, at one of these placements.
 spec fn calls_stay_in(
@@ -104,11 +30,6 @@ spec fn calls_stay_in(
   every call in calls_of(release, caller) {
     any callee in placements { leads_to(image, caller, call, callee) }
   }
-}
-
-pub spec fn is_in_image(release: Release, image: Image, placement: Placement) -> Bool {
-  placement.function < release.functions.size
-    and appears(release.functions[placement.function].pattern, image.bytes, placement.start)
 }
 
 // These functions are in the image, and each of their calls leads to one of them.
@@ -388,45 +309,6 @@ fn sift(release: Release, image: Image, matches: [Placement]) -> Sifted {
   claim every caller, call in result.blamed { is_blamed(release, image, caller, call) }
 
   drop_broken(release, image, follow_calls(release, image, matches))
-}
-
-// Undoes the linker's arithmetic. Returns none if the call leads outside the image.
-fn destination(image: Image, caller_start: Size, call: Call) -> Placement? {
-  claim (result is not none) == (0 <= named_offset(image, caller_start, call) < image.bytes.size)
-  claim if result is some(callee) {
-    callee.function == call.callee and callee.start == named_offset(image, caller_start, call)
-  }
-
-  field = caller_start + call.offset
-  stored = read_field(image.bytes[field..field + call.encoding.width], call.encoding.is_relative)
-  origin = if call.encoding.is_relative { i128(field) } else { -i128(image.base) }
-  var start = origin + stored - call.addend
-  if call.encoding is :rel16 and image.bytes.size <= address_space_16 {
-    start = start.floor_mod(address_space_16)
-  }
-
-  if start < 0 or start >= image.bytes.size { return none }
-  Placement { function: call.callee, start: Int(start) }
-}
-
-fn read_field(bytes: [u8], is_signed: Bool) -> i128 {
-  require 1 <= bytes.size <= 8
-  claim result == if is_signed { signed_value(bytes) } else { unsigned_value(bytes) }
-
-  highest = bytes[bytes.size - 1]
-  var value = if is_signed { i128(i8.wrap(highest)) } else { i128(highest) }
-  for at in reverse 0..bytes.size - 1 {
-    invariant value
-      == if is_signed { signed_value(bytes[at..]) } else { unsigned_value(bytes[at..]) }
-
-    value = value * 256 + bytes[at]
-  }
-
-  value
-}
-
-fn is_present(release: Release, image: Image, placement: Placement) -> Bool {
-  patterns.matches(release.functions[placement.function].pattern, image.bytes, placement.start)
 }
 
 // Wherever one of the caller's calls leads to the bytes that it names, that's been reached.

@@ -2,10 +2,11 @@
 // No rule here mentions a region or a footprint, so a mistake in those ideas can't hide in it.
 part proofs/guarantees
 
-import ./calls { Placement, calls_hold, end_of, is_in_image }
+import ./calls { calls_hold }
 import ./check { is_declared, is_named }
 import ./filing { Name }
 import ./footprints { explains_all }
+import ./images { Placement, end_of, is_in_image }
 import ./patterns { Span }
 import ./sharing { is_foreign }
 import ./standings { Standings }

@@ -1,8 +1,8 @@
 // A toy linker for whole programs. Its two libraries share code, their functions make several
 // calls, and a program may hold any of their releases, even two of one library.
 import ./answers { Answer, answer }
-import ./calls { Image }
 import ./filing
+import ./images { Image }
 import ./model
 import ./objects { Call, Encoding, Function, Release }
 

@@ -5,8 +5,8 @@ import cli
 import io
 import system
 import ./answers { Answer, Question }
-import ./calls { Image }
 import ./filing { Name }
+import ./images { Image }
 import ./lobj
 import ./objects { Release }
 import ./survey { MinBytes }

@@ -1,6 +1,7 @@
 // Words the standings, with the byte ranges that they rest on.
 import unicode
-import ./calls { BrokenMatch, Placement, end_of }
+import ./calls { BrokenMatch }
+import ./images { Placement, end_of }
 import ./objects { Release }
 import ./patterns { Span, offset_text }
 import ./standings { Finding, RuledOut, Standings, has_match_in, is_only_ruled_out }

@@ -1,6 +1,6 @@
 import ./answers { Answer, answer }
-import ./calls { Image }
 import ./filing
+import ./images { Image }
 import ./lobj
 import ./model
 import ./objects { Call, Function }

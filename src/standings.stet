@@ -1,7 +1,8 @@
 // Decides where each release stands. The report, the list and the check all take their facts from
 // here, so they can't disagree.
-import ./calls { BrokenMatch, Placement }
+import ./calls { BrokenMatch }
 import ./footprints { Footprint }
+import ./images { Placement }
 import ./objects { Release }
 import ./patterns { Span }
 import ./stretches { Region }

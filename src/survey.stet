@@ -1,9 +1,7 @@
 // Runs the search and the call check for every candidate, and gathers the matches into evidence.
-import ./calls {
-  BrokenMatch, Checked, Image, Placement, are_joined, calls_hold, end_of, is_blamed, is_in_image,
-  is_small_and_local,
-}
+import ./calls { BrokenMatch, Checked, are_joined, calls_hold, is_blamed, is_small_and_local }
 import ./footprints { Footprint }
+import ./images { Image, Placement, end_of, is_in_image }
 import ./objects { Function, Release }
 import ./patterns { Span }
 import ./search
