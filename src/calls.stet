@@ -1,20 +1,15 @@
 // Checks that the functions of one release, as found in an image, call one another.
 part proofs/calls
 
-import ./fields { calls_of, destination, leads_to, named_offset }
+import ./blame { Fault, breaks_within, fault_of, is_blamed, strays_within }
+import ./fields { calls_of, destination, leads_to }
 import ./images { Image, Placement, is_in_image, is_present }
+import ./look_alikes { is_joined, joined_matches, looks_alike, may_be_chance }
 import ./objects { Call, Release }
-import ./patterns
-
-// Where a call leads, if that's not to its callee in good order. The numbers are image offsets.
-pub type Fault = outside_image | other_bytes(Size) | broken_callee(Size)
 
 // A look-alike is taken for unrelated code that has the function's bytes by chance. `call` is the
 // one that's blamed, which is the nearest to going astray.
 pub data BrokenMatch { placement: Placement, call: Call, fault: Fault, is_look_alike: Bool }
-
-// A function with this many unpatched bytes isn't taken to match by chance.
-const too_long_for_chance = 256
 
 // Each match is either confirmed or broken. The helpers are the other functions that the confirmed
 // ones lead to, which were too short to search for.
@@ -44,128 +39,6 @@ spec fn is_closed(release: Release, image: Image, group: Set<Placement>) -> Bool
 pub spec fn calls_hold(release: Release, image: Image, placement: Placement) -> Bool {
   opaque
   any group: Set<Placement> { group.has(placement) and is_closed(release, image, group) }
-}
-
-// The call goes astray, or reaches one that does through at most that many further calls. A call
-// goes astray if it leads outside the image or to other code.
-spec fn strays_within(
-  release: Release,
-  image: Image,
-  caller: Placement,
-  call: Call,
-  further: Int,
-) -> Bool {
-  further >= 0 and every callee: Placement {
-    if leads_to(image, caller, call, callee) and is_in_image(release, image, callee) {
-      any next in calls_of(release, callee) {
-        strays_within(release, image, callee, next, further - 1)
-      }
-    }
-  }
-}
-
-spec fn breaks_within(release: Release, image: Image, caller: Placement, further: Int) -> Bool {
-  any call in calls_of(release, caller) { strays_within(release, image, caller, call, further) }
-}
-
-// The call is that many further calls from going astray. None of the caller's others is nearer, and
-// no earlier one is as near.
-spec fn is_nearest(
-  release: Release,
-  image: Image,
-  caller: Placement,
-  call: Call,
-  further: Int,
-) -> Bool {
-  strays_within(release, image, caller, call, further)
-    and not breaks_within(release, image, caller, further - 1)
-    and any i, own in calls_of(release, caller) {
-      own == call and every j in 0..i {
-        not strays_within(release, image, caller, calls_of(release, caller)[j], further)
-      }
-    }
-}
-
-// A count of calls, with no limit on its size.
-pub spec data Distance { calls: Int }
-
-pub spec fn is_blamed(release: Release, image: Image, caller: Placement, call: Call) -> Bool {
-  opaque
-  any further: Distance { is_nearest(release, image, caller, call, further.calls) }
-}
-
-// A blamed call either goes astray, or leads to a function that has a blamed call too. That one is
-// nearer to going astray, so following them always ends.
-pub proof fn blame_leads_nearer(
-  release: Release,
-  image: Image,
-  caller: Placement,
-  call: Call,
-  callee: Placement,
-  further: Distance,
-) {
-  require is_nearest(release, image, caller, call, further.calls)
-  require leads_to(image, caller, call, callee), is_in_image(release, image, callee)
-  claim further.calls > 0
-  claim any next in calls_of(release, callee) {
-    is_nearest(release, image, callee, next, further.calls - 1)
-  }
-
-  claim every next in calls_of(release, callee) {
-    every other: Distance {
-      if is_nearest(release, image, callee, next, other.calls) { other.calls == further.calls - 1 }
-    }
-  }
-
-  prove breaks_within(release, image, callee, further.calls - 1)
-
-  nearest_exists(release, image, callee, further.calls - 1, calls_of(release, callee).size)
-  prove every other: Distance {
-    if breaks_within(release, image, callee, other.calls)
-        and not breaks_within(release, image, callee, other.calls - 1) {
-      other.calls == further.calls - 1
-    }
-  } by {
-    if other.calls < further.calls - 1 {
-      stays_broken(release, image, callee, other.calls, further.calls - 2)
-    }
-
-    // Nor can it be farther, since the callee already breaks at this distance.
-    if other.calls > further.calls - 1 {
-      stays_broken(release, image, callee, further.calls - 1, other.calls - 1)
-    }
-  }
-}
-
-spec fn joins(release: Release, image: Image, caller: Placement, callee: Placement) -> Bool {
-  caller != callee
-    and any call in calls_of(release, caller) { leads_to(image, caller, call, callee) }
-}
-
-pub spec fn are_joined(release: Release, image: Image, a: Placement, b: Placement) -> Bool {
-  joins(release, image, a, b) or joins(release, image, b, a)
-}
-
-spec fn is_joined(release: Release, image: Image, matches: [Placement], found: Placement) -> Bool {
-  any other in matches { are_joined(release, image, found, other) }
-}
-
-pub spec fn is_small_and_local(release: Release, image: Image, found: Placement) -> Bool {
-  found.function < release.functions.size
-    and release.functions[found.function].pattern.count(byte => byte is not none) < 256
-    and every call in calls_of(release, found) {
-      0 <= named_offset(image, found.start, call) < image.bytes.size
-    }
-}
-
-// README.md's three conditions, for a match whose calls are broken.
-spec fn looks_alike(
-  release: Release,
-  image: Image,
-  matches: [Placement],
-  found: Placement,
-) -> Bool {
-  is_small_and_local(release, image, found) and not is_joined(release, image, matches, found)
 }
 
 pub fn check(release: Release, image: Image, matches: [Placement]) -> Checked {
@@ -233,66 +106,6 @@ pub fn Checked.confirm_more(edit self, release: Release, image: Image, further: 
 
 fn helpers_of(release: Release, image: Image, confirmed: [Placement]) -> List<Placement> {
   follow_calls(release, image, confirmed).difference(Set.of(confirmed)).keys()
-}
-
-// Returns the matches at either end of a call from a broken match to another match. A sound match
-// never calls a broken one, so its calls are skipped.
-fn joined_matches(
-  release: Release,
-  image: Image,
-  matches: [Placement],
-  sound: Set<Placement>,
-) -> Set<Placement> {
-  claim every placement in result { is_joined(release, image, matches, placement) }
-  claim every caller in matches {
-    every callee in matches {
-      if not sound.has(caller) and joins(release, image, caller, callee) {
-        result.has(caller) and result.has(callee)
-      }
-    }
-  }
-
-  all = Set.of(matches)
-  var joined = Set<Placement>()
-  for at, caller in matches {
-    invariant every placement in joined { is_joined(release, image, matches, placement) }
-    invariant every done in matches[..at] {
-      every callee in matches {
-        if not sound.has(done) and joins(release, image, done, callee) {
-          joined.has(done) and joined.has(callee)
-        }
-      }
-    }
-
-    if sound.has(caller) { continue }
-    spec before = joined
-    for i, call in release.functions[caller.function].calls {
-      invariant every placement in before { joined.has(placement) }
-      invariant every placement in joined { is_joined(release, image, matches, placement) }
-      invariant every done in calls_of(release, caller)[..i] {
-        every callee in matches {
-          if callee != caller and leads_to(image, caller, done, callee) {
-            joined.has(caller) and joined.has(callee)
-          }
-        }
-      }
-
-      callee = destination(image, caller.start, call) else continue
-      if callee != caller and all.has(callee) {
-        _ = joined.add(caller)
-        _ = joined.add(callee)
-      }
-    }
-  }
-
-  joined
-}
-
-// Unrelated code calls into the image too, so a call that leaves it suggests a wrong base instead.
-fn may_be_chance(release: Release, image: Image, placement: Placement) -> Bool {
-  function = release.functions[placement.function]
-  patterns.fixed_size(function.pattern) < too_long_for_chance
-    and function.calls.all(call => destination(image, placement.start, call) is not none)
 }
 
 // `sound` has the functions whose calls all hold, and `blamed` has a call for each of the others.
@@ -577,13 +390,4 @@ fn first_stray_call(
   }
 
   none
-}
-
-fn fault_of(release: Release, image: Image, caller: Placement, call: Call) -> Fault {
-  callee = destination(image, caller.start, call) else return :outside_image
-  if is_present(release, image, callee) {
-    :broken_callee(callee.start)
-  } else {
-    :other_bytes(callee.start)
-  }
 }

@@ -1,7 +1,9 @@
 // Runs the search and the call check for every candidate, and gathers the matches into evidence.
-import ./calls { BrokenMatch, Checked, are_joined, calls_hold, is_blamed, is_small_and_local }
+import ./blame { is_blamed }
+import ./calls { BrokenMatch, Checked, calls_hold }
 import ./footprints { Footprint }
 import ./images { Image, Placement, end_of, is_in_image }
+import ./look_alikes { are_joined, is_small_and_local }
 import ./objects { Function, Release }
 import ./patterns { Span }
 import ./search
