@@ -1,7 +1,7 @@
 // Words the standings, with the byte ranges that they rest on.
 import unicode
-import ./calls { BrokenMatch }
 import ./images { Placement, end_of }
+import ./matches { BrokenMatch }
 import ./objects { Release }
 import ./patterns { Span, offset_text }
 import ./standings { Finding, RuledOut, Standings, has_match_in, is_only_ruled_out }
@@ -110,12 +110,12 @@ fn rows_of(standings: Standings, finding: Finding) -> Set<Row> {
 // The rows of a release's helpers, look-alikes and conflicts.
 fn other_rows(survey: Survey, index: Size) -> List<Row> {
   release = survey.releases[index]
-  checked = survey.checked[index]
-  var rows = checked.helpers.map(helper => row(release, helper, "called, but too short to count"))
-  for broken in checked.broken {
+  matches = survey.matches[index]
+  var rows = matches.helpers.map(helper => row(release, helper, "called, but too short to count"))
+  for broken in matches.broken {
     if survey.regions.containing(broken.placement.span(release)) is none {
       mark = if broken.is_look_alike { "look-alike" } else { "CONFLICT" }
-      rows.push(row(release, broken.placement, "{mark}: {stray_call(release, broken)}"))
+      rows.push(row(release, broken.placement, "{mark}: {blamed_call(release, broken)}"))
     }
   }
 
@@ -135,14 +135,14 @@ fn evidence_rows(
   }
 
   claim every region, note in notes { is_true_note(note, standings.survey, region, finding) }
-  claim result.size == standings.survey.checked[index].confirmed.size
-  claim every i, found in standings.survey.checked[index].confirmed {
+  claim result.size == standings.survey.matches[index].confirmed.size
+  claim every i, found in standings.survey.matches[index].confirmed {
     is_row_of(result[i], standings.survey, index, found, finding)
   }
 
   release = standings.survey.releases[index]
   var rows = List<Row>()
-  for i, placement in standings.survey.checked[index].confirmed {
+  for i, placement in standings.survey.matches[index].confirmed {
     invariant rows.size == i
     invariant every region, note in notes { is_true_note(note, standings.survey, region, finding) }
     invariant every done in 0..i {
@@ -150,7 +150,7 @@ fn evidence_rows(
         rows[done],
         standings.survey,
         index,
-        standings.survey.checked[index].confirmed[done],
+        standings.survey.matches[index].confirmed[done],
         finding,
       )
     }
@@ -165,7 +165,7 @@ fn evidence_rows(
 }
 
 spec fn shows_evidence(rows: Set<Row>, survey: Survey, index: Size, finding: Finding) -> Bool {
-  survey.checked.get(index) is some(checked) and every found in checked.confirmed {
+  survey.matches.get(index) is some(matches) and every found in matches.confirmed {
     any row in rows { is_row_of(row, survey, index, found, finding) }
   }
 }
@@ -251,22 +251,22 @@ fn why_outranked(survey: Survey, loser: Size, winner: Size) -> Text {
   extent = survey.regions.spans[region]
   release = survey.releases[loser]
   rival = survey.releases[winner]
-  broken = survey.checked[loser].broken.first_where(broken => {
+  broken = survey.matches[loser].broken.first_where(broken => {
     extent.contains(broken.placement.span(release))
   })
 
   if broken is some(deciding) { return why_broken(release, deciding) }
 
-  extra = survey.checked[winner].confirmed.first_where(found => extent.contains(found.span(rival)))
+  extra = survey.matches[winner].confirmed.first_where(found => extent.contains(found.span(rival)))
     else panic("evidence is made from confirmed matches")
   "{rival.title()} explains the same bytes, and also {located(rival, extra)}"
 }
 
 fn why_broken(release: Release, broken: BrokenMatch) -> Text {
-  "{located(release, broken.placement)} matches, but {stray_call(release, broken)}"
+  "{located(release, broken.placement)} matches, but {blamed_call(release, broken)}"
 }
 
-fn stray_call(release: Release, broken: BrokenMatch) -> Text {
+fn blamed_call(release: Release, broken: BrokenMatch) -> Text {
   callee = release.functions[broken.call.callee].name
   outcome = match broken.fault {
     :outside_image => "outside the image"

@@ -1,8 +1,8 @@
 // Decides where each release stands. The report, the list and the check all take their facts from
 // here, so they can't disagree.
-import ./calls { BrokenMatch }
 import ./footprints { Footprint }
 import ./images { Placement }
+import ./matches { BrokenMatch }
 import ./objects { Release }
 import ./patterns { Span }
 import ./stretches { Region }
@@ -68,7 +68,7 @@ pub fn Standings.standing(self, index: Size) -> Standing {
   match @verdicts[index] {
     :listed(listing) => :listed(listing)
     :outranked(by) => :ruled_out(:outranked(by))
-    :no_evidence => if @survey.checked[index].broken.first() is some(first) {
+    :no_evidence => if @survey.matches[index].broken.first() is some(first) {
       :ruled_out(:broken_calls(first))
     } else if functions.any(function => survey.is_searchable(function, @survey.min_bytes)) {
       :not_found

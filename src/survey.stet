@@ -1,9 +1,10 @@
-// Runs the search and the call check for every candidate, and gathers the matches into evidence.
+// Searches for every candidate, sorts out its matches, and gathers them into evidence.
 import ./blame { is_blamed }
-import ./calls { BrokenMatch, Checked, calls_hold }
+import ./calls { calls_hold }
 import ./footprints { Footprint }
 import ./images { Image, Placement, end_of, is_in_image }
 import ./look_alikes { are_joined, is_small_and_local }
+import ./matches { BrokenMatch, Matches }
 import ./objects { Function, Release }
 import ./patterns { Span }
 import ./search
@@ -13,22 +14,22 @@ import ./verdicts { Lineup, Verdict }
 // How many unpatched bytes a function needs to be evidence by itself.
 pub type MinBytes = Int where it >= 1, "has to be at least 1"
 
-// `checked` and `lineup` have an item for each release.
+// `matches` and `lineup` have an item for each release.
 pub type Survey {
   pub readonly releases: [Release],
   pub readonly image: Image,
   pub readonly min_bytes: MinBytes,
-  pub readonly checked: List<Checked>,
+  pub readonly matches: List<Matches>,
   pub readonly regions: Regions,
   pub readonly lineup: Lineup,
 }
-  claim @checked.size == @releases.size and @lineup.footprints.size == @releases.size
+  claim @matches.size == @releases.size and @lineup.footprints.size == @releases.size
   claim every i, release in @releases {
-    is_outcome_of(@checked[i], @releases, release, @image, @min_bytes)
+    are_matches_of(@matches[i], @releases, release, @image, @min_bytes)
   }
-  claim are_regions_of(@regions, @releases, @checked)
+  claim are_regions_of(@regions, @releases, @matches)
   claim every i, release in @releases {
-    is_footprint_of(@lineup.footprints[i], release, @checked[i], @regions)
+    is_footprint_of(@lineup.footprints[i], release, @matches[i], @regions)
   }
 
 spec fn is_long_enough(function: Function, min_bytes: Int) -> Bool {
@@ -90,22 +91,22 @@ spec fn are_broken_of(all: [BrokenMatch], release: Release, image: Image, min_by
 }
 
 // What a release's own functions show, before it's compared with any other.
-spec fn is_check_of(checked: Checked, release: Release, image: Image, min_bytes: Int) -> Bool {
-  are_broken_of(checked.broken, release, image, min_bytes) and every found: Placement {
-    checked.confirmed.has(found) == stands_alone(release, image, min_bytes, found)
+spec fn are_own_matches(matches: Matches, release: Release, image: Image, min_bytes: Int) -> Bool {
+  are_broken_of(matches.broken, release, image, min_bytes) and every found: Placement {
+    matches.confirmed.has(found) == stands_alone(release, image, min_bytes, found)
   }
 }
 
 // The same, with the counterparts confirmed too.
-spec fn is_outcome_of(
-  checked: Checked,
+spec fn are_matches_of(
+  matches: Matches,
   releases: [Release],
   release: Release,
   image: Image,
   min_bytes: Int,
 ) -> Bool {
-  are_broken_of(checked.broken, release, image, min_bytes) and every found: Placement {
-    checked.confirmed.has(found)
+  are_broken_of(matches.broken, release, image, min_bytes) and every found: Placement {
+    matches.confirmed.has(found)
       == (stands_alone(release, image, min_bytes, found)
         or is_counterpart(releases, release, image, min_bytes, found))
   }
@@ -120,25 +121,25 @@ pub spec fn is_at(release: Release, placement: Placement, span: Span) -> Bool {
 }
 
 // One of the release's confirmed matches has all the bytes from `first` to `last`.
-spec fn reaches(release: Release, checked: Checked, first: Int, last: Int) -> Bool {
-  any found in checked.confirmed { found.start <= first and last < end_of(release, found) }
+spec fn reaches(release: Release, matches: Matches, first: Int, last: Int) -> Bool {
+  any found in matches.confirmed { found.start <= first and last < end_of(release, found) }
 }
 
 // The regions have just the confirmed matches' bytes, and are divided wherever no match would be.
-spec fn are_regions_of(regions: Regions, releases: [Release], checked: [Checked]) -> Bool {
-  checked.size == releases.size
+spec fn are_regions_of(regions: Regions, releases: [Release], matches: [Matches]) -> Bool {
+  matches.size == releases.size
     and (every i, release in releases {
-      every found in checked[i].confirmed {
+      every found in matches[i].confirmed {
         any region in regions.spans { is_inside(release, found, region) }
       }
     })
     and (every at: Size {
       covers(regions.spans, at)
-        == any i, release in releases { reaches(release, checked[i], at, at) }
+        == any i, release in releases { reaches(release, matches[i], at, at) }
     })
     and every at: Size {
       bridges(regions.spans, at)
-        == any i, release in releases { reaches(release, checked[i], at - 1, at) }
+        == any i, release in releases { reaches(release, matches[i], at - 1, at) }
     }
 }
 
@@ -147,20 +148,20 @@ spec fn are_regions_of(regions: Regions, releases: [Release], checked: [Checked]
 spec fn is_footprint_of(
   footprint: Footprint,
   release: Release,
-  checked: Checked,
+  matches: Matches,
   regions: Regions,
 ) -> Bool {
   footprint.library == release.library
     and (every region: Region {
       footprint.evidence.has(region)
         == (region < regions.spans.size
-          and any found in checked.confirmed { is_inside(release, found, regions.spans[region]) })
+          and any found in matches.confirmed { is_inside(release, found, regions.spans[region]) })
     })
     and (every at: Size {
-      covers(footprint.bytes.spans, at) == reaches(release, checked, at, at)
+      covers(footprint.bytes.spans, at) == reaches(release, matches, at, at)
     })
     and every span: Span {
-      footprint.conflicts.has(span) == is_conflict(release, checked.broken, regions, span)
+      footprint.conflicts.has(span) == is_conflict(release, matches.broken, regions, span)
     }
 }
 
@@ -181,17 +182,17 @@ pub fn Survey.new(releases: [Release], image: Image, min_bytes: MinBytes) -> Sur
     and identical(result.image, image)
     and result.min_bytes == min_bytes
 
-  var checked = check_all(releases, image, min_bytes)
-  confirm_counterparts(edit checked, releases, image, min_bytes)
-  regions = regions_of(releases, checked)
+  var matches = own_matches(releases, image, min_bytes)
+  confirm_counterparts(edit matches, releases, image, min_bytes)
+  regions = regions_of(releases, matches)
   var footprints = List<Footprint>()
   for i, release in releases {
     invariant footprints.size == i
 
-    footprints.push(footprint_of(release, checked[i], regions))
+    footprints.push(footprint_of(release, matches[i], regions))
   }
 
-  Survey { releases, image, min_bytes, checked, regions, lineup: Lineup.new(footprints) }
+  Survey { releases, image, min_bytes, matches, regions, lineup: Lineup.new(footprints) }
 }
 
 // The function is a match, whether or not its calls hold, or else it's a counterpart.
@@ -206,7 +207,7 @@ pub fn Survey.all_matches(self, index: Size) -> List<Placement> {
     result.has(found) == counts_as_match(self, @releases[index], found)
   }
 
-  @checked[index].confirmed + @checked[index].broken.map(broken => broken.placement)
+  @matches[index].confirmed + @matches[index].broken.map(broken => broken.placement)
 }
 
 pub fn Survey.verdict(self, index: Size) -> Verdict {
@@ -223,63 +224,66 @@ pub spec fn has_match(survey: Survey, index: Size) -> Bool {
 pub proof fn verdicts_rest_on_matches(survey: Survey, index: Size) {
   require index < survey.releases.size
   claim has_match(survey, index)
-    == (survey.verdict(index) is not :no_evidence or survey.checked[index].broken.size > 0)
+    == (survey.verdict(index) is not :no_evidence or survey.matches[index].broken.size > 0)
 
   footprint = survey.lineup.footprints[index]
   prove if footprint.evidence.size > 0 { has_match(survey, index) } by {
     prove footprint.evidence.has(footprint.evidence.keys()[0])
-    prove survey.checked[index].confirmed.size > 0
-    prove survey.checked[index].confirmed.has(survey.checked[index].confirmed[0])
+    prove survey.matches[index].confirmed.size > 0
+    prove survey.matches[index].confirmed.has(survey.matches[index].confirmed[0])
   }
 
-  prove if footprint.conflicts.size > 0 { survey.checked[index].broken.size > 0 } by {
+  prove if footprint.conflicts.size > 0 { survey.matches[index].broken.size > 0 } by {
     prove footprint.conflicts.has(footprint.conflicts.keys()[0])
   }
 
-  if survey.checked[index].broken.first() is some(broken) {
+  if survey.matches[index].broken.first() is some(broken) {
     prove is_match(survey.releases[index], survey.image, survey.min_bytes, broken.placement)
   }
 }
 
-fn check_all(releases: [Release], image: Image, min_bytes: MinBytes) -> List<Checked> {
+fn own_matches(releases: [Release], image: Image, min_bytes: MinBytes) -> List<Matches> {
   claim result.size == releases.size
-  claim every i, release in releases { is_check_of(result[i], release, image, min_bytes) }
+  claim every i, release in releases { are_own_matches(result[i], release, image, min_bytes) }
 
-  matches = find_matches(releases, image, min_bytes)
-  var checked = List<Checked>()
+  placements = find_matches(releases, image, min_bytes)
+  var matches = List<Matches>()
   for i, release in releases {
-    own = calls.check(release, image, matches[i])
-    prove is_check_of(own, release, image, min_bytes)
-    checked.push(own)
+    own = Matches.new(release, image, placements[i])
+    prove are_own_matches(own, release, image, min_bytes)
+    matches.push(own)
   }
 
-  checked
+  matches
 }
 
 // Only a library's own ranges are tried, since a short function fills another's by chance.
 fn confirm_counterparts(
-  edit checked: List<Checked>,
+  edit matches: List<Matches>,
   releases: [Release],
   image: Image,
   min_bytes: MinBytes,
 ) {
-  proved require checked.size == releases.size
-  proved require every i, release in releases { is_check_of(checked[i], release, image, min_bytes) }
-  claim checked.size == releases.size
-  claim every i, release in releases {
-    is_outcome_of(checked[i], releases, release, image, min_bytes)
+  proved require matches.size == releases.size
+  proved require every i, release in releases {
+    are_own_matches(matches[i], release, image, min_bytes)
   }
 
-  spec before = checked
-  ranges = ranges_by_library(releases, checked)
+  claim matches.size == releases.size
+  claim every i, release in releases {
+    are_matches_of(matches[i], releases, release, image, min_bytes)
+  }
+
+  spec before = matches
+  ranges = ranges_by_library(releases, matches)
   for i, release in releases {
-    invariant checked.size == releases.size
-    invariant every later in i..releases.size { identical(checked[later], before[later]) }
+    invariant matches.size == releases.size
+    invariant every later in i..releases.size { identical(matches[later], before[later]) }
     invariant every done in 0..i {
-      is_outcome_of(checked[done], releases, releases[done], image, min_bytes)
+      are_matches_of(matches[done], releases, releases[done], image, min_bytes)
     }
 
-    own = confirmed_spans(release, checked[i])
+    own = confirmed_spans(release, matches[i])
     prove every span: Span {
       own.has(span) == has_range(release, image, min_bytes, span.start, span.end)
     }
@@ -305,18 +309,18 @@ fn confirm_counterparts(
       }
     }
 
-    checked[i].confirm_more(release, image, further)
+    matches[i].confirm_more(release, image, further)
   }
 }
 
-fn ranges_by_library(releases: [Release], checked: [Checked]) -> Map<Text, Set<Span>> {
-  require checked.size == releases.size
+fn ranges_by_library(releases: [Release], matches: [Matches]) -> Map<Text, Set<Span>> {
+  require matches.size == releases.size
   claim every release in releases { result.has(release.library) }
   claim every library: Text {
     every span: Span {
       (result.get(library) is some(spans) and spans.has(span)) == any r, release in releases {
         release.library == library
-          and any found in checked[r].confirmed { is_at(release, found, span) }
+          and any found in matches[r].confirmed { is_at(release, found, span) }
       }
     }
   }
@@ -327,12 +331,12 @@ fn ranges_by_library(releases: [Release], checked: [Checked]) -> Map<Text, Set<S
       every span: Span {
         (ranges.get(library) is some(spans) and spans.has(span)) == any r in 0..i {
           releases[r].library == library
-            and any found in checked[r].confirmed { is_at(releases[r], found, span) }
+            and any found in matches[r].confirmed { is_at(releases[r], found, span) }
         }
       }
     }
 
-    ranges.get_or_insert(release.library, Set()).extend(confirmed_spans(release, checked[i]))
+    ranges.get_or_insert(release.library, Set()).extend(confirmed_spans(release, matches[i]))
   }
 
   ranges
@@ -461,41 +465,41 @@ fn searchable_functions(releases: [Release], min_bytes: MinBytes) -> List<(Size,
   owners
 }
 
-fn regions_of(releases: [Release], checked: [Checked]) -> Regions {
-  require checked.size == releases.size
-  claim are_regions_of(result, releases, checked)
+fn regions_of(releases: [Release], matches: [Matches]) -> Regions {
+  require matches.size == releases.size
+  claim are_regions_of(result, releases, matches)
 
   var spans = Set<Span>()
   for i, release in releases {
     invariant every span in spans {
       any r in 0..i {
-        any found in checked[r].confirmed { is_at(releases[r], found, span) }
+        any found in matches[r].confirmed { is_at(releases[r], found, span) }
       }
     }
 
     invariant every r in 0..i {
-      every found in checked[r].confirmed {
+      every found in matches[r].confirmed {
         any span in spans { is_at(releases[r], found, span) }
       }
     }
 
-    spans.extend(confirmed_spans(release, checked[i]))
+    spans.extend(confirmed_spans(release, matches[i]))
   }
 
   Regions.new(spans.keys())
 }
 
-fn confirmed_spans(release: Release, checked: Checked) -> List<Span> {
-  claim result.size == checked.confirmed.size
-  claim every i, found in checked.confirmed { is_at(release, found, result[i]) }
+fn confirmed_spans(release: Release, matches: Matches) -> List<Span> {
+  claim result.size == matches.confirmed.size
+  claim every i, found in matches.confirmed { is_at(release, found, result[i]) }
 
-  checked.confirmed.map(placement => placement.span(release))
+  matches.confirmed.map(placement => placement.span(release))
 }
 
-fn footprint_of(release: Release, checked: Checked, regions: Regions) -> Footprint {
-  claim is_footprint_of(result, release, checked, regions)
+fn footprint_of(release: Release, matches: Matches, regions: Regions) -> Footprint {
+  claim is_footprint_of(result, release, matches, regions)
 
-  spans = confirmed_spans(release, checked)
+  spans = confirmed_spans(release, matches)
   var evidence = Set<Region>(), conflicts = Set<Span>()
   for i, span in spans {
     invariant every region: Region {
@@ -509,9 +513,9 @@ fn footprint_of(release: Release, checked: Checked, regions: Regions) -> Footpri
   }
 
   // Inside a region, a broken match's bytes are explained by functions whose calls do hold.
-  for at, broken in checked.broken {
+  for at, broken in matches.broken {
     invariant every span: Span {
-      conflicts.has(span) == is_conflict(release, checked.broken[..at], regions, span)
+      conflicts.has(span) == is_conflict(release, matches.broken[..at], regions, span)
     }
 
     span = broken.placement.span(release)

@@ -4,11 +4,11 @@ part of guarantees
 proof fn read_matches(survey: Survey, index: Size) {
   require index < survey.releases.size
   claim every found: Placement {
-    survives(survey, index, found) == survey.checked[index].confirmed.has(found)
+    survives(survey, index, found) == survey.matches[index].confirmed.has(found)
   }
 
   claim every found: Placement {
-    is_damaged(survey, index, found) == any broken in survey.checked[index].broken {
+    is_damaged(survey, index, found) == any broken in survey.matches[index].broken {
       broken.placement == found and not broken.is_look_alike
     }
   }
@@ -123,7 +123,7 @@ proof fn regions_are_explained(survey: Survey, at: Size) {
   }
 
   prove every index in 0..survey.releases.size {
-    every found in survey.checked[index].confirmed { survives(survey, index, found) }
+    every found in survey.matches[index].confirmed { survives(survey, index, found) }
   }
 }
 

@@ -19,42 +19,42 @@ const chain = """
 
 fn at(function: Size, start: Size) -> Placement { Placement { function, start } }
 
-fn checked(source: Str, bytes: [u8], matches: [Placement]) -> Checked {
-  check(lobj.parse(source), Image { bytes, base: 0 }, matches)
+fn sorted_out(source: Str, bytes: [u8], matches: [Placement]) -> Matches {
+  Matches.new(lobj.parse(source), Image { bytes, base: 0 }, matches)
 }
 
 test "calls may lead forward and backward" {
   matches = [at(0, 1), at(1, 3), at(2, 0)]
-  expect checked(chain, [0xcc, 0xaa, 1, 0xbb, 0xfc], matches)
-    == Checked { confirmed: matches, helpers: [], broken: [] }
+  expect sorted_out(chain, [0xcc, 0xaa, 1, 0xbb, 0xfc], matches)
+    == Matches { confirmed: matches, helpers: [], broken: [] }
 }
 
 test "a callee that wasn't searched for is checked where the call leads" {
-  expect checked(chain, [0xcc, 0xaa, 1, 0xbb, 0xfc, 0xcc], [at(0, 1)])
-    == Checked { confirmed: [at(0, 1)], helpers: [at(1, 3), at(2, 0)], broken: [] }
+  expect sorted_out(chain, [0xcc, 0xaa, 1, 0xbb, 0xfc, 0xcc], [at(0, 1)])
+    == Matches { confirmed: [at(0, 1)], helpers: [at(1, 3), at(2, 0)], broken: [] }
 }
 
-test "a stray call breaks its function and that one's callers, but not its callee" {
-  result = checked(chain, [0xcc, 0xaa, 1, 0xbb, 0xfd], [at(0, 1), at(1, 3), at(2, 0)])
+test "a call that goes astray breaks its function and that one's callers, but not its callee" {
+  result = sorted_out(chain, [0xcc, 0xaa, 1, 0xbb, 0xfd], [at(0, 1), at(1, 3), at(2, 0)])
   expect result.confirmed == [at(2, 0)]
   expect result.broken.map(broken => (broken.placement, broken.fault))
     == [(at(0, 1), Fault.broken_callee(3)), (at(1, 3), Fault.other_bytes(1))]
 }
 
 test "a call may not lead off either end of the image" {
-  result = checked(chain, [0xbb, each(2, 0xfe), 0xcc], [at(1, 0)])
+  result = sorted_out(chain, [0xbb, each(2, 0xfe), 0xcc], [at(1, 0)])
   expect result.broken.map(broken => broken.fault) == [Fault.outside_image]
 }
 
 test "functions that call each other stand or fall together" {
   cycle = chain.replace("rel8 c", "rel8 a")
   matches = [at(0, 0), at(1, 2)]
-  expect checked(cycle, [0xaa, 1, 0xbb, 0xfd], matches).confirmed == matches
-  expect checked(cycle, [0xaa, 1, 0xbb, 0xfe], matches).confirmed == []
+  expect sorted_out(cycle, [0xaa, 1, 0xbb, 0xfd], matches).confirmed == matches
+  expect sorted_out(cycle, [0xaa, 1, 0xbb, 0xfe], matches).confirmed == []
 }
 
 fn look_alikes(source: Str, bytes: [u8], matches: [Placement]) -> List<Bool> {
-  checked(source, bytes, matches).broken.map(broken => broken.is_look_alike)
+  sorted_out(source, bytes, matches).broken.map(broken => broken.is_look_alike)
 }
 
 test "a function that wasn't searched for joins nothing" {
@@ -79,10 +79,10 @@ test "a match isn't a look-alike if a later call leads outside the image" {
 
 test "of calls that are equally near, the first in the file is blamed, whatever its offset" {
   forked = chain.replace("aa 00", "aa 00 00\ncall 2 rel8 c")
-  expect checked(forked, [0xaa, 0, 0], [at(0, 0)]).broken[0].call.offset == 2
+  expect sorted_out(forked, [0xaa, 0, 0], [at(0, 0)]).broken[0].call.offset == 2
 
   twice = chain.replace("aa 00", "aa 00 00\ncall 2 rel8 b")
-  expect checked(twice, [0xaa, 2, 3, 0xbb, 0, 0xbb, 0], [at(0, 0)]).broken[0].call.offset == 2
+  expect sorted_out(twice, [0xaa, 2, 3, 0xbb, 0, 0xbb, 0], [at(0, 0)]).broken[0].call.offset == 2
 }
 
 type Index = Int where 0 <= it < 3
@@ -123,7 +123,7 @@ test "exactly the matches that a plain elimination keeps are confirmed" (
   }
 
   release = Release { library: "x", version: "1", functions }
-  result = check(release, Image { bytes, base: 0 }, matches)
+  result = Matches.new(release, Image { bytes, base: 0 }, matches)
   expect result.confirmed == kept
   expect result.broken.map(broken => broken.placement)
     == matches.filter(found => not kept.has(found))
