@@ -132,120 +132,39 @@ fn drop_broken(release: Release, image: Image, reached: Set<Placement>) -> Sifte
   claim every caller, call in result.blamed { is_blamed(release, image, caller, call) }
 
   callers = callers_of(release, image, reached)
-  var sound = copy reached, suspects = copy reached, blamed = Map<Placement, Call>()
+  var sifted = Sifted { sound: reached, blamed: Map() }, suspects = copy reached
   spec var round = 0
   while not suspects.is_empty() {
-    invariant round >= 0 and are_left(release, image, reached, sound, round)
-    invariant every kept in sound {
-      suspects.has(kept) or calls_stay_in(release, image, kept, sound)
-    }
+    invariant is_on_course(release, image, reached, sifted, suspects, round)
 
-    invariant every placement in reached {
-      if calls_hold(release, image, placement) { sound.has(placement) }
-    }
-
-    invariant every caller, call in blamed { is_blamed(release, image, caller, call) }
-
-    dropped = first_stray_calls(release, image, suspects, sound)
-    prove every caller, call in dropped {
-      is_blamed(release, image, caller, call) and not calls_hold(release, image, caller)
-    } by {
-      first_stray_is_blamed(release, image, reached, sound, round, caller, call)
-      holding_calls_stay(release, image, caller, reached, sound)
-    }
-
-    prove every caller in reached {
-      (sound.has(caller) and not dropped.has(caller))
-        == not breaks_within(release, image, caller, round)
-    } by {
-      next_round(release, image, reached, sound, round, caller)
-    }
-
-    prove every kept in sound {
-      dropped.has(kept) or calls_stay_in(release, image, kept, sound)
-    }
-
-    spec before = sound
-    suspects = Set()
-    for placement, call in dropped {
-      invariant every other: Placement {
-        sound.has(other) == (before.has(other) and (not dropped.has(other) or _rest.has(other)))
-      }
-
-      invariant every callee, listed in callers {
-        if dropped.has(callee) and not _rest.has(callee) {
-          every caller in listed { suspects.has(caller) }
-        }
-      }
-
-      invariant every caller, done in blamed { is_blamed(release, image, caller, done) }
-
-      _ = sound.swap_remove(placement)
-      blamed[placement] = call
-      if callers.get(placement) is some(affected) { suspects.extend(affected) }
-    }
-
-    prove every kept in sound {
-      suspects.has(kept) or calls_stay_in(release, image, kept, sound)
-    } by {
-      prove calls_stay_in(release, image, kept, before)
-      prove every call in calls_of(release, kept) {
-        every callee in before {
-          if leads_to(image, kept, call, callee) { sound.has(callee) or suspects.has(kept) }
-        }
-      }
-    }
-
+    spec before = sifted
+    spec tried = suspects
+    dropped = first_unsound_calls(release, image, suspects, sifted.sound)
+    sifted.remove(dropped)
+    suspects = callers_of_any(dropped, callers)
+    proof stays_on_course(release, image, reached, before, tried, round, dropped, sifted, suspects)
     spec round += 1
   }
 
-  Sifted { sound, blamed }
+  sifted
 }
 
-// These are the placements that are left after that many rounds.
-spec fn are_left(
-  release: Release,
-  image: Image,
-  reached: Set<Placement>,
-  sound: Set<Placement>,
-  rounds: Int,
-) -> Bool {
-  every placement: Placement {
-    sound.has(placement)
-      == (reached.has(placement) and not breaks_within(release, image, placement, rounds - 1))
+spec fn is_without(after: Sifted, before: Sifted, dropped: Map<Placement, Call>) -> Bool {
+  (every other: Placement {
+    after.sound.has(other) == (before.sound.has(other) and not dropped.has(other))
+  })
+    and every caller, call in after.blamed {
+      before.blamed.get(caller) == call or dropped.get(caller) == call
+    }
+}
+
+fn Sifted.remove(edit self, dropped: Map<Placement, Call>) {
+  claim is_without(self, old self, dropped)
+
+  for placement, call in dropped {
+    _ = @sound.swap_remove(placement)
+    @blamed[placement] = call
   }
-}
-
-spec fn stays_in(image: Image, caller: Placement, call: Call, sound: Set<Placement>) -> Bool {
-  any callee in sound { leads_to(image, caller, call, callee) }
-}
-
-spec fn is_first_stray(
-  release: Release,
-  image: Image,
-  caller: Placement,
-  call: Call,
-  sound: Set<Placement>,
-) -> Bool {
-  not stays_in(image, caller, call, sound) and any i, own in calls_of(release, caller) {
-    own == call and every j in 0..i { stays_in(image, caller, calls_of(release, caller)[j], sound) }
-  }
-}
-
-// A function whose calls hold is never the first such one to be dropped.
-proof fn holding_calls_stay(
-  release: Release,
-  image: Image,
-  caller: Placement,
-  reached: Set<Placement>,
-  kept: Set<Placement>,
-) {
-  require is_followed(release, image, caller, reached)
-  require every placement in reached {
-    if calls_hold(release, image, placement) { kept.has(placement) }
-  }
-
-  claim if calls_hold(release, image, caller) { calls_stay_in(release, image, caller, kept) }
 }
 
 fn callers_of(
@@ -274,39 +193,91 @@ fn callers_of(
   callers
 }
 
-// For each suspect that's still sound, returns its first call that leads to nothing sound, if any.
-fn first_stray_calls(
+fn callers_of_any(
+  dropped: Map<Placement, Call>,
+  callers: Map<Placement, List<Placement>>,
+) -> Set<Placement> {
+  claim every callee, listed in callers {
+    if dropped.has(callee) {
+      every caller in listed { result.has(caller) }
+    }
+  }
+
+  var affected = Set<Placement>()
+  for callee, _ in dropped {
+    invariant every done, listed in callers {
+      if dropped.has(done) and not _rest.has(done) {
+        every caller in listed { affected.has(caller) }
+      }
+    }
+
+    if callers.get(callee) is some(listed) { affected.extend(listed) }
+  }
+
+  affected
+}
+
+spec fn stays_in(image: Image, caller: Placement, call: Call, sound: Set<Placement>) -> Bool {
+  any callee in sound { leads_to(image, caller, call, callee) }
+}
+
+// A call is unsound if it leads to nothing sound. It may go astray, or it may be a correct call to
+// a function that's been dropped.
+spec fn is_first_unsound(
+  release: Release,
+  image: Image,
+  caller: Placement,
+  call: Call,
+  sound: Set<Placement>,
+) -> Bool {
+  not stays_in(image, caller, call, sound) and any i, own in calls_of(release, caller) {
+    own == call and every j in 0..i { stays_in(image, caller, calls_of(release, caller)[j], sound) }
+  }
+}
+
+spec fn are_first_unsound(
+  calls: Map<Placement, Call>,
+  release: Release,
+  image: Image,
+  suspects: Set<Placement>,
+  sound: Set<Placement>,
+) -> Bool {
+  (every caller, call in calls { is_first_unsound(release, image, caller, call, sound) })
+    and every caller: Placement {
+      calls.has(caller)
+        == (suspects.has(caller)
+          and sound.has(caller)
+          and not calls_stay_in(release, image, caller, sound))
+    }
+}
+
+// For each suspect that's still sound, returns its first unsound call, if it has one.
+fn first_unsound_calls(
   release: Release,
   image: Image,
   suspects: Set<Placement>,
   sound: Set<Placement>,
 ) -> Map<Placement, Call> {
-  claim every caller, call in result { is_first_stray(release, image, caller, call, sound) }
-  claim every caller: Placement {
-    result.has(caller)
-      == (suspects.has(caller)
-        and sound.has(caller)
-        and not calls_stay_in(release, image, caller, sound))
-  }
+  claim are_first_unsound(result, release, image, suspects, sound)
 
-  var strays = Map<Placement, Call>()
+  var unsound = Map<Placement, Call>()
   for caller in suspects {
-    if sound.has(caller) and first_stray_call(release, image, caller, sound) is some(call) {
-      strays[caller] = call
+    if sound.has(caller) and first_unsound_call(release, image, caller, sound) is some(call) {
+      unsound[caller] = call
     }
   }
 
-  strays
+  unsound
 }
 
-fn first_stray_call(
+fn first_unsound_call(
   release: Release,
   image: Image,
   caller: Placement,
   sound: Set<Placement>,
 ) -> Call? {
   claim (result is none) == calls_stay_in(release, image, caller, sound)
-  claim if result is some(call) { is_first_stray(release, image, caller, call, sound) }
+  claim if result is some(call) { is_first_unsound(release, image, caller, call, sound) }
 
   for call in release.functions[caller.function].calls {
     callee = destination(image, caller.start, call) else return call
