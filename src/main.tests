@@ -3,18 +3,14 @@ import codec
 import csv
 import server/scenarios { CommandResult, run_command, start_command, write_file }
 import ./model
-
-const examples = embed "../examples/"
-
-fn with_examples(scene: fn()) {
-  scenarios.run(main, autostart: false, () => {
-    for (name, bytes) in examples { write_file(name, bytes) }
-    scene()
-  })
+import ./samples
+import ./scenes/commands {
+  check_header, declare, empty_list, failed, fit, forgotten_image, listed, no_fit, passed, refusal,
+  run_on, search, with_examples,
 }
-
-fn refusal(message: Str) -> CommandResult {
-  CommandResult { exit_code: 2, stderr: "libid: {message}\n" }
+import ./scenes/programs {
+  app, checksum, close, code, crc, free, function, lock, log_put, modified_free, open, pack, pump,
+  pump_candidates, ringlog, sha, zpack,
 }
 
 test "the README's example, whatever the order of the candidates" with scenarios {
@@ -76,11 +72,9 @@ test "--min-bytes sets how short a function may be" with scenarios {
 
 test "absolute calls are read against --base" with scenarios {
   spin = code("spin", 32)
+  functions = function("spin", spin) + "bytes 0000\ncall 32 abs16 spin\n"
   with_examples(() => {
-    write_file(
-      "rom.lobj",
-      "lobj 1\nlibrary rom\nrelease 1\n{function("spin", spin)}bytes 0000\ncall 32 abs16 spin\nend\n",
-    )
+    write_file("rom.lobj", samples.file("rom 1", functions))
     write_file("rom", concat([[0xff], spin, [0x01, 0x80]]))
     expect run_command("rom rom.lobj --base {each("0x8000", "32768")}").stdout
       .ends_with("rom 1: identified\n  0x0001..0x0023  spin  only in this release\n")
@@ -92,7 +86,7 @@ test "absolute calls are read against --base" with scenarios {
 
 test "one bad file stops the run before anything is reported" with scenarios {
   with_examples(() => {
-    write_file("cut.lobj", "lobj 1\nlibrary cut\nrelease 1\n")
+    write_file("cut.lobj", samples.header("cut 1"))
     expect run_command("pump.bin zpack-1.1.lobj cut.lobj")
       == refusal("cut.lobj:3: no `end` follows, so the file may have been cut short")
     expect run_command("pump.bin zpack-1.1.lobj gone")
@@ -118,50 +112,6 @@ test "a report that can't be written isn't a success" with scenarios {
     expect process.wait_for_exit(1m) == 3
   })
 }
-
-// Stands for a function's unpatched bytes, as in "<open-open-op>".
-fn code(name: Str, size: Size) -> Text { "<{"{name}-".repeat(size)[..size - 2]}>" }
-
-// Writes a function that has those bytes, and then a one-byte call to each callee.
-fn function(name: Str, bytes: Str, callees: [Str] = []) -> Text {
-  var text = "function {name}\nbytes {codec.hex(bytes)}\n"
-  for i, callee in callees { text.add("bytes 00\ncall {bytes.size + i} rel8 {callee}\n") }
-  text
-}
-
-fn run_on(image: Str, candidates: [(Str, Text)], options: Str, filed: Str = "") -> CommandResult {
-  var result = CommandResult {}
-  scenarios.run(main, autostart: false, () => {
-    write_file("image", image)
-    write_file("filed.csv", filed)
-    var arguments = "image {options}"
-    for i, (title, functions) in candidates {
-      header = "lobj 1\nlibrary {title.replace(" ", "\nrelease ")}\n"
-      write_file("{i}.lobj", "{header}{functions}end\n")
-      arguments.add(" {i}.lobj")
-    }
-
-    result = run_command(arguments)
-  })
-
-  result
-}
-
-// Returns the exit code, and the report without its first two lines.
-fn search(image: Str, candidates: [(Str, Text)], options: Str = "") -> (Int, Text) {
-  result = run_on(image, candidates, options)
-  (result.exit_code, result.stdout.lines()[2..].join("\n"))
-}
-
-fn fit(report: Text) -> (Int, Text) { (0, report) }
-
-fn no_fit(report: Text) -> (Int, Text) { (1, "No release fits.\n\n{report}") }
-
-const app = code("app", 16)
-const close = code("close", 32)
-const free = code("free", 40)
-const modified_free = "<free-free-free-free!free-free-free-fre>"
-const open = code("open", 48)
 
 test "a look-alike in other code doesn't hide a library that's there" with scenarios {
   db = function("close", close, ["free"]) + function("free", free)
@@ -311,20 +261,14 @@ test "a release isn't ruled out by its own function, where another marks fewer b
     """)
 }
 
-fn forgotten_image(file: Str) -> CommandResult {
-  refusal("{file} is a candidate, but the image comes first")
-}
-
-const lock = code("lock", 40)
-
 test "a candidate in place of the image is refused, even if it's cut short" with scenarios {
   first = each(
-    "lobj 1\nlibrary db\nrelease 1\n{function("free", free)}end\n",
+    samples.file("db 1", function("free", free)),
     "\u{feff}# from the vendor\r\n\r\n  lobj 1  # format\r\nlibrary db\r\nrel",
   )
   with_examples(() => {
     write_file("db-1.lobj", first)
-    write_file("db-2.lobj", "lobj 1\nlibrary db\nrelease 2\n{function("lock", lock)}end\n")
+    write_file("db-2.lobj", samples.file("db 2", function("lock", lock)))
     expect run_command("db-1.lobj db-2.lobj") == forgotten_image("db-1.lobj")
     expect run_command("db-1.lobj pump.bin") == forgotten_image("db-1.lobj")
   })
@@ -340,7 +284,7 @@ test "an image is searched even if it's named .lobj, or has `lobj 1` further on"
     """
   with_examples(() => {
     write_file("pump.lobj", "{free}\nlobj 1\nlibrary db\n")
-    write_file("db-1.lobj", "lobj 1\nlibrary db\nrelease 1\n{function("free", free)}end\n")
+    write_file("db-1.lobj", samples.file("db 1", function("free", free)))
     expect run_command("pump.lobj db-1.lobj") == CommandResult { stdout: expected }
   })
 }
@@ -512,10 +456,7 @@ test "a name keeps its #, and a call to it keeps its addend" with scenarios {
 test "a # that touches the bytes before it is bad hex" with scenarios {
   with_examples(() => {
     write_file("image", free)
-    write_file(
-      "db-1.lobj",
-      "lobj 1\nlibrary db\nrelease 1\nfunction free\nbytes {codec.hex(free)}#free\nend\n",
-    )
+    write_file("db-1.lobj", samples.file("db 1", "function free\nbytes {codec.hex(free)}#free\n"))
     expect run_command("image db-1.lobj") == refusal("db-1.lobj:5: expected pairs of hex digits")
   })
 }
@@ -575,42 +516,12 @@ test "every name is reported whole, whatever comment follows it" (
   with_examples(() => {
     write_file("image", "{close}A{free}")
     for (file, version, functions) in [("new", "", "{own}\n{shared}"), ("old", "+", "{shared}")] {
-      lines = "lobj 1\nlibrary {library}\nrelease {release}{version}\n{functions}\nend\n"
+      lines = samples.file("{library} {release}{version}", "{functions}\n")
       write_file(file, lines.bytes.replace("\n", ending))
     }
 
     expect run_command("image new old") == CommandResult { stdout: expected }
   })
-}
-
-const pack = code("pack", 48)
-const checksum = code("checksum", 32)
-const log_put = code("put", 40)
-const sha = code("sha", 32)
-
-// A program with zpack 1.1 or 1.2, and with ringlog 2.0, which has some of hash's code.
-const pump = "{app}{pack}{checksum}{app}{log_put}{sha}"
-
-fn zpack(unpack: Str) -> Text {
-  function("pack", pack) + function("checksum", checksum) + function("unpack", code(unpack, 32))
-}
-
-fn ringlog() -> Text { function("put", log_put) + function("sha", sha) }
-
-fn pump_candidates() -> List<(Str, Text)> {
-  [
-    ("zpack 1.0", function("pack", code("oldpack", 48)) + function("checksum", checksum)),
-    ("zpack 1.1", zpack("unpack")),
-    ("zpack 1.2", zpack("newunpack")),
-    ("ringlog 2.0", ringlog()),
-    ("ringlog 3.0", function("put", code("newput", 40))),
-    ("hash 1", function("sha", sha) + function("md5", code("md5", 32))),
-    ("tiny 1", function("nop", code("nop", 8))),
-  ]
-}
-
-fn listed(exit_code: u8, rows: Str) -> CommandResult {
-  CommandResult { exit_code, stdout: "library,release,verdict,finding,bytes\n{rows}\n" }
 }
 
 test "--list has a row for each listed release, in the report's order" with scenarios {
@@ -623,8 +534,7 @@ test "--list has a row for each listed release, in the report's order" with scen
 }
 
 test "an empty list has its header, and the report's exit code" with scenarios {
-  expect run_on(app, pump_candidates(), "--list")
-    == CommandResult { exit_code: 1, stdout: "library,release,verdict,finding,bytes\n" }
+  expect run_on(app, pump_candidates(), "--list") == empty_list()
 }
 
 test "bytes has patched bytes and counterparts, but no look-alike or short function"
@@ -666,16 +576,6 @@ test "a forgotten image or a bad candidate gives no list" with scenarios {
       == refusal("\"gone\": no such file or folder")
   })
 }
-
-const check_header = "library,release,verdict,finding,bytes,check,unexplained\n"
-
-fn declare(image: Str, candidates: [(Str, Text)], rows: Str) -> CommandResult {
-  run_on(image, candidates, "--declared filed.csv", "library,release\n{rows}")
-}
-
-fn passed(rows: Str) -> CommandResult { CommandResult { stdout: "{check_header}{rows}\n" } }
-
-fn failed(rows: Str) -> CommandResult { CommandResult { ..passed(rows), exit_code: 1 } }
 
 test "declaring one of two alike releases neither confirms it nor hides the other" with scenarios {
   expect declare(pump, pump_candidates(), "zpack,1.2\nringlog,2.0\n") == passed("""
@@ -800,29 +700,13 @@ test "a list passes its own check, whatever its names are" (names: [List<Letter>
     == passed("{filed.lines()[1]},confirmed,")
 }
 
-// zpack2's name begins with zpack's, and hash 1 shares no code here.
-fn advisory_candidates() -> List<(Str, Text)> {
-  [
-    ("zpack 0.9", function("squeeze", code("squeeze", 32))),
-    ("zpack 1.0", function("pack", code("oldpack", 48)) + function("checksum", checksum)),
-    ("zpack 1.1", zpack("unpack")),
-    ("zpack 1.2", zpack("newunpack")),
-    ("ringlog 2.0", function("put", log_put)),
-    ("ringlog 3.0", function("put", code("newput", 40))),
-    ("hash 1", function("sha", sha)),
-    ("hash 2", function("sha", code("newsha", 32))),
-    ("tiny 1", function("t", code("t", 8))),
-    ("zpack2 1", function("more", code("more", 32))),
-  ]
-}
-
 fn searched(exit_code: u8, size: Size, releases: Str, report: Str) -> CommandResult {
   heading = "Searched {size} bytes, loaded at 0x0, for {releases}. Ranges are offsets in the image."
   CommandResult { exit_code, stdout: "{heading}\n\n{report}\n" }
 }
 
 test "--only reports just that library's releases" with scenarios {
-  result = run_on(pump + code("more", 32), advisory_candidates(), "--only zpack")
+  result = run_on(pump + code("more", 32), pump_candidates(), "--only zpack")
   expect result == searched(
     0,
     216,
@@ -842,7 +726,7 @@ test "--only reports just that library's releases" with scenarios {
 }
 
 test "the last --only counts, and empty headings are left out" with scenarios {
-  candidates = advisory_candidates().filter(((title, _)) => title != "ringlog 3.0")
+  candidates = pump_candidates().filter(((title, _)) => title != "ringlog 3.0")
   result = run_on(pump, candidates, "--only {each("zpack", "typo")} --only ringlog")
   expect result == searched(
     0,
@@ -851,12 +735,13 @@ test "the last --only counts, and empty headings are left out" with scenarios {
     """
       ringlog 2.0: identified
         0x0070..0x0098  put  only in this release
+        0x0098..0x00b8  sha  also in hash 1
       """,
   )
 }
 
 test "with --only, another library that fits isn't a success" with scenarios {
-  result = run_on("{app}{pack}{checksum}", advisory_candidates(), "--only ringlog")
+  result = run_on("{app}{pack}{checksum}", pump_candidates(), "--only ringlog")
   expect result == searched(
     1,
     96,
@@ -869,7 +754,7 @@ test "with --only, another library that fits isn't a success" with scenarios {
         ringlog 3.0
       """,
   )
-  too_short = run_on(pump, advisory_candidates(), "--only tiny")
+  too_short = run_on(pump, pump_candidates(), "--only tiny")
   expect too_short == searched(
     1,
     184,
@@ -906,39 +791,41 @@ test "with --only, code that another library has too is still shared" with scena
   expect result == searched(
     0,
     184,
-    "1 release of hash",
+    "2 releases of hash",
     """
       hash 1: possible (other libraries have all of these functions too)
         0x0098..0x00b8  sha  also in ringlog 2.0
+
+      Not found
+        hash 2
       """,
   )
   expect run_on(pump, pump_candidates(), "--only hash --list") == listed(0, "hash,1,possible,1,32")
 }
 
 test "--only numbers a list's findings from 1, and keeps its header" with scenarios {
-  expect run_on(pump, advisory_candidates(), "--list --only zpack")
+  expect run_on(pump, pump_candidates(), "--list --only zpack")
     == listed(0, "zpack,1.1,ambiguous,1,80\nzpack,1.2,ambiguous,1,80")
-  candidates = advisory_candidates().filter(((title, _)) => title != "ringlog 2.0")
-  expect run_on(pump, candidates, "--only ringlog --list")
-    == CommandResult { exit_code: 1, stdout: "library,release,verdict,finding,bytes\n" }
+  candidates = pump_candidates().filter(((title, _)) => title != "ringlog 2.0")
+  expect run_on(pump, candidates, "--only ringlog --list") == empty_list()
 }
 
 test "--only refuses a library that no candidate has" with scenarios {
   name = each("Zpack", "zpac", "zpack-1.1", "z\\é", "")
-  expect run_on(pump, advisory_candidates(), "--only zpack --only='{name}' {each("", "--list")}")
+  expect run_on(pump, pump_candidates(), "--only zpack --only='{name}' {each("", "--list")}")
     == refusal("no candidate has the library \"{name}\"")
 }
 
 test "--only can't be used with --declared" with scenarios {
   options = each("--only zpack --declared filed.csv", "--declared filed.csv --list --only zpack")
-  result = run_on(pump, advisory_candidates(), options, "library,release\nzpack,1.1\n")
+  result = run_on(pump, pump_candidates(), options, "library,release\nzpack,1.1\n")
   expect result.exit_code == 2 and result.stdout.is_empty()
   expect result.stderr.contains("--only can't be used with --declared")
 }
 
 test "with --only, another library's damaged candidate still stops the run" with scenarios {
   with_examples(() => {
-    write_file("cut.lobj", "lobj 1\nlibrary cut\nrelease 1\n")
+    write_file("cut.lobj", samples.header("cut 1"))
     expect run_command("pump.bin zpack-1.1.lobj cut.lobj --only zpack")
       == refusal("cut.lobj:3: no `end` follows, so the file may have been cut short")
   })
@@ -950,8 +837,6 @@ test "--only finds a library by any name" with scenarios {
   expect run_on(pump, candidates, "--list --only={library}")
     == listed(0, "{library},1,identified,1,32")
 }
-
-const crc = code("crc", 32)
 
 test "a template counts as the library's own, unless its candidate leaves it out" with scenarios {
   // The program has zpack 1.0, and its own copy of a template that 1.1's `add` calls.
@@ -1029,13 +914,13 @@ test "a list or a check warns of a library that a forgotten --base rules out" wi
   expect declare(image, candidates, "") == CommandResult { stdout: check_header, stderr }
   expect declare(image, candidates, "ringlog,2.1\n")
     == CommandResult { ..failed("ringlog,2.1,ruled out,,,disputed,"), stderr }
-  expect run_on(image, candidates, "--list")
-    == CommandResult { exit_code: 1, stdout: "library,release,verdict,finding,bytes\n", stderr }
+  expect run_on(image, candidates, "--list") == CommandResult { ..empty_list(), stderr }
   expect run_on(image, candidates, each("", "--list --base 0x10")).stderr == ""
 }
 
-// What the image has of a release's one long function.
-type Trace = absent | linked | look_alike | also_look_alike | conflict
+// What the image has of a release's one long function. A look-alike has two cases so that it's
+// drawn twice as often, since only a look-alike leads to a warning.
+type Trace = absent | linked | look_alike | look_alike_again | conflict
 
 test "a list or a check warns once of each library that's asked about and only ruled out" (
   traces: [(Trace, Bool); 6],
@@ -1049,7 +934,7 @@ test "a list or a check warns once of each library that's asked about and only r
     image.add(match kind {
       :absent => ""
       :linked => "{bytes}\u{1}g"
-      :look_alike | :also_look_alike => "{bytes}\u{1}x"
+      :look_alike | :look_alike_again => "{bytes}\u{1}x"
       :conflict => "{code("h", 32)}\u{1}{bytes}\u{0}"
     })
 
@@ -1065,17 +950,16 @@ test "a list or a check warns once of each library that's asked about and only r
       .join("")
 }
 
-// Writes a function whose calls have an addend of 80, so that ASCII bytes can lead backwards.
-fn recursive(name: Str, callees: [Str]) -> Text {
-  var text = function(name, code(name, 32))
-  for i, callee in callees { text.add("bytes 00\ncall {32 + i} rel8 {callee} 80\n") }
-  text
+// The calls have an addend of 80, so that ASCII bytes can lead backwards.
+fn calling(name: Str, callees: [Str]) -> Text {
+  function(name, code(name, 32), callees, addend: 80)
 }
 
+const visit = code("visit", 32)
 const modified_visit = "<VISIT-visit-visit-visit-visit->"
 
 test "the call that goes astray is blamed, and not a correct one before it" with scenarios {
-  tree = recursive("walk", ["walk", "visit"]) + recursive("visit", [])
+  tree = calling("walk", ["walk", "visit"]) + function("visit", visit)
   expect search("{code("walk", 32)}0Q{modified_visit}", [("tree 1", tree)]) == no_fit("""
     Ruled out
       tree 1: walk at 0x0000..0x0022 matches, but its call to visit leads to other code at 0x0022
@@ -1083,9 +967,8 @@ test "the call that goes astray is blamed, and not a correct one before it" with
 }
 
 test "in a cycle, the blamed calls lead to the one that goes astray" with scenarios {
-  tree = recursive("even", ["even", "odd"])
-    + recursive("odd", ["even", "visit"])
-    + recursive("visit", [])
+  tree =
+    calling("even", ["even", "odd"]) + calling("odd", ["even", "visit"]) + function("visit", visit)
   image = "{code("even", 32)}0Q{code("odd", 32)}\u{e}Q{modified_visit}"
   expect search(image, [("tree 1", tree)]) == no_fit("""
     tree 1: doubtful (some calls don't fit, as with a modified release or unrelated code)

@@ -1,21 +1,28 @@
-// Writes small candidates for tests, with letters for machine code.
+// Writes small candidates for tests.
 import codec
 
-// Each function is written as `name=code`. In the code, `?` is a patched byte, and `>` and a
-// one-letter name is a call, which is one byte that holds the distance to the callee.
+// The lines that a candidate begins with. A title is a library and a release, as in "zpack 1.1".
+pub fn header(title: Str) -> Text {
+  (library, some(version)) = title.cut(' ') else panic("no version")
+  "lobj 1\nlibrary {library}\nrelease {version}\n"
+}
+
+pub fn file(title: Str, functions: Str) -> Text { "{header(title)}{functions}end\n" }
+
+// Each function is written as `name=code`, with letters for machine code. `?` is a patched byte,
+// and `>` and a one-letter name is a call, which is one byte that holds the distance to the callee.
 pub fn candidate(title: Str, functions: Str) -> Text {
-  (library, version) = title.cut(' ')
-  var file = "lobj 1\nlibrary {library}\nrelease {version else panic("no version")}\n"
+  var text = ""
   for function in functions.words() {
     (name, some(code)) = function.cut('=') else panic("no code")
-    file.add("function {name}\n")
+    text.add("function {name}\n")
     var at = 0, offset = 0
     while at < code.size {
-      file.add("bytes {codec.hex([code[at]])}\n")
-      if code[at] == '?' { file.add("patch {offset} 1\n") }
+      text.add("bytes {codec.hex([code[at]])}\n")
+      if code[at] == '?' { text.add("patch {offset} 1\n") }
       if code[at] == '>' {
         at += 1
-        file.add("call {offset} rel8 {Char(code[at])}\n")
+        text.add("call {offset} rel8 {Char(code[at])}\n")
       }
 
       at += 1
@@ -23,5 +30,5 @@ pub fn candidate(title: Str, functions: Str) -> Text {
     }
   }
 
-  file + "end\n"
+  file(title, text)
 }
