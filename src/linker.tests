@@ -1,9 +1,8 @@
 // A toy linker for whole programs. Its two libraries share code, their functions make several
 // calls, and a program may hold any of their releases, even two of one library.
 import ./answers { Answer, answer }
-import ./filing
 import ./images { Image }
-import ./model
+import ./modeled
 import ./objects { Call, Encoding, Function, Release }
 
 type Name = Int where 0 <= it < 4
@@ -112,18 +111,10 @@ fn Program.link(self) -> (List<u8>, List<Placed>) {
   (image, placed.filter(function => function.body.code is not :stub))
 }
 
-// The report without its first line.
-fn report_of(releases: [Release], image: Image, only: Text?) -> Answer {
-  whole = answer(:report(only), releases, image, 3)
-  Answer { ..whole, text: whole.text.cut_text("\n\n").1 else panic("a report has a first line") }
-}
+fn Program.loaded(self, bytes: [u8]) -> Image { Image { bytes, base: @base } }
 
 fn Program.report(self, image: [u8], given: [ReleaseIndex]) -> Answer {
-  releases = given.map(release => @candidate(release))
-  found = report_of(releases, Image { bytes: image, base: @base }, none)
-  expected = model.expected_outline(releases, image, @base, 3)
-  expect model.outline(found.text) == expected
-  expect found.is_success == not expected.has("No release fits.")
+  found = modeled.report(given.map(release => @candidate(release)), @loaded(image))
 
   // A reason such as "p 0: p 1 explains the same bytes" names a listed release of that library.
   for line in found.text.lines().filter(line => line.contains(" explains the same bytes")) {
@@ -237,11 +228,10 @@ test "a report on one library has each of its candidates once, and says what the
   for (program, change) in programs {
     var bytes = program.link().0
     if change is some((at, byte)) and not bytes.is_empty() { bytes[at % bytes.size] = byte }
-    whole = program.report(bytes, every_release)
+    _ = program.report(bytes, every_release)  // This compares each library's report too.
     releases = every_release.map(release => program.candidate(release))
     for (library, versions) in [("p", "0 1 2"), ("q", "3 4 5")] {
-      alone = report_of(releases, Image { bytes, base: program.base }, library)
-      expect alone.text == model.cut_report(whole.text, library)
+      alone = modeled.report_body(releases, program.loaded(bytes), library)
 
       // A heading or a line begins with its releases, as in "p 0 or 1: ambiguous".
       entries = alone.text.lines()
@@ -255,7 +245,7 @@ test "a report on one library has each of its candidates once, and says what the
 
 // The releases of p that are on the list.
 fn Program.listed_of_p(self, image: [u8], releases: [Release]) -> List<Text> {
-  rows = answer(:list("p"), releases, Image { bytes: image, base: @base }, 3).text.lines()
+  rows = answer(:list("p"), releases, @loaded(image), modeled.min_bytes).text.lines()
   rows[1..].map(row => copy row.split(',').list()[1]).sorted()
 }
 
@@ -284,11 +274,7 @@ test "candidates that bundle the linked release don't change which of its librar
 fn Program.passes(self, image: [u8], given: [ReleaseIndex], declared: [ReleaseIndex]) -> Bool {
   releases = given.map(release => @candidate(release))
   names = declared.map(release => (@candidate(release).library, "{release}"))
-  filed = Set.of(names.map(((library, release)) => filing.Name { library, release }))
-  outcome = answer(:check(filed), releases, Image { bytes: image, base: @base }, 3)
-  expect (outcome.text, outcome.is_success)
-    == model.expected_check(releases, image, @base, 3, names)
-  outcome.is_success
+  modeled.check(releases, @loaded(image), names)
 }
 
 test "a check agrees with the model, whatever is declared, missing or modified" (

@@ -1,39 +1,13 @@
-import ./answers { Answer, answer }
-import ./filing
+import ./answers { Answer }
 import ./images { Image }
 import ./lobj
-import ./model
+import ./modeled
 import ./objects { Call, Function }
 import ./samples
 
-// The report without its first line.
-fn report_of(releases: [Release], image: Image, only: Text?) -> Answer {
-  whole = answer(:report(only), releases, image, 3)
-  Answer { ..whole, text: whole.text.cut_text("\n\n").1 else panic("a report has a first line") }
-}
-
-// Every report in this file is also compared with the plain model's. So are its list, and the
-// report and the list on each library alone.
+// Every report in this file is also compared with the plain model's.
 fn modeled_report(releases: [Release], bytes: [u8]) -> Answer {
-  image = Image { bytes, base: 0 }
-  report = report_of(releases, image, none)
-  expected = model.expected_outline(releases, bytes, 0, 3)
-  expect model.outline(report.text) == expected
-  expect report.is_success == not expected.has("No release fits.")
-  rows = model.expected_list(releases, bytes, 0, 3).join("\n") + "\n"
-  whole = answer(:list(none), releases, image, 3)
-  expect whole.text == rows and whole.is_success == report.is_success
-  expect whole.warnings.values() == model.expected_warnings(report.text)
-  for library in Set.of(releases.map(release => release.library)) {
-    text = model.cut_report(report.text, library)
-    is_success = not text.starts_with("No release of ")
-    expect report_of(releases, image, library) == Answer { text, is_success }
-    alone = answer(:list(library), releases, image, 3)
-    expect alone.text == model.cut_list(rows, library) and alone.is_success == is_success
-    expect alone.warnings.values() == model.expected_warnings(text)
-  }
-
-  report
+  modeled.report(releases, Image { bytes, base: 0 })
 }
 
 fn report_on(image: Str, candidates: [(Str, Str)]) -> Answer {
@@ -483,7 +457,10 @@ test "a broken match that lies across two functions that only touch is a conflic
 // With a call, its last byte leads outside the image.
 type Start = Int where 0 <= it < 14
 type Extra = Int where 0 <= it < 7
-type Ending = plain | also_plain | broken_call
+
+// A plain ending has two cases so that it's drawn twice as often, since only such a function can be
+// evidence.
+type Ending = plain | plain_again | broken_call
 
 data Cut { start: Start, extra: Extra, ending: Ending }
 
@@ -515,10 +492,7 @@ test "matches that overlap are checked as the model says" (cases: [[([Cut?; 3], 
       releases.push(release)
     }
 
-    filed = Set.of(declared.map(((library, release)) => filing.Name { library, release }))
-    outcome = answer(:check(filed), releases, Image { bytes: alphabet, base: 0 }, 3)
-    expect (outcome.text, outcome.is_success)
-      == model.expected_check(releases, alphabet, 0, 3, declared)
+    _ = modeled.check(releases, Image { bytes: alphabet, base: 0 }, declared)
   }
 }
 
