@@ -29,6 +29,15 @@ data Library { first: Source, changes: [(Name, Body)?; 2] }
 // The first three releases are p's, and the others are q's.
 type ReleaseIndex = Int where 0 <= it < 6
 
+const releases_per_library = 3
+const every_release: [ReleaseIndex; 6] = [0, 1, 2, 3, 4, 5]
+
+// This is 0 for p, and 1 for q.
+fn library_of(release: ReleaseIndex) -> Size { release / releases_per_library }
+
+// How many releases of its library come before this one.
+fn earlier_releases(release: ReleaseIndex) -> Size { release % releases_per_library }
+
 // One copy of a release in the program, with the functions that the program itself calls.
 data Unit { release: ReleaseIndex, used: [Name; 2] }
 
@@ -44,13 +53,16 @@ table Linking | encoding: Encoding | addend: Int {
 
 data Program { libraries: [Library; 2], units: Units, linking: Linking, base: u8, filler: u8 }
 
+// One byte of the image is overwritten. `at` wraps around its size.
+data ByteChange { at: u8, byte: u8 }
+
 // Where the linker put a function.
 data Placed { release: ReleaseIndex, name: Name, body: Body, start: Size }
 
 fn Program.source(self, release: ReleaseIndex) -> Source {
-  library = @libraries[release / 3]
+  library = @libraries[library_of(release)]
   var source = library.first
-  for change in library.changes[..release % 3] {
+  for change in library.changes[..earlier_releases(release)] {
     if change is some((name, body)) { source[name] = body }
   }
 
@@ -77,7 +89,7 @@ fn Program.candidate(self, release: ReleaseIndex) -> Release {
     }
   })
 
-  Release { library: ["p", "q"][release / 3], version: "{release}", functions }
+  Release { library: ["p", "q"][library_of(release)], version: "{release}", functions }
 }
 
 // Adds the functions that are used, and those that they lead to.
@@ -111,6 +123,18 @@ fn Program.link(self) -> (List<u8>, List<Placed>) {
   (image, placed.filter(function => function.body.code is not :stub))
 }
 
+fn Program.changed_image(self, change: ByteChange?) -> List<u8> {
+  var image = @link().0
+  if change is some(made) and not image.is_empty() { image[made.at % image.size] = made.byte }
+  image
+}
+
+// Keeps just the earliest release of each library that the program has.
+fn Program.with_one_copy_each(self) -> Program {
+  by_library = @units.sorted_by(unit => unit.release).chunks_by(unit => library_of(unit.release))
+  Program { ..self, units: by_library.map(copies => copies[0]) }
+}
+
 fn Program.loaded(self, bytes: [u8]) -> Image { Image { bytes, base: @base } }
 
 fn Program.report(self, image: [u8], given: [ReleaseIndex]) -> Answer {
@@ -140,8 +164,6 @@ fn row_of(section: Str, function: Placed) -> Str? {
   section.lines().first_where(line => line.starts_with("  0x{function.start.hex(4)}.."))
 }
 
-const every_release: [ReleaseIndex; 6] = [0, 1, 2, 3, 4, 5]
-
 fn evidence_ranges(section: Str) -> Set<Text> {
   rows = section.lines().filter(line => line.contains("  only in ") or line.contains("  also in "))
   Set.of(rows.map(row => copy row.trim().cut(' ').0))
@@ -154,10 +176,10 @@ fn stand_in(found: Answer, placed: [Placed], release: ReleaseIndex) -> ReleaseIn
   own = placed.filter(function => function.release == release)
   bundled = every_release.first_where(rival => {
     section = section_of(found, rival)
-    rival / 3 == release / 3
+    library_of(rival) == library_of(release)
       and own.all(function => row_of(section, function) is not none)
       and every_release.any(bundle => {
-        bundle / 3 != release / 3
+        library_of(bundle) != library_of(release)
           and evidence_ranges(section_of(found, bundle)).has_all(evidence_ranges(section))
       })
   })
@@ -174,7 +196,7 @@ test "what was linked is listed, and shared code is never one release's own" (
     expect found.is_success == not placed.is_empty()
     expect not found.text.contains("doubtful")
     for function in placed {
-      library = every_release.filter(release => release / 3 == function.release / 3)
+      library = every_release.filter(release => library_of(release) == library_of(function.release))
       expect library.any(release => row_of(section_of(found, release), function) is not none)
 
       // Only another copy of its library in the program, or a bundled release of it, can hide a
@@ -201,8 +223,7 @@ test "with one copy of each library, a release that wasn't linked is never ident
   programs: [Program; 4],
 ) {
   for drawn in programs {
-    units = drawn.units.sorted_by(unit => unit.release).chunks_by(unit => unit.release / 3)
-    program = Program { ..drawn, units: units.map(copies => copies[0]) }
+    program = drawn.with_one_copy_each()
     found = program.report(program.link().0, every_release)
     for release in every_release {
       if section_of(found, release).contains(": identified\n") {
@@ -213,21 +234,19 @@ test "with one copy of each library, a release that wasn't linked is never ident
 }
 
 test "a report agrees with the model when candidates are missing and the image is modified" (
-  programs: [(Program, [Bool; 6], (u8, u8)?); 4],
+  programs: [(Program, [Bool; 6], ByteChange?); 4],
 ) {
   for (program, is_missing, change) in programs {
-    var image = program.link().0
-    if change is some((at, byte)) and not image.is_empty() { image[at % image.size] = byte }
+    image = program.changed_image(change)
     _ = program.report(image, every_release.filter(release => not is_missing[release]))
   }
 }
 
 test "a report on one library has each of its candidates once, and says what the whole one does" (
-  programs: [(Program, (u8, u8)?); 4],
+  programs: [(Program, ByteChange?); 4],
 ) {
   for (program, change) in programs {
-    var bytes = program.link().0
-    if change is some((at, byte)) and not bytes.is_empty() { bytes[at % bytes.size] = byte }
+    bytes = program.changed_image(change)
     _ = program.report(bytes, every_release)  // This compares each library's report too.
     releases = every_release.map(release => program.candidate(release))
     for (library, versions) in [("p", "0 1 2"), ("q", "3 4 5")] {
@@ -253,10 +272,10 @@ test "candidates that bundle the linked release don't change which of its librar
   programs: [(Program, Unit); 8],
 ) {
   for (drawn, unit) in programs {
-    linked = unit.release % 3
+    linked = earlier_releases(unit.release)  // This is always one of p's releases.
     program = Program { ..drawn, units: [Unit { ..unit, release: linked }] }
     image = program.link().0
-    own = every_release[..3].map(release => program.candidate(release))
+    own = every_release[..releases_per_library].map(release => program.candidate(release))
 
     // Only sdk 2 has the code that's added to the image, so sdk 1 is ruled out.
     boot = Function { name: "boot", pattern: "boot".bytes.map(byte => some(byte)), calls: [] }
@@ -278,11 +297,10 @@ fn Program.passes(self, image: [u8], given: [ReleaseIndex], declared: [ReleaseIn
 }
 
 test "a check agrees with the model, whatever is declared, missing or modified" (
-  programs: [(Program, List<ReleaseIndex>, ReleaseIndex?, (u8, u8)?); 4],
+  programs: [(Program, List<ReleaseIndex>, ReleaseIndex?, ByteChange?); 4],
 ) {
   for (program, declared, missing, change) in programs {
-    var image = program.link().0
-    if change is some((at, byte)) and not image.is_empty() { image[at % image.size] = byte }
+    image = program.changed_image(change)
     _ = program.passes(image, every_release.filter(release => missing != release), declared)
   }
 }
@@ -292,8 +310,7 @@ test "what was linked passes, and nothing passes that lacks a function that was 
 ) {
   for (drawn, declared) in programs {
     // A second copy of a library could rule out the first.
-    units = drawn.units.sorted_by(unit => unit.release).chunks_by(unit => unit.release / 3)
-    program = Program { ..drawn, units: units.map(copies => copies[0]) }
+    program = drawn.with_one_copy_each()
     (image, placed) = program.link()
     found = program.report(image, every_release)
     linked = placed.map(function => stand_in(found, placed, function.release))
