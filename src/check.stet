@@ -24,16 +24,24 @@ table check_of_declared(standing: Standing?) -> Check {
   some(:not_searched) or none                           => :unchecked
 }
 
-table verdict_words(standing: Standing?) -> Str {
-  some(:listed(listing)) => listing.name
-  some(:ruled_out(_))    => "ruled out"
-  some(:not_found)       => "not found"
-  some(:not_searched)    => "not searched for"
-  none                   => "no candidate"
+// The verdict of a declared release that isn't listed.
+pub table Absence | words: Str {
+  ruled_out       | "ruled out"
+  not_found       | "not found"
+  not_searched    | "not searched for"
+  no_candidate    | "no candidate"
+}
+
+table absence_of(standing: Standing?) -> Absence? {
+  some(:listed(_))    => none
+  some(:ruled_out(_)) => :ruled_out
+  some(:not_found)    => :not_found
+  some(:not_searched) => :not_searched
+  none                => :no_candidate
 }
 
 pub data ListedRow { entry: Entry, check: Check, unexplained: Span? }
-pub data UnlistedRow { name: Name, standing: Standing?, check: Check }
+pub data UnlistedRow { name: Name, absence: Absence, check: Check }
 pub data Comparison { listed: List<ListedRow>, unlisted: List<UnlistedRow> }
 
 pub fn write(comparison: Comparison, surveyed: Survey) -> Text {
@@ -44,7 +52,7 @@ pub fn write(comparison: Comparison, surveyed: Survey) -> Text {
   }
 
   for row in comparison.unlisted {
-    verdict = verdict_words(row.standing)
+    verdict = row.absence.words
     text.add(csv_line([row.name.library, row.name.release, verdict, "", "", row.check.name, ""]))
   }
 
@@ -208,8 +216,8 @@ fn unlisted_rows(standings: Standings, declared: Set<Name>) -> List<UnlistedRow>
     }
 
     standing = by_name.get(name)
-    if standing is not some(:listed(_)) {
-      rows.push(UnlistedRow { name, standing, check: check_of_declared(standing) })
+    if absence_of(standing) is some(absence) {
+      rows.push(UnlistedRow { name, absence, check: check_of_declared(standing) })
     }
   }
 
