@@ -41,7 +41,6 @@ None.
 - A match with broken calls has no row if it lies within a match whose calls hold, or several that
   overlap, whether or not it's a look-alike. Its release is named after "also in" instead. If it
   lies across two that only touch, or reaches past them, it keeps its row and isn't named there.
-- A short function whose calls don't hold is never a counterpart, a conflict or a look-alike.
 - A function needn't be aligned. It may be in the image more than once, and a call may lead to any
   copy.
 - A candidate file has no checksum, so "damaged" means cut short or not in the format.
@@ -59,5 +58,3 @@ None.
 - A declared release that's doubtful still explains its evidence.
 - If an option is given twice, the last one counts. An earlier `--only` needn't name a candidate's
   library.
-- The call that's "first in the candidate" is the one whose line comes first, whatever its offset.
-- Warnings are written before the CSV, so they appear even if it can't be written.
