@@ -1,5 +1,5 @@
 // Writes the report's listed releases as CSV.
-import ./standings { Standings, counted_is_a_member, is_in_scope, times_listed }
+import ./standings { Standings, is_in_scope, times_listed }
 import ./survey { Survey }
 import ./verdicts { Listing }
 
@@ -34,8 +34,6 @@ pub fn entries(standings: Standings, only: Str? = none) -> List<Entry> {
   findings = standings.findings(only)
   prove every index in 0..standings.survey.releases.size {
     (times_listed(findings, index) > 0) == any finding in findings { finding.members.has(index) }
-  } by {
-    counted_is_a_member(findings, index)
   }
 
   var listed = List<Entry>()

@@ -110,11 +110,6 @@ pub spec fn times_listed(findings: [Finding], index: Size) -> Int {
   findings.sum(finding => times_in(finding.members, index))
 }
 
-pub proof fn counted_is_a_member(findings: [Finding], index: Size) {
-  claim (times_listed(findings, index) > 0)
-    == any finding in findings { finding.members.has(index) }
-}
-
 // Each member has the finding's verdict, and all have the same footprint.
 spec fn is_true_finding(finding: Finding, judged: [Verdict], footprints: [Footprint]) -> Bool {
   finding.members.size > 0 and every member in finding.members {

@@ -186,11 +186,7 @@ pub fn Survey.new(releases: [Release], image: Image, min_bytes: MinBytes) -> Sur
   confirm_counterparts(edit matches, releases, image, min_bytes)
   regions = regions_of(releases, matches)
   var footprints = List<Footprint>()
-  for i, release in releases {
-    invariant footprints.size == i
-
-    footprints.push(footprint_of(release, matches[i], regions))
-  }
+  for i, release in releases { footprints.push(footprint_of(release, matches[i], regions)) }
 
   Survey { releases, image, min_bytes, matches, regions, lineup: Lineup.new(footprints) }
 }

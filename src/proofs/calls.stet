@@ -82,11 +82,6 @@ proof fn stays_on_course(
     suspects.has(kept) or calls_stay_in(release, image, kept, after.sound)
   } by {
     prove calls_stay_in(release, image, kept, before.sound)
-    prove every call in calls_of(release, kept) {
-      every callee in before.sound {
-        if leads_to(image, kept, call, callee) { after.sound.has(callee) or suspects.has(kept) }
-      }
-    }
   }
 }
 
